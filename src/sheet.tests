@@ -1,0 +1,22 @@
+fn read_starts(text: Str) -> List<Int> {
+  var sheet = Sheet.open("a.csv", text, ["first_bell"]), starts = List<Int>()
+  while sheet.next_row() { starts.push(sheet.time("first_bell")) }
+  starts
+}
+
+fn mistake_in(text: Str) -> Text {
+  _ = read_starts(text) catch mistake { return "{mistake}" }
+  "no mistake"
+}
+
+test "reads a file as a spreadsheet saves it" {
+  expect read_starts("\u{feff}Notes, First Bell\r\n\"a, b\", 7:30 \r\n,\r\n,8:00\r\n") == [450, 480]
+  expect read_starts("notes;first_bell\nx;7:30\n") == [450]
+}
+
+test "says where a mistake is" {
+  expect mistake_in("") == "a.csv: there's no column called first_bell"
+  expect mistake_in("first_bell\n7:30\n\nsoon\n")
+    == "a.csv, line 4: first_bell should be a time such as 7:30, not \"soon\""
+  expect mistake_in("first_bell,notes\n7:30,a,b\n").starts_with("a.csv, line 2: ")
+}
