@@ -1,0 +1,92 @@
+// Turns a district's CSV files into a District.
+import printf
+import ./clock
+import ./district { District, Level, Period, Route, School }
+import ./sheet { Mistake, Sheet }
+
+// The text of each file.
+pub data Files { schools: Text, routes: Text }
+
+// What a name stands for. Schools and routes share one set of names.
+type Named = school(Size) | route(Size)
+
+pub fn parse(files: Files) -> District {
+  var names = Map<Text, Named>()
+  schools = parse_schools(files.schools, edit names)
+  routes = parse_routes(files.routes, schools, edit names)
+  District { schools, routes }
+}
+
+fn add_name(sheet: Sheet, column: Str, named: Named, edit names: Map<Text, Named>) -> Text {
+  name = sheet.cell(column)
+  if name.is_empty() or printf.replace_control_chars(name) != name {
+    fail sheet.wrong_cell(column, "a name on one line")
+  }
+
+  if names.has(name) {
+    fail sheet.mistake("\"{name}\" is already the name of a school or a route")
+  }
+
+  names[name] = named
+  name
+}
+
+fn parse_schools(text: Str, edit names: Map<Text, Named>) -> List<School> {
+  columns = ["school", "level", "students", "start", "day_length", "earliest_start", "latest_start"]
+  var sheet = Sheet.open("schools.csv", text, columns), schools = List<School>()
+  while sheet.next_row() {
+    name = add_name(sheet, "school", :school(schools.size), edit names)
+    level = Level.from_name(sheet.cell("level").lower_ascii())
+      else fail sheet.wrong_cell("level", "elementary, middle, high or other")
+    school = School {
+      name,
+      level,
+      students: sheet.number("students", 1, u32.max_value()),
+      start_today: sheet.time("start"),
+      day_length: sheet.length("day_length"),
+      earliest_start: sheet.time("earliest_start"),
+      latest_start: sheet.time("latest_start"),
+    }
+
+    if school.earliest_start > school.latest_start {
+      fail sheet.mistake("earliest_start is after latest_start")
+    }
+
+    if latest_dismissal(school) >= clock.minutes_per_day {
+      fail sheet.mistake("the school day could run past midnight")
+    }
+
+    schools.push(school)
+  }
+
+  schools
+}
+
+fn latest_dismissal(school: School) -> Int {
+  max(school.start_today, school.latest_start) + school.day_length
+}
+
+fn parse_routes(text: Str, schools: [School], edit names: Map<Text, Named>) -> List<Route> {
+  var sheet = Sheet.open("routes.csv", text, ["route", "school", "period", "minutes"])
+  var routes = List<Route>()
+  while sheet.next_row() {
+    name = add_name(sheet, "route", :route(routes.size), edit names)
+    some(:school(school)) = names.get(sheet.cell("school"))
+      else fail sheet.wrong_cell("school", "a name from schools.csv")
+    period = Period.from_name(sheet.cell("period").lower_ascii())
+      else fail sheet.wrong_cell("period", "morning or afternoon")
+    minutes = sheet.number("minutes", 1, clock.minutes_per_day)
+    dismissal = latest_dismissal(schools[school])
+    if period is :afternoon and dismissal + minutes >= clock.minutes_per_day {
+      fail sheet.mistake("the route could run past midnight")
+    }
+
+    routes.push(Route { name, school, period, minutes })
+  }
+
+  if routes.is_empty() {
+    fail Mistake { file: "routes.csv", line: none, message: "there are no routes" }
+  }
+
+  routes
+}
