@@ -36,6 +36,18 @@ pub fn show(minutes: Int) -> Text {
   "{minutes / 60}:{(minutes % 60).zero_pad(2)}"
 }
 
+// A time that's given on the command line.
+pub data TimeOfDay { minutes: Minutes }
+
+pub TimeOfDay is Shown {
+  fn text(self) -> Text { show(@minutes) }
+}
+
+pub TimeOfDay is FromText {
+  misfit = "must be a time such as 7:30"
+  fn read(text: Str) -> TimeOfDay? { TimeOfDay { minutes: try parse_time(text) } }
+}
+
 test "every time of day reads back as it was shown" {
   for time in 0..minutes_per_day { expect parse_time(show(time)) == time }
 }

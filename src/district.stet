@@ -22,5 +22,31 @@ pub data School {
 // `school` is a position in the district's list of schools.
 pub data Route { name: Text, school: Size, period: Period, minutes: Length }
 
-pub data District { schools: List<School>, routes: List<Route> }
-  where every route in routes { route.school < schools.size }
+pub data Policy {
+  earliest_pickup: Minutes,
+  // How long before the first bell a morning route ends.
+  arrive_early: Minutes,
+  // The travel time from a morning route to an afternoon route, where none is listed.
+  midday_travel: Minutes,
+}
+
+// `travel[from][to]` is the listed minutes from the end of one route to the beginning of another.
+pub data District {
+  schools: List<School>,
+  routes: List<Route>,
+  travel: List<List<u16?>>,
+  policy: Policy,
+}
+  where every route in routes { route.school < schools.size },
+    travel.size == routes.size,
+    every row in travel { row.size == routes.size }
+
+// Returns none if the time isn't known, in which case no bus may make that trip.
+pub fn District.travel_minutes(self, from: Size, to: Size) -> Int? {
+  require from < @routes.size, to < @routes.size
+  claim if result is some(minutes) { minutes >= 0 }
+
+  if @travel[from][to] is some(listed) { return Int(listed) }
+  is_midday = @routes[from].period is :morning and @routes[to].period is :afternoon
+  if is_midday { @policy.midday_travel } else { none }
+}

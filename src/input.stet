@@ -1,20 +1,21 @@
 // Turns a district's CSV files into a District.
 import printf
 import ./clock
-import ./district { District, Level, Period, Route, School }
+import ./district { District, Level, Period, Policy, Route, School }
 import ./sheet { Mistake, Sheet }
 
 // The text of each file.
-pub data Files { schools: Text, routes: Text }
+pub data Files { schools: Text, routes: Text, travel: Text }
 
 // What a name stands for. Schools and routes share one set of names.
 type Named = school(Size) | route(Size)
 
-pub fn parse(files: Files) -> District {
+pub fn parse(files: Files, policy: Policy) -> District {
   var names = Map<Text, Named>()
   schools = parse_schools(files.schools, edit names)
   routes = parse_routes(files.routes, schools, edit names)
-  District { schools, routes }
+  travel = parse_travel(files.travel, schools, routes, names)
+  District { schools, routes, travel, policy }
 }
 
 fn add_name(sheet: Sheet, column: Str, named: Named, edit names: Map<Text, Named>) -> Text {
@@ -89,4 +90,52 @@ fn parse_routes(text: Str, schools: [School], edit names: Map<Text, Named>) -> L
   }
 
   routes
+}
+
+fn parse_travel(
+  text: Str,
+  schools: [School],
+  routes: [Route],
+  names: Map<Text, Named>,
+) -> List<List<u16?>> {
+  ending_at = routes_by_school(schools, routes, :morning)
+  beginning_at = routes_by_school(schools, routes, :afternoon)
+  var sheet = Sheet.open("travel.csv", text, ["from", "to", "minutes"])
+  var travel = List.filled(routes.size, List<u16?>.filled(routes.size, none))
+  while sheet.next_row() {
+    origins = routes_named(sheet, "from", names, ending_at)
+    destinations = routes_named(sheet, "to", names, beginning_at)
+    minutes = u16(sheet.number("minutes", 0, clock.minutes_per_day))
+    for from in origins {
+      // If rows disagree, the longest time is the one that can't make a bus late.
+      for to in destinations {
+        travel[from][to] = max(travel[from][to] else minutes, minutes)
+      }
+    }
+  }
+
+  travel
+}
+
+fn routes_by_school(schools: [School], routes: [Route], period: Period) -> List<List<Size>> {
+  var by_school = List.filled(schools.size, List<Size>())
+  for index, route in routes {
+    if route.period == period { by_school[route.school].push(index) }
+  }
+
+  by_school
+}
+
+// A school's name stands for all the routes that end there, or all that begin there.
+fn routes_named(
+  sheet: Sheet,
+  column: Str,
+  names: Map<Text, Named>,
+  by_school: [List<Size>],
+) -> List<Size> {
+  match names.get(sheet.cell(column)) {
+    some(:route(route)) => [route]
+    some(:school(school)) => by_school[school]
+    none => fail sheet.wrong_cell(column, "the name of a route or a school")
+  }
 }

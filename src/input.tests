@@ -1,7 +1,7 @@
-import ./samples { two_schools }
+import ./samples { policy, two_schools }
 
 fn mistake_in(files: Files) -> Text {
-  _ = parse(files) catch mistake { return "{mistake}" }
+  _ = parse(files, policy) catch mistake { return "{mistake}" }
   "no mistake"
 }
 
@@ -14,7 +14,7 @@ fn with_route(row: Str) -> Text {
 }
 
 test "reads schools and routes" {
-  district = parse(two_schools())
+  district = parse(two_schools(), policy)
   expect district.schools[1] == School {
     name: "Oak",
     level: :elementary,
@@ -62,4 +62,40 @@ test "refuses a mistake in a route" {
 test "refuses a district with no routes" {
   expect mistake_in(Files { ..two_schools(), routes: "route,school,period,minutes\n" })
     == "routes.csv: there are no routes"
+}
+
+fn with_travel(rows: Str) -> Files { Files { ..two_schools(), travel: "from,to,minutes\n{rows}" } }
+
+test "a school stands for the routes that end or begin there" {
+  district = parse(with_travel("North High,O1-am,10\nO1-pm,North High,7"), policy)
+  for from in 0..6 {
+    for to in 0..6 {
+      expected: Int? = match (from, to) {
+        (0 | 1, 2) => 10
+        (5, 3 | 4) => 7
+        (0..=2, 3..=5) => policy.midday_travel
+        else => none
+      }
+
+      expect district.travel_minutes(from, to) == expected
+    }
+  }
+}
+
+test "a listed time replaces the midday one" {
+  expect parse(with_travel("Oak,North High,12"), policy).travel_minutes(2, 4) == 12
+}
+
+test "the longest time counts where rows disagree" {
+  rows = each("N1-am,O1-am,20\nNorth High,O1-am,10", "North High,O1-am,10\nN1-am,O1-am,20")
+  district = parse(with_travel(rows), policy)
+  expect district.travel_minutes(0, 2) == 20
+  expect district.travel_minutes(1, 2) == 10
+}
+
+test "refuses a mistake in a travel time" {
+  expect mistake_in(with_travel("Oak,Elm,5"))
+    == `travel.csv, line 2: to should be the name of a route or a school, not "Elm"`
+  expect mistake_in(with_travel("Oak,N1-am,-5"))
+    == `travel.csv, line 2: minutes should be a whole number from 0 to 1440, not "-5"`
 }

@@ -1,5 +1,8 @@
 // Districts that several modules' tests use.
+import ./district { Policy }
 import ./input { Files }
+
+pub const policy = Policy { earliest_pickup: 6 * 60 + 30, arrive_early: 10, midday_travel: 120 }
 
 // Today both schools start at 8:00, so each of the three routes in a period needs its own bus.
 pub fn two_schools() -> Files {
@@ -17,6 +20,15 @@ pub fn two_schools() -> Files {
       N1-pm,North High,afternoon,40
       N2-pm,North High,afternoon,30
       O1-pm,Oak,afternoon,25
+      """,
+    travel: """
+      from,to,minutes
+      North High,O1-am,10
+      Oak,N1-am,15
+      Oak,N2-am,5
+      N1-pm,Oak,15
+      N2-pm,Oak,5
+      O1-pm,North High,10
       """,
   }
 }
