@@ -50,3 +50,14 @@ pub fn District.travel_minutes(self, from: Size, to: Size) -> Int? {
   is_midday = @routes[from].period is :morning and @routes[to].period is :afternoon
   if is_midday { @policy.midday_travel } else { none }
 }
+
+// Returns when a route picks up its first child, in minutes after its school starts. That's
+// negative for a morning route.
+pub fn District.pickup_offset(self, route: Route) -> Int {
+  require route.school < @schools.size
+
+  match route.period {
+    :morning => -@policy.arrive_early - route.minutes
+    :afternoon => @schools[route.school].day_length
+  }
+}
