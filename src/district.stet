@@ -61,3 +61,18 @@ pub fn District.pickup_offset(self, route: Route) -> Int {
     :afternoon => @schools[route.school].day_length
   }
 }
+
+// Returns how much later `to`'s school has to start than `from`'s for one bus to run the two routes
+// in turn. It may be negative, and it's none if the travel time isn't known.
+pub fn District.stagger_needed(self, from: Size, to: Size) -> Int? {
+  travel = try @travel_minutes(from, to)
+  @pickup_offset(@routes[from]) + @routes[from].minutes + travel - @pickup_offset(@routes[to])
+}
+
+// Says whether one bus can run `from` and then `to`, given each school's start.
+pub fn District.connects(self, starts: [Int], from: Size, to: Size) -> Bool {
+  @stagger_needed(from, to) is some(needed)
+    and starts[@routes[to].school] - starts[@routes[from].school] >= needed
+}
+
+pub fn District.starts_today(self) -> List<Int> { @schools.map(school => school.start_today) }

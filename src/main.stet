@@ -2,6 +2,7 @@
 import cli
 import io
 import system
+import ./chains
 import ./clock { Minutes, TimeOfDay }
 import ./district { Policy }
 import ./input
@@ -48,7 +49,8 @@ fn main() -> u8 {
     return report_error(2, "{mistake}")
   }
 
-  output = "{district.schools.size} schools, {district.routes.size} routes\n"
+  buses = chains.fewest_buses(district, district.starts_today())
+  output = "Today's bell times need {buses.size} buses.\n"
   io.with_stdout(add => add(output)) catch e {
     return report_error(3, "the output is incomplete: {e}")
   }

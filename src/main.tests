@@ -23,9 +23,9 @@ fn refusal(exit_code: u8, message: Str) -> CommandResult {
   CommandResult { exit_code, stderr: "bells: {message}\n" }
 }
 
-test "reads a district" with scenarios {
+test "counts the buses that today's bell times need" with scenarios {
   with_town(() => {
-    expect run_town("") == CommandResult { stdout: "2 schools, 6 routes\n" }
+    expect run_town("") == CommandResult { stdout: "Today's bell times need 3 buses.\n" }
   })
 }
 

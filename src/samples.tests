@@ -1,5 +1,6 @@
 // Districts that several modules' tests use.
-import ./district { Policy }
+import random
+import ./district { District, Policy, Route, School }
 import ./input { Files }
 
 pub const policy = Policy { earliest_pickup: 6 * 60 + 30, arrive_early: 10, midday_travel: 120 }
@@ -31,4 +32,38 @@ pub fn two_schools() -> Files {
       O1-pm,North High,10
       """,
   }
+}
+
+// A district of up to three schools and eight routes, with everything that's awkward: days so short
+// that mornings and afternoons overlap, starts that aren't allowed today, schools with no routes,
+// and travel times that are missing, zero, or longer than a detour. Its times are multiples of five
+// minutes, so that ties are common.
+pub fn awkward_district(seed: Int) -> District {
+  var rng = random.new(seed)
+  has_half_days = rng.chance(0.3)
+  schools = List.filled_by(1 + rng.below(3), index => {
+    earliest_start = 420 + 15 * rng.below(4)
+    School {
+      name: "S{index}",
+      level: if rng.chance(0.4) { :high } else { :elementary },
+      students: 100 + 100 * rng.below(3),
+      start_today: 450 + 5 * rng.below(12),
+      day_length: if has_half_days { 30 + 30 * rng.below(6) } else { 360 + 15 * rng.below(4) },
+      earliest_start,
+      latest_start: earliest_start + 30 + 15 * rng.below(5),
+    }
+  })
+
+  routes = List.filled_by(1 + rng.below(8), index => Route {
+    name: "R{index}",
+    school: rng.below(schools.size),
+    period: if rng.chance(0.5) { :morning } else { :afternoon },
+    minutes: 5 + 5 * rng.below(8),
+  })
+
+  travel = List.filled_by(routes.size, _ => List<u16?>.filled_by(routes.size, _ => {
+    if rng.chance(0.2) { none } else { u16(5 * rng.below(6)) }
+  }))
+
+  District { schools, routes, travel, policy }
 }

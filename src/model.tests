@@ -1,0 +1,58 @@
+// Slow and obvious answers, worked out from the spec's words and none of the program's functions.
+import ./district { District }
+
+// Returns a route's first pickup and last drop-off.
+fn times(district: District, starts: [Int], index: Size) -> (Int, Int) {
+  route = district.routes[index]
+  if route.period is :morning {
+    arrival = starts[route.school] - district.policy.arrive_early
+    return (arrival - route.minutes, arrival)
+  }
+
+  dismissal = starts[route.school] + district.schools[route.school].day_length
+  (dismissal, dismissal + route.minutes)
+}
+
+pub fn can_follow(district: District, starts: [Int], from: Size, to: Size) -> Bool {
+  var travel = district.travel[from][to].map(minutes => Int(minutes))
+  periods = (district.routes[from].period, district.routes[to].period)
+  if travel is none and periods is (:morning, :afternoon) { travel = district.policy.midday_travel }
+  travel is some(minutes)
+    and times(district, starts, from).1 + minutes <= times(district, starts, to).0
+}
+
+// Takes the routes in order of time, and tries each on every bus so far, and on a new one.
+pub fn fewest_buses(district: District, starts: [Int]) -> Int {
+  var routes = List<Size>.filled_by(district.routes.size, index => index)
+  routes.sort_by(route => times(district, starts, route).0)
+  var last_routes = List<Size>(), best = routes.size
+  try_every_bus(district, starts, routes, edit last_routes, edit best)
+  best
+}
+
+fn try_every_bus(
+  district: District,
+  starts: [Int],
+  routes: [Size],
+  edit last_routes: List<Size>,
+  edit best: Int,
+) {
+  if last_routes.size >= best { return }
+  route = routes.first() else {
+    best = last_routes.size
+    return
+  }
+
+  for bus in 0..last_routes.size {
+    previous = last_routes[bus]
+    if can_follow(district, starts, previous, route) {
+      last_routes[bus] = route
+      try_every_bus(district, starts, routes[1..], edit last_routes, edit best)
+      last_routes[bus] = previous
+    }
+  }
+
+  last_routes.push(route)
+  try_every_bus(district, starts, routes[1..], edit last_routes, edit best)
+  _ = last_routes.pop()
+}
