@@ -76,3 +76,12 @@ pub fn District.connects(self, starts: [Int], from: Size, to: Size) -> Bool {
 }
 
 pub fn District.starts_today(self) -> List<Int> { @schools.map(school => school.start_today) }
+
+// The change for a school's families, in student-minutes. Earlier and later count the same.
+pub fn School.change(self, start: Int) -> Int { @students * (start - @start_today).abs() }
+
+pub fn District.change(self, starts: [Int]) -> Int {
+  var total = 0
+  for index, school in @schools { total += school.change(starts[index]) }
+  total
+}

@@ -56,3 +56,31 @@ fn try_every_bus(
   try_every_bus(district, starts, routes[1..], edit last_routes, edit best)
   _ = last_routes.pop()
 }
+
+// Returns every way to give each school one of its choices.
+fn combinations(choices: [List<Int>]) -> List<List<Int>> {
+  if choices.is_empty() { return [[]] }
+  var all = List<List<Int>>()
+  for rest in combinations(choices[1..]) {
+    for start in choices[0] { all.push([start] + rest) }
+  }
+
+  all
+}
+
+// Returns the buses and the change of each plan that no other beats, with the most buses first.
+pub fn best_trades(district: District, choices: [List<Int>]) -> List<(Int, Int)> {
+  var outcomes = Set<(Int, Int)>()
+  for starts in combinations(choices) {
+    var change = 0
+    for index, school in district.schools {
+      moved = max(starts[index], school.start_today) - min(starts[index], school.start_today)
+      change += moved * school.students
+    }
+
+    outcomes.add((fewest_buses(district, starts), change))
+  }
+
+  all = outcomes.keys()
+  all.filter(a => not all.any(b => b != a and b.0 <= a.0 and b.1 <= a.1)).sorted().reversed()
+}

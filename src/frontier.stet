@@ -1,0 +1,56 @@
+// The best trades that have been found between buses and change for families.
+
+// Each school's start, with the buses that needs and the change from today, in student-minutes.
+pub data Trade { starts: List<Int>, buses: Size, change: Int }
+
+pub type Frontier { pub readonly trades: List<Trade> = [] }
+  // Each trade asks more of families than the ones before it, and needs fewer buses.
+  claim every later in 0..@trades.size {
+    every earlier in 0..later {
+      @trades[earlier].change < @trades[later].change
+        and @trades[earlier].buses > @trades[later].buses
+    }
+  }
+
+pub fn Frontier.new() -> Frontier { Frontier {} }
+
+spec fn has_as_good(trades: [Trade], buses: Int, change: Int) -> Bool {
+  any trade in trades { trade.buses <= buses and trade.change <= change }
+}
+
+pub fn Frontier.add(edit self, starts: [Int], buses: Size, change: Int) {
+  // A trade is only ever dropped for one that's at least as good in both ways.
+  claim has_as_good(@trades, buses, change)
+  claim every trade in old @trades { has_as_good(@trades, trade.buses, trade.change) }
+
+  if @trades.any(trade => trade.buses <= buses and trade.change <= change) { return }
+  gentler = @trades.filter(trade => trade.change < change)
+  smaller = @trades.filter(trade => trade.buses < buses)
+  @trades = gentler + [Trade { starts: copy starts, buses, change }] + smaller
+}
+
+pub fn Frontier.add_all(edit self, trades: [Trade]) {
+  for trade in trades { @add(trade.starts, trade.buses, trade.change) }
+}
+
+// Returns the trade with the least change that needs no more than this many buses.
+pub fn Frontier.best_within(self, buses: Int) -> Trade? {
+  claim (result is none) == every trade in @trades { trade.buses > buses }
+  claim if result is some(best) {
+    best.buses <= buses
+      and every trade in @trades { trade.buses > buses or trade.change >= best.change }
+  }
+
+  @trades.first_where(trade => trade.buses <= buses)
+}
+
+test "keeps only the trades that nothing else beats" {
+  var frontier = Frontier()
+  for (buses, change) in [(9, 50), (7, 90), (10, 0), (9, 60), (8, 80), (8, 50), (7, 90)] {
+    frontier.add([], buses, change)
+  }
+
+  expect frontier.trades.map(trade => (trade.buses, trade.change)) == [(10, 0), (8, 50), (7, 90)]
+  expect frontier.best_within(9)?.buses == 8
+  expect frontier.best_within(6) is none
+}
