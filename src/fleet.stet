@@ -44,6 +44,10 @@ pub fn Fleet.move(edit self, school: Size, start: Int) {
   }
 }
 
+pub fn Fleet.move_all(edit self, starts: [Int]) {
+  for school, start in starts { @move(school, start) }
+}
+
 pub fn Fleet.need(edit self) -> Need {
   var need = Need { buses: 0, off_peak: 0 }
   for edit counter in @counters {

@@ -3,6 +3,8 @@
 // Each school's start, with the buses that needs and the change from today, in student-minutes.
 pub data Trade { starts: List<Int>, buses: Size, change: Int }
 
+pub type OfferCount = Int where it >= 3
+
 pub type Frontier { pub readonly trades: List<Trade> = [] }
   // Each trade asks more of families than the ones before it, and needs fewer buses.
   claim every later in 0..@trades.size {
@@ -44,6 +46,25 @@ pub fn Frontier.best_within(self, buses: Int) -> Trade? {
   @trades.first_where(trade => trade.buses <= buses)
 }
 
+// Returns the `count` trades to offer, or all if there are fewer. They're the two ends, the best
+// one that there are enough drivers for, and then each time the one that's farthest from those so
+// far.
+pub fn Frontier.spread(self, count: OfferCount, drivers: Size) -> List<Trade> {
+  var chosen = List<Size>()
+  for wanted in [@trades.first()?.buses, @trades.last()?.buses, @best_within(drivers)?.buses] {
+    if wanted is some(buses) { chosen.push_unique(buses) }
+  }
+
+  while chosen.size < min(count, @trades.size) {
+    farthest = @trades.max_by(
+      trade => chosen.map(buses => (buses - trade.buses).abs()).min() else 0
+    ) else panic("there's a trade left")
+    chosen.push(farthest.buses)
+  }
+
+  @trades.filter(trade => chosen.has(trade.buses))
+}
+
 test "keeps only the trades that nothing else beats" {
   var frontier = Frontier()
   for (buses, change) in [(9, 50), (7, 90), (10, 0), (9, 60), (8, 80), (8, 50), (7, 90)] {
@@ -53,4 +74,12 @@ test "keeps only the trades that nothing else beats" {
   expect frontier.trades.map(trade => (trade.buses, trade.change)) == [(10, 0), (8, 50), (7, 90)]
   expect frontier.best_within(9)?.buses == 8
   expect frontier.best_within(6) is none
+}
+
+test "a spread has both ends and one for the drivers, and fills the widest gaps" {
+  var frontier = Frontier()
+  for buses in [10, 11, 12, 15, 18, 19, 20] { frontier.add([], buses, 100 - buses) }
+  expect frontier.spread(3, each(0, 20)).map(trade => trade.buses) == [20, 15, 10]
+  expect frontier.spread(3, 14).map(trade => trade.buses) == [20, 12, 10]
+  expect frontier.spread(99, 20) == frontier.trades
 }
