@@ -34,6 +34,15 @@ pub fn two_schools() -> Files {
   }
 }
 
+// The district that README.md shows.
+pub fn example() -> Files {
+  Files { schools: example_schools, routes: example_routes, travel: example_travel }
+}
+
+const example_schools: Str = embed "../example/schools.csv"
+const example_routes: Str = embed "../example/routes.csv"
+const example_travel: Str = embed "../example/travel.csv"
+
 // A district of up to three schools and eight routes, with everything that's awkward: days so short
 // that mornings and afternoons overlap, starts that aren't allowed today, schools with no routes,
 // and travel times that are missing, zero, or longer than a detour. Its times are multiples of five

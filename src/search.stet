@@ -1,9 +1,57 @@
 // Chooses bell times. In all of these, `choices` has each school's possible starts, in order.
+import parallel
+import random
+import ./annealing { Walk }
+import ./clock
 import ./district { District }
 import ./fleet { Fleet }
-import ./frontier { Frontier }
+import ./frontier { Frontier, OfferCount, Trade }
 
-pub fn try_everything(district: District, choices: [List<Int>]) -> Frontier {
+pub type Effort = Int where 1 <= it <= 1000
+
+// The search spends its time on the trades that will be offered.
+pub data Aims { offers: OfferCount, drivers: Size, effort: Effort }
+
+// If `is_complete`, every combination was tried, so there's no better trade.
+pub data Found { frontier: Frontier, is_complete: Bool }
+
+// Work is measured in steps and not in time or cores, so that a run can be repeated anywhere.
+data Budget { rounds: Size, steps_per_walk: Size }
+
+const walks_per_round = 8
+const combinations_worth_trying = 250_000
+
+pub fn find_trades(district: District, choices: [List<Int>], aims: Aims) -> Found {
+  if has_few_combinations(choices, combinations_worth_trying * aims.effort) {
+    return Found { frontier: try_everything(district, choices), is_complete: true }
+  }
+
+  Found {
+    frontier: anneal(district, choices, aims, budget_for(district, aims.effort)),
+    is_complete: false,
+  }
+}
+
+fn has_few_combinations(choices: [List<Int>], limit: Int) -> Bool {
+  var combinations = 1
+  for starts in choices {
+    combinations *= starts.size
+    if combinations > limit { return false }
+  }
+
+  true
+}
+
+// A small district gets many short walks. A large one, whose steps are slow, gets a few long ones.
+fn budget_for(district: District, effort: Effort) -> Budget {
+  schools = district.schools.size
+  Budget {
+    rounds: (150_000 / (schools * district.routes.size)).clamp(3, 60),
+    steps_per_walk: min(500 * schools, 25_000) * effort,
+  }
+}
+
+fn try_everything(district: District, choices: [List<Int>]) -> Frontier {
   var fleet = Fleet(district, choices), frontier = Frontier()
   var positions = List.filled(choices.size, 0)
   loop {
@@ -18,4 +66,111 @@ pub fn try_everything(district: District, choices: [List<Int>]) -> Frontier {
       if positions[school] > 0 { break }
     }
   }
+}
+
+// Each round's walks set out from the best trades so far, and run side by side.
+fn anneal(district: District, choices: [List<Int>], aims: Aims, budget: Budget) -> Frontier {
+  var fleet = Fleet(district, choices), frontier = Frontier()
+  for index, school in district.schools {
+    fleet.move(index, choices[index][annealing.nearest(choices[index], school.start_today)])
+  }
+
+  need = fleet.need()
+  frontier.add(fleet.starts, need.buses, district.change(fleet.starts))
+  for round in 0..budget.rounds {
+    offers = frontier.spread(aims.offers, aims.drivers)
+    found = parallel.filled_by(walks_per_round, index => {
+      number = round * walks_per_round + index
+      var rng = random.new(number), own_fleet = copy fleet
+      (trade, walk) = if index < 2 or offers.size == 1 {
+        (offers[offers.size - 1], toward_fewer_buses(district, index, budget, edit rng))
+      } else {
+        offer = offers[1 + (round * (walks_per_round - 2) + index) % (offers.size - 1)]
+        (offer, toward_less_change(frontier, offer, budget, edit rng))
+      }
+
+      own_fleet.move_all(trade.starts)
+      walk.run(district, choices, edit own_fleet, edit rng)
+    })
+
+    for each in found { frontier.add_all(each.trades) }
+    settle_offers(district, choices, fleet, aims, edit frontier)
+  }
+
+  frontier
+}
+
+// The first walk of a round pays any price for a bus. Each later one pays half as much as the last,
+// so that the opening round, which has only these, sketches the whole frontier.
+fn toward_fewer_buses(
+  district: District,
+  index: Size,
+  budget: Budget,
+  edit rng: random.Rng,
+) -> Walk {
+  students = F64(district.schools.sum(school => school.students))
+  price = if index == 0 {
+    students * F64(clock.minutes_per_day)
+  } else {
+    students / F64(district.routes.size) * 2000.0 / 2.0.powi(index)
+  }
+
+  Walk { buses: 0, price, temperature: price * (0.3 + rng.float()), steps: budget.steps_per_walk }
+}
+
+// A bus is priced at about twice what it costs to save one near this offer. The walk can then pass
+// through plans that need too many, but seldom ends in one.
+fn toward_less_change(
+  frontier: Frontier,
+  offer: Trade,
+  budget: Budget,
+  edit rng: random.Rng,
+) -> Walk {
+  gentlest = frontier.trades[0]
+  smallest = frontier.trades[frontier.trades.size - 1]
+  reach = 1 + (gentlest.buses - smallest.buses) / 10
+  above = frontier.trades.last_where(trade => trade.buses >= offer.buses + reach) else gentlest
+  below = frontier.best_within(offer.buses - reach) else smallest
+  change_per_bus = F64(below.change - above.change) / F64(above.buses - below.buses)
+  price = change_per_bus * (1.4 + 2.0 * rng.float())
+  Walk {
+    buses: offer.buses,
+    price,
+    temperature: price * 0.2.pow(rng.float()),
+    steps: budget.steps_per_walk,
+  }
+}
+
+// Goes on until no offer has a school that could be nearer to today's start without another bus.
+fn settle_offers(
+  district: District,
+  choices: [List<Int>],
+  fleet: Fleet,
+  aims: Aims,
+  edit frontier: Frontier,
+) {
+  loop {
+    offers = frontier.spread(aims.offers, aims.drivers)
+    frontier.add_all(parallel.map(offers, offer => settle(district, choices, fleet, offer)))
+    if frontier.spread(aims.offers, aims.drivers) == offers { return }
+  }
+}
+
+// Moves each school in turn as near to today's start as it can go without another bus.
+fn settle(district: District, choices: [List<Int>], fleet: Fleet, trade: Trade) -> Trade {
+  var own_fleet = copy fleet
+  own_fleet.move_all(trade.starts)
+  for index, school in district.schools {
+    var best = trade.starts[index]
+    for start in choices[index] {
+      if school.change(start) >= school.change(best) { continue }
+      own_fleet.move(index, start)
+      if own_fleet.need().buses <= trade.buses { best = start }
+    }
+
+    own_fleet.move(index, best)
+  }
+
+  buses = own_fleet.need().buses
+  Trade { starts: own_fleet.starts, buses, change: district.change(own_fleet.starts) }
 }

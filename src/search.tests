@@ -1,6 +1,7 @@
 import ./bell_times
+import ./input
 import ./model
-import ./samples { awkward_district }
+import ./samples { awkward_district, example, policy }
 
 fn choices_for(district: District, step: Int) -> List<List<Int>> {
   List.filled_by(district.schools.size, school => bell_times.choices(district, school, 0, step))
@@ -15,5 +16,42 @@ test "trying everything finds the model's trades" {
     district = awkward_district(seed)
     choices = choices_for(district, 15)
     expect outcomes(try_everything(district, choices)) == model.best_trades(district, choices)
+  }
+}
+
+const aims = Aims { offers: 5, drivers: 0, effort: 1 }
+
+test "annealing finds the model's trades in tiny districts" {
+  for seed in 0..100 {
+    district = awkward_district(seed)
+    choices = choices_for(district, 15)
+    frontier = anneal(district, choices, aims, Budget { rounds: 3, steps_per_walk: 200 })
+    expect outcomes(frontier) == model.best_trades(district, choices)
+  }
+}
+
+test "annealing offers the same trades as trying everything, in the example" {
+  set_time_limit(120s)
+  district = input.parse(example(), policy)
+  choices = choices_for(district, 20)
+  annealed = anneal(district, choices, aims, Budget { rounds: 6, steps_per_walk: 1000 })
+  expect annealed.spread(5, 0).map(trade => (trade.buses, trade.change))
+    == try_everything(district, choices).spread(5, 0).map(trade => (trade.buses, trade.change))
+}
+
+test "even after a hasty search, no offer moves a school further than it has to" {
+  district = input.parse(example(), policy)
+  choices = choices_for(district, 5)
+  var fleet = Fleet(district, choices)
+  for offer in anneal(district, choices, aims, Budget { rounds: 1, steps_per_walk: 20 })
+      .spread(5, 0) {
+    for index, school in district.schools {
+      fleet.move_all(offer.starts)
+      for start in choices[index] {
+        fleet.move(index, start)
+        is_nearer = school.change(start) < school.change(offer.starts[index])
+        expect not is_nearer or fleet.need().buses > offer.buses
+      }
+    }
   }
 }
