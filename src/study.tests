@@ -1,0 +1,38 @@
+import ./district { Policy }
+import ./input
+import ./model
+import ./samples { awkward_district, policy, two_schools }
+
+const question = Question { step: 5, offers: 99, drivers: none, effort: 1 }
+
+// Every allowed start on the five-minute clock, which all of an awkward district's times are on.
+fn allowed_starts(district: District, high_school_start: Int) -> List<List<Int>> {
+  List.filled_by(district.schools.size, index => {
+    school = district.schools[index]
+    List.filled_by(288, tick => 5 * tick).filter(start => {
+      school.earliest_start <= start <= school.latest_start
+        and (school.level != :high or start >= high_school_start)
+        and district.routes.all(route => {
+          route.school != index or route.period == :afternoon or start - 10 - route.minutes >= 390
+        })
+    })
+  })
+}
+
+fn outcomes(scenario: Scenario) -> List<(Int, Int)> {
+  scenario.offers.map(offer => (Int(offer.plan.buses.size), offer.change))
+}
+
+test "offers the model's trades" {
+  for seed in 0..150 {
+    district = awkward_district(seed)
+    study = run(district, question)
+    expect study.buses_today == model.fewest_buses(district, district.starts_today())
+    expect outcomes(study.any_start) == model.best_trades(district, allowed_starts(district, 0))
+  }
+}
+
+test "names every school that has no start" {
+  district = input.parse(two_schools(), Policy { ..policy, earliest_pickup: 8 * 60 + 30 })
+  expect run(district, question) fails NoStart { schools: [0, 1] }
+}
