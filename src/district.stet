@@ -7,7 +7,7 @@ pub type Level = elementary | middle | high | other
 pub type Period = morning | afternoon
 
 pub type Students = Int where 1 <= it <= u32.max_value()
-pub type Length = Minutes where it > 0
+pub type Length = Int where 1 <= it <= clock.minutes_per_day
 
 pub data School {
   name: Text,

@@ -2,22 +2,30 @@
 import cli
 import io
 import system
-import ./chains
 import ./clock { Minutes, TimeOfDay }
-import ./district { Policy }
+import ./district { Length, Policy }
+import ./frontier { OfferCount }
 import ./input
+import ./report
+import ./search { Effort }
+import ./study { Question }
 
 // Staggers schools' start times, so that each bus can serve several schools in turn.
 data Options {
-  folder: cli.File,              // holds schools.csv, routes.csv and travel.csv
-  earliest_pickup: TimeOfDay,    // no child is picked up before this, as in 6:30
-  arrive_early: Minutes = 10,    // how long before the first bell buses reach school
+  folder: cli.File,  // holds schools.csv, routes.csv and travel.csv
+  earliest_pickup: TimeOfDay,  // no child is picked up before this, as in 6:30
+  drivers: Size?,  // include the plan with the least change that needs at most N buses
+  plans: OfferCount = 5,  // how many plans to offer
+  step: Length = 5,  // new start times are multiples of this
+  arrive_early: Minutes = 10,  // how long before the first bell buses reach school
   midday_travel: Minutes = 120,  // from a morning route to an afternoon one, if it isn't listed
+  effort: Effort = 1,  // search N times as long
 }
 
 Options is cli.Cli {
   folder as "FOLDER",
   earliest_pickup as "--earliest-pickup TIME",
+  step as "--step MINUTES",
   arrive_early as "--arrive-early MINUTES",
   midday_travel as "--midday-travel MINUTES"
 }
@@ -30,6 +38,20 @@ fn Options.policy(self) -> Policy {
   }
 }
 
+fn Options.question(self) -> Question {
+  Question { step: @step, offers: @plans, drivers: @drivers, effort: @effort }
+}
+
+table Exit    | code: u8 {
+  no_plan     | 1
+  bad_input   | 2
+  lost_output | 3
+}
+
+data Failure { exit: Exit, lines: List<Text> }
+
+fn Failure.new(exit: Exit, message: Str) -> Failure { Failure { exit, lines: [message] } }
+
 fn read_files(folder: Path) -> input.Files {
   input.Files {
     schools: io.read_text("{folder}/schools.csv"),
@@ -38,21 +60,26 @@ fn read_files(folder: Path) -> input.Files {
   }
 }
 
-fn report_error(exit_code: u8, message: Str) -> u8 {
-  io.report(exit_code, "bells: {system.unquoted_line(message)}")
+fn run(options: Options) {
+  district = input.parse(read_files(options.folder.path()), options.policy()) catch e {
+    fail Failure(:bad_input, "{e}")
+  }
+
+  answer = study.run(district, options.question()) catch stuck {
+    fail Failure { exit: :no_plan, lines: report.no_start(district, stuck) }
+  }
+
+  output = report.overview(district, answer)
+  io.with_stdout(add => add(output)) catch e {
+    fail Failure(:lost_output, "the output is incomplete: {e}")
+  }
 }
 
 fn main() -> u8 {
   options = cli.read<Options>("bells") catch e { return cli.report(e) }
-  files = read_files(options.folder.path()) catch e { return report_error(2, "{e}") }
-  district = input.parse(files, options.policy()) catch mistake {
-    return report_error(2, "{mistake}")
-  }
-
-  buses = chains.fewest_buses(district, district.starts_today())
-  output = "Today's bell times need {buses.size} buses.\n"
-  io.with_stdout(add => add(output)) catch e {
-    return report_error(3, "the output is incomplete: {e}")
+  run(options) catch failure {
+    for line in failure.lines { Log.line("bells: {system.unquoted_line(line)}") }
+    return failure.exit.code
   }
 
   0

@@ -23,9 +23,58 @@ fn refusal(exit_code: u8, message: Str) -> CommandResult {
   CommandResult { exit_code, stderr: "bells: {message}\n" }
 }
 
-test "counts the buses that today's bell times need" with scenarios {
+// Worked by hand. O1 can follow N2 in the morning if Oak starts 35 minutes after North High, and in
+// the afternoon if it starts 65 minutes after. The other way round, N2 can follow O1 in the morning
+// if North High starts 35 minutes after Oak, and that leaves time in the afternoon too. Oak can go
+// back only 30 minutes, so the least change is 30 * 200 + 5 * 600, or 11.25 minutes for 800
+// students.
+test "compares plans" with scenarios {
   with_town(() => {
-    expect run_town("") == CommandResult { stdout: "Today's bell times need 3 buses.\n" }
+    expect run_town("") == CommandResult {
+      stdout: """
+        With 2 schools and 6 routes, today's bell times need 3 buses.
+
+        Plans with each school anywhere in its allowed range
+
+                     Against  Schools  Students   Average  Largest   First      Last
+        Plan  Buses    today    moved     moved      move     move  pickup  drop-off
+        A1        3        0        0         0   0.0 min    0 min    7:10     15:40
+        A2        2       -1        2       800  11.3 min   30 min    6:55     15:45
+
+        With 3 buses or fewer, A1 changes the least.
+        Every combination of start times was tried.
+
+        Start times  Today    A1    A2
+        North High    8:00  same  8:05
+        Oak           8:00  same  7:30
+
+        """,
+    }
+  })
+}
+
+test "says which plan suits the number of drivers" with scenarios {
+  with_town(() => {
+    expect run_town("--drivers 2").stdout.contains("With 2 buses or fewer, A2 changes the least.")
+    expect run_town("--drivers 1").stdout.contains("None of these gets by with 1 bus.")
+  })
+}
+
+test "says why a school can't stay as it is" with scenarios {
+  with_town(() => {
+    write_file("town/schools.csv", two_schools().schools.replace("6:30,7:30", "6:30,8:15"))
+    report = run_command("town --earliest-pickup 7:15").stdout
+    expect report.contains("North High moves in every plan: 8:00 means a pickup before 7:15.\n")
+    expect report.contains("Oak moves in every plan: 8:00 is outside its allowed range.\n")
+  })
+}
+
+test "a district with no possible plan exits with 1" with scenarios {
+  with_town(() => {
+    expect run_command("town --earliest-pickup 8:15") == refusal(
+      1,
+      "North High can't start until 9:05 without a pickup before 8:15, but its latest start is 9:00.",
+    )
   })
 }
 

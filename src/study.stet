@@ -16,6 +16,10 @@ pub data Offer { label: Text, plan: Plan, change: Int }
 // The offers go from the least change to the fewest buses.
 pub data Scenario { offers: List<Offer>, is_complete: Bool }
 
+pub fn Scenario.best_within(self, buses: Size) -> read Offer? {
+  @offers.first_where(offer => offer.plan.buses.size <= buses)
+}
+
 pub data Study { buses_today: Size, drivers: Size, any_start: Scenario }
 
 // The positions of the schools that can't start at any time.

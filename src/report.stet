@@ -1,0 +1,147 @@
+// Lays a study out for people to read.
+import unicode
+import ./bell_times
+import ./clock
+import ./district { District, School }
+import ./study { NoStart, Offer, Scenario, Study }
+
+pub fn overview(district: District, study: Study) -> Text {
+  sections = [
+    today(district, study),
+    scenario(
+      district,
+      "Plans with each school anywhere in its allowed range",
+      study.any_start,
+      study,
+    ),
+  ]
+
+  sections.join("\n")
+}
+
+// Says why each school has no start, a line for each.
+pub fn no_start(district: District, failure: NoStart) -> List<Text> {
+  failure.schools.map(index => {
+    school = district.schools[index]
+    first = clock.show(bell_times.first_start(district, index))
+    pickup = clock.show(district.policy.earliest_pickup)
+    "{school.name} can't start until {first} without a pickup before {pickup}, "
+      + "but its latest start is {clock.show(school.latest_start)}."
+  })
+}
+
+fn buses(count: Int) -> Text { count.with_noun("bus", "buses") }
+
+fn signed(number: Int) -> Text {
+  if number > 0 { "+{number}" } else { "{number}" }
+}
+
+// The first column is aligned left, and the others right.
+fn table_of(rows: [List<Text>]) -> Text {
+  alignments =
+    List<unicode.Align>.filled_by(rows[0].size, at => if at == 0 { :left } else { :right })
+  unicode.format_table(rows, alignments)
+}
+
+fn today(district: District, study: Study) -> Text {
+  schools = district.schools.size.with_noun("school", "schools")
+  routes = district.routes.size.with_noun("route", "routes")
+  var text = "With {schools} and {routes}, today's bell times need {buses(study.buses_today)}.\n"
+  for index, school in district.schools {
+    if objection_to_today(district, index) is some(reason) {
+      text += "{school.name} moves in every plan: {clock.show(school.start_today)} {reason}.\n"
+    }
+  }
+
+  text
+}
+
+fn objection_to_today(district: District, index: Size) -> Text? {
+  school = district.schools[index]
+  if not school.earliest_start <= school.start_today <= school.latest_start {
+    return "is outside its allowed range"
+  }
+
+  if school.start_today >= bell_times.first_start(district, index) { return none }
+  "means a pickup before {clock.show(district.policy.earliest_pickup)}"
+}
+
+fn scenario(district: District, title: Str, scenario: Scenario, study: Study) -> Text {
+  var rows: List<List<Text>> = [
+    ["", "", "Against", "Schools", "Students", "Average", "Largest", "First", "Last"],
+    ["Plan", "Buses", "today", "moved", "moved", "move", "move", "pickup", "drop-off"],
+  ]
+
+  for offer in scenario.offers { rows.push(summary_row(district, offer, study.buses_today)) }
+  parts = [
+    "{title}\n",
+    table_of(rows),
+    verdict(scenario, study.drivers),
+    table_of(start_rows(district, scenario.offers)),
+  ]
+
+  parts.join("\n")
+}
+
+fn summary_row(district: District, offer: Offer, buses_today: Size) -> List<Text> {
+  var schools = 0, students = 0, largest = 0
+  for index, school in district.schools {
+    move = (offer.plan.bells[index].start - school.start_today).abs()
+    if move == 0 { continue }
+    schools += 1
+    students += school.students
+    largest = max(largest, move)
+  }
+
+  trips = offer.plan.buses.flat_map(bus => bus)
+  first = trips.map(trip => trip.begins).min() else panic("a district has routes")
+  last = trips.map(trip => trip.ends).max() else panic("a district has routes")
+  [
+    offer.label,
+    "{offer.plan.buses.size}",
+    signed(offer.plan.buses.size - buses_today),
+    "{schools}",
+    students.with_commas(),
+    average_move(district, offer.change),
+    "{largest} min",
+    clock.show(first),
+    clock.show(last),
+  ]
+}
+
+// The average is over all the district's students, including those whose school doesn't move.
+fn average_move(district: District, change: Int) -> Text {
+  students = district.schools.sum(school => school.students)
+  "{(F64(change) / F64(students)).to_fixed(1)} min"
+}
+
+fn verdict(scenario: Scenario, drivers: Size) -> Text {
+  fit = if scenario.best_within(drivers) is some(offer) {
+    "With {buses(drivers)} or fewer, {offer.label} changes the least."
+  } else {
+    "None of these gets by with {buses(drivers)}."
+  }
+
+  certainty = if scenario.is_complete {
+    "Every combination of start times was tried."
+  } else {
+    "There are too many combinations to try them all, so better plans may exist."
+  }
+
+  "{fit}\n{certainty}\n"
+}
+
+fn start_rows(district: District, offers: [Offer]) -> List<List<Text>> {
+  var rows = List<List<Text>>()
+  rows.push(["Start times", "Today"] + offers.map(offer => offer.label))
+  for index, school in district.schools {
+    starts = offers.map(offer => start_cell(school, offer.plan.bells[index].start))
+    rows.push([school.name, clock.show(school.start_today)] + starts)
+  }
+
+  rows
+}
+
+fn start_cell(school: School, start: Int) -> Text {
+  if start == school.start_today { "same" } else { clock.show(start) }
+}
