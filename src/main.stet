@@ -12,8 +12,10 @@ import ./study { Question }
 
 // Staggers schools' start times, so that each bus can serve several schools in turn.
 data Options {
-  folder: cli.File,  // holds schools.csv, routes.csv and travel.csv
+  folder: cli.File,            // holds schools.csv, routes.csv and travel.csv
   earliest_pickup: TimeOfDay,  // no child is picked up before this, as in 6:30
+  // what counts as a later morning
+  high_school_start: TimeOfDay = TimeOfDay { minutes: 8 * 60 + 30 },
   drivers: Size?,  // include the plan with the least change that needs at most N buses
   plans: OfferCount = 5,  // how many plans to offer
   step: Length = 5,  // new start times are multiples of this
@@ -25,6 +27,7 @@ data Options {
 Options is cli.Cli {
   folder as "FOLDER",
   earliest_pickup as "--earliest-pickup TIME",
+  high_school_start as "--high-school-start TIME",
   step as "--step MINUTES",
   arrive_early as "--arrive-early MINUTES",
   midday_travel as "--midday-travel MINUTES"
@@ -39,7 +42,13 @@ fn Options.policy(self) -> Policy {
 }
 
 fn Options.question(self) -> Question {
-  Question { step: @step, offers: @plans, drivers: @drivers, effort: @effort }
+  Question {
+    high_school_start: @high_school_start.minutes,
+    step: @step,
+    offers: @plans,
+    drivers: @drivers,
+    effort: @effort,
+  }
 }
 
 table Exit    | code: u8 {

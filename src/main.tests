@@ -34,7 +34,8 @@ test "compares plans" with scenarios {
       stdout: """
         With 2 schools and 6 routes, today's bell times need 3 buses.
 
-        Plans with each school anywhere in its allowed range
+        A. Plans with each school anywhere in its allowed range
+        -------------------------------------------------------
 
                      Against  Schools  Students   Average  Largest   First      Last
         Plan  Buses    today    moved     moved      move     move  pickup  drop-off
@@ -48,6 +49,29 @@ test "compares plans" with scenarios {
         North High    8:00  same  8:05
         Oak           8:00  same  7:30
 
+        B. Plans with high schools at 8:30 or later
+        -------------------------------------------
+
+                     Against  Schools  Students   Average  Largest   First      Last
+        Plan  Buses    today    moved     moved      move     move  pickup  drop-off
+        B1        3        0        1       600  22.5 min   30 min    7:25     16:10
+        B2        2       -1        2       800  23.8 min   30 min    7:20     16:10
+
+        With 3 buses or fewer, B1 changes the least.
+        Every combination of start times was tried.
+
+        Start times  Today    B1    B2
+        North High    8:00  8:30  8:30
+        Oak           8:00  same  7:55
+
+        What later high school mornings cost
+        ------------------------------------
+
+                                         Any start          Later       Cost
+        Buses, with the least change        3 (A1)         3 (B1)          0
+        Buses, at the fewest                2 (A2)         2 (B2)          0
+        Average move, within 3 buses  0.0 min (A1)  22.5 min (B1)  +22.5 min
+
         """,
     }
   })
@@ -57,6 +81,15 @@ test "says which plan suits the number of drivers" with scenarios {
   with_town(() => {
     expect run_town("--drivers 2").stdout.contains("With 2 buses or fewer, A2 changes the least.")
     expect run_town("--drivers 1").stdout.contains("None of these gets by with 1 bus.")
+  })
+}
+
+test "says why there are no plans for later high school mornings" with scenarios {
+  with_town(() => {
+    expect run_town("--high-school-start 9:01").stdout
+      .contains("There are none while North High's latest start is 9:00.\n")
+    write_file("town/schools.csv", two_schools().schools.replace(",high,", ",middle,"))
+    expect run_town("").stdout.contains("There are none, since the district has no high schools.\n")
   })
 }
 

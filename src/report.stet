@@ -8,12 +8,10 @@ import ./study { NoStart, Offer, Scenario, Study }
 pub fn overview(district: District, study: Study) -> Text {
   sections = [
     today(district, study),
-    scenario(
-      district,
-      "Plans with each school anywhere in its allowed range",
-      study.any_start,
-      study,
-    ),
+    heading("A. Plans with each school anywhere in its allowed range"),
+    scenario(district, study.any_start, study),
+    heading("B. Plans with high schools at {clock.show(study.high_school_start)} or later"),
+    later(district, study),
   ]
 
   sections.join("\n")
@@ -31,6 +29,8 @@ pub fn no_start(district: District, failure: NoStart) -> List<Text> {
 }
 
 fn buses(count: Int) -> Text { count.with_noun("bus", "buses") }
+
+fn heading(title: Str) -> Text { "{title}\n{"-".repeat(title.char_count())}\n" }
 
 fn signed(number: Int) -> Text {
   if number > 0 { "+{number}" } else { "{number}" }
@@ -66,7 +66,60 @@ fn objection_to_today(district: District, index: Size) -> Text? {
   "means a pickup before {clock.show(district.policy.earliest_pickup)}"
 }
 
-fn scenario(district: District, title: Str, scenario: Scenario, study: Study) -> Text {
+fn later(district: District, study: Study) -> Text {
+  match study.later {
+    :planned(plans) => [
+      scenario(district, plans, study),
+      heading("What later high school mornings cost"),
+      cost(district, study.any_start, plans, study.drivers),
+    ].join("\n")
+    :blocked(stuck) => stuck.schools
+      .map(index => {
+        school = district.schools[index]
+        "There are none while {school.name}'s latest start is {clock.show(school.latest_start)}.\n"
+      })
+      .join("")
+    :no_high_schools => "There are none, since the district has no high schools.\n"
+  }
+}
+
+fn cost(district: District, any_start: Scenario, later: Scenario, drivers: Size) -> Text {
+  table_of([
+    ["", "Any start", "Later", "Cost"],
+    bus_cost_row("Buses, with the least change", any_start.offers[0], later.offers[0]),
+    bus_cost_row("Buses, at the fewest", any_start.smallest(), later.smallest()),
+    change_cost_row(district, drivers, any_start.best_within(drivers), later.best_within(drivers)),
+  ])
+}
+
+fn bus_cost_row(title: Str, any_start: Offer, later: Offer) -> List<Text> {
+  before = any_start.plan.buses.size
+  after = later.plan.buses.size
+  [title, "{before} ({any_start.label})", "{after} ({later.label})", signed(after - before)]
+}
+
+fn change_cost_row(
+  district: District,
+  drivers: Size,
+  any_start: read Offer?,
+  later: read Offer?,
+) -> List<Text> {
+  cost = if any_start is some(before) and later is some(after) {
+    "+{average_move(district, after.change - before.change)}"
+  } else {
+    ""
+  }
+
+  title = "Average move, within {buses(drivers)}"
+  [title, change_cell(district, any_start), change_cell(district, later), cost]
+}
+
+fn change_cell(district: District, offer: read Offer?) -> Text {
+  found = offer else return "no plan"
+  "{average_move(district, found.change)} ({found.label})"
+}
+
+fn scenario(district: District, scenario: Scenario, study: Study) -> Text {
   var rows: List<List<Text>> = [
     ["", "", "Against", "Schools", "Students", "Average", "Largest", "First", "Last"],
     ["Plan", "Buses", "today", "moved", "moved", "move", "move", "pickup", "drop-off"],
@@ -74,7 +127,6 @@ fn scenario(district: District, title: Str, scenario: Scenario, study: Study) ->
 
   for offer in scenario.offers { rows.push(summary_row(district, offer, study.buses_today)) }
   parts = [
-    "{title}\n",
     table_of(rows),
     verdict(scenario, study.drivers),
     table_of(start_rows(district, scenario.offers)),

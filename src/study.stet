@@ -5,10 +5,16 @@ import ./clock { Minutes }
 import ./district { District, Length }
 import ./frontier { OfferCount, Trade }
 import ./plan { Plan }
-import ./search { Aims, Effort }
+import ./search { Aims, Effort, Found }
 
 // If `drivers` isn't given, it's as many as today's bell times need.
-pub data Question { step: Length, offers: OfferCount, drivers: Size?, effort: Effort }
+pub data Question {
+  high_school_start: Minutes,
+  step: Length,
+  offers: OfferCount,
+  drivers: Size?,
+  effort: Effort,
+}
 
 // `change` is in student-minutes.
 pub data Offer { label: Text, plan: Plan, change: Int }
@@ -16,11 +22,22 @@ pub data Offer { label: Text, plan: Plan, change: Int }
 // The offers go from the least change to the fewest buses.
 pub data Scenario { offers: List<Offer>, is_complete: Bool }
 
+pub fn Scenario.smallest(self) -> read Offer { @offers[@offers.size - 1] }
+
 pub fn Scenario.best_within(self, buses: Size) -> read Offer? {
   @offers.first_where(offer => offer.plan.buses.size <= buses)
 }
 
-pub data Study { buses_today: Size, drivers: Size, any_start: Scenario }
+// What came of asking about later high school mornings.
+pub type Later = planned(Scenario) | blocked(NoStart) | no_high_schools
+
+pub data Study {
+  buses_today: Size,
+  drivers: Size,
+  any_start: Scenario,
+  high_school_start: Minutes,
+  later: Later,
+}
 
 // The positions of the schools that can't start at any time.
 pub data NoStart { schools: List<Size> }
@@ -30,9 +47,31 @@ pub fn run(district: District, question: Question) -> Study {
   buses_today = chains.fewest_buses(district, district.starts_today()).size
   drivers = question.drivers else buses_today
   aims = Aims { offers: question.offers, drivers, effort: question.effort }
-  found = search.find_trades(district, choices, aims)
-  offers = make_offers(district, 0, "A", found.frontier.spread(aims.offers, drivers))
-  Study { buses_today, drivers, any_start: Scenario { offers, is_complete: found.is_complete } }
+  var found = search.find_trades(district, choices, aims)
+  later = plan_later(district, question, aims, edit found) catch stuck { :blocked(stuck) }
+  any_start = make_scenario(district, 0, "A", found, aims)
+  Study { buses_today, drivers, any_start, high_school_start: question.high_school_start, later }
+}
+
+// The two searches share what they find. Otherwise one's luck could show up as a cost of later
+// mornings, or even as a saving.
+fn plan_later(district: District, question: Question, aims: Aims, edit any_start: Found) -> Later {
+  if not district.schools.any(school => school.level is :high) { return :no_high_schools }
+  not_before = question.high_school_start
+  var found = search.find_trades(district, choices_for(district, not_before, question.step), aims)
+  late_enough =
+    any_start.frontier.trades.filter(trade => is_late_enough(district, not_before, trade))
+  found.frontier.add_all(late_enough)
+  any_start.frontier.add_all(found.frontier.trades)
+  :planned(make_scenario(district, not_before, "B", found, aims))
+}
+
+fn is_late_enough(district: District, high_school_start: Minutes, trade: Trade) -> Bool {
+  for index, school in district.schools {
+    if school.level is :high and trade.starts[index] < high_school_start { return false }
+  }
+
+  true
 }
 
 fn choices_for(district: District, high_school_start: Minutes, step: Length) -> List<List<Int>> {
@@ -47,14 +86,15 @@ fn choices_for(district: District, high_school_start: Minutes, step: Length) -> 
   choices
 }
 
-fn make_offers(
+fn make_scenario(
   district: District,
   high_school_start: Minutes,
   letter: Str,
-  trades: [Trade],
-) -> List<Offer> {
+  found: Found,
+  aims: Aims,
+) -> Scenario {
   var offers = List<Offer>()
-  for index, trade in trades {
+  for index, trade in found.frontier.spread(aims.offers, aims.drivers) {
     buses = chains.fewest_buses(district, trade.starts)
     plan = Plan.new(district, high_school_start, trade.starts, buses) catch rule {
       panic("the search made a plan that breaks the rule {rule.name}")
@@ -64,5 +104,5 @@ fn make_offers(
     offers.push(Offer { label: "{letter}{index + 1}", plan, change: trade.change })
   }
 
-  offers
+  Scenario { offers, is_complete: found.is_complete }
 }

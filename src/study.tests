@@ -3,7 +3,7 @@ import ./input
 import ./model
 import ./samples { awkward_district, policy, two_schools }
 
-const question = Question { step: 5, offers: 99, drivers: none, effort: 1 }
+const question = Question { high_school_start: 495, step: 5, offers: 99, drivers: none, effort: 1 }
 
 // Every allowed start on the five-minute clock, which all of an awkward district's times are on.
 fn allowed_starts(district: District, high_school_start: Int) -> List<List<Int>> {
@@ -35,4 +35,29 @@ test "offers the model's trades" {
 test "names every school that has no start" {
   district = input.parse(two_schools(), Policy { ..policy, earliest_pickup: 8 * 60 + 30 })
   expect run(district, question) fails NoStart { schools: [0, 1] }
+}
+
+test "offers the model's trades for later high school mornings, or says why there are none" {
+  var outcomes_seen = Set<Text>()
+  for seed in 0..300 {
+    district = awkward_district(seed)
+    allowed = allowed_starts(district, question.high_school_start)
+    match run(district, question).later {
+      :planned(scenario) => {
+        expect outcomes(scenario) == model.best_trades(district, allowed)
+        outcomes_seen.add("planned")
+      }
+      :blocked(stuck) => {
+        expect not stuck.schools.is_empty()
+        for school, starts in allowed { expect starts.is_empty() == stuck.schools.has(school) }
+        outcomes_seen.add("blocked")
+      }
+      :no_high_schools => {
+        expect district.schools.all(school => school.level != :high)
+        outcomes_seen.add("no high schools")
+      }
+    }
+  }
+
+  expect outcomes_seen.size == 3
 }
