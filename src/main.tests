@@ -72,6 +72,36 @@ test "compares plans" with scenarios {
         Buses, at the fewest                2 (A2)         2 (B2)          0
         Average move, within 3 buses  0.0 min (A1)  22.5 min (B1)  +22.5 min
 
+        Routes that set the peak
+        ------------------------
+
+        No bus can run two routes of the same peak, so each of them takes a bus of its own.
+
+        A1 needs 3 buses for the morning and 3 buses for the afternoon.
+          The morning's peak:
+            North High: N1-am, N2-am
+            Oak: O1-am
+          The afternoon's peak:
+            North High: N1-pm, N2-pm
+            Oak: O1-pm
+
+        A2 needs 2 buses for the morning and 2 buses for the afternoon.
+          The morning's peak:
+            North High: N1-am, N2-am
+          The afternoon's peak:
+            North High: N1-pm, N2-pm
+
+        B1 needs 3 buses for the morning and 2 buses for the afternoon.
+          The morning's peak:
+            North High: N1-am, N2-am
+            Oak: O1-am
+
+        B2 needs 2 buses for the morning and 2 buses for the afternoon.
+          The morning's peak:
+            North High: N1-am, N2-am
+          The afternoon's peak:
+            North High: N1-pm, N2-pm
+
         """,
     }
   })

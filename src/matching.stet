@@ -37,6 +37,11 @@ pub fn Matching.new(size: Size) -> Matching {
 
 pub fn Matching.link(edit self, from: Size, to: Size) { @links[from * @words + to / 64] |= bit(to) }
 
+// Links `from` to everything that `via` is linked to.
+pub fn Matching.link_onward(edit self, from: Size, via: Size) {
+  for word in 0..@words { @links[from * @words + word] |= @links[via * @words + word] }
+}
+
 pub fn Matching.unlink(edit self, from: Size, to: Size) {
   @links[from * @words + to / 64] &= ~bit(to)
   if @next[from] == to {
@@ -56,6 +61,22 @@ pub fn Matching.fewest_chains(edit self) -> Size {
 
   chains
 }
+
+// Returns a set of nodes with no link between any two, and at least one for each chain. If links
+// are transitive, there's no larger such set. This is Fulkerson's proof of Dilworth's theorem: take
+// the nodes that the failed searches left from and never arrived at.
+pub fn Matching.unlinked_nodes(edit self) -> List<Size> {
+  _ = @fewest_chains()
+  var nodes = List<Size>()
+  for node, next in @next {
+    was_left = if next is some(after) { @was_reached(after) } else { true }
+    if was_left and not @was_reached(node) { nodes.push(node) }
+  }
+
+  nodes
+}
+
+fn Matching.was_reached(self, node: Size) -> Bool { (@unexplored[node / 64] & bit(node)) == 0 }
 
 // Looks for a node to put after `tail`, which ends a chain. It may take one from another chain, if
 // the node that loses it can be given another in the same way.

@@ -3,6 +3,7 @@ import unicode
 import ./bell_times
 import ./clock
 import ./district { District, School }
+import ./peak { Peak }
 import ./study { NoStart, Offer, Scenario, Study }
 
 pub fn overview(district: District, study: Study) -> Text {
@@ -12,6 +13,7 @@ pub fn overview(district: District, study: Study) -> Text {
     scenario(district, study.any_start, study),
     heading("B. Plans with high schools at {clock.show(study.high_school_start)} or later"),
     later(district, study),
+    peaks(district, study.offers()),
   ]
 
   sections.join("\n")
@@ -196,4 +198,34 @@ fn start_rows(district: District, offers: [Offer]) -> List<List<Text>> {
 
 fn start_cell(school: School, start: Int) -> Text {
   if start == school.start_today { "same" } else { clock.show(start) }
+}
+
+fn peaks(district: District, offers: [Offer]) -> Text {
+  var text = heading("Routes that set the peak")
+  text += "\nNo bus can run two routes of the same peak, so each of them takes a bus of its own.\n"
+  for offer in offers {
+    needs = offer.peaks.map(peak => "{buses(peak.buses)} for the {peak.span.text}")
+    text += "\n{offer.label} needs {needs.join(" and ")}.\n"
+    for peak in offer.peaks {
+      if peak.buses == offer.plan.buses.size { text += peak_routes(district, peak) }
+    }
+  }
+
+  text
+}
+
+fn peak_routes(district: District, peak: Peak) -> Text {
+  var text = "  The {peak.span.text}'s peak:\n"
+  for index, school in district.schools {
+    routes = peak.routes.map(route => district.routes[route]).filter(route => route.school == index)
+    if routes.is_empty() { continue }
+    text += "    {school.name}: {routes.map(route => route.name).join(", ")}\n"
+  }
+
+  if peak.routes.size < peak.buses {
+    text += "    That leaves {buses(peak.buses - peak.routes.size)} due to travel times "
+    text += "that are missing, or longer than going by way of another route.\n"
+  }
+
+  text
 }

@@ -4,6 +4,7 @@ import ./chains
 import ./clock { Minutes }
 import ./district { District, Length }
 import ./frontier { OfferCount, Trade }
+import ./peak { Peak }
 import ./plan { Plan }
 import ./search { Aims, Effort, Found }
 
@@ -17,7 +18,7 @@ pub data Question {
 }
 
 // `change` is in student-minutes.
-pub data Offer { label: Text, plan: Plan, change: Int }
+pub data Offer { label: Text, plan: Plan, change: Int, peaks: List<Peak> }
 
 // The offers go from the least change to the fewest buses.
 pub data Scenario { offers: List<Offer>, is_complete: Bool }
@@ -37,6 +38,10 @@ pub data Study {
   any_start: Scenario,
   high_school_start: Minutes,
   later: Later,
+}
+
+pub fn Study.offers(self) -> List<Offer> {
+  if @later is :planned(later) { @any_start.offers + later.offers } else { @any_start.offers }
 }
 
 // The positions of the schools that can't start at any time.
@@ -101,7 +106,8 @@ fn make_scenario(
     }
 
     if plan.buses.size != trade.buses { panic("the search miscounted a plan's buses") }
-    offers.push(Offer { label: "{letter}{index + 1}", plan, change: trade.change })
+    peaks = peak.find(district, trade.starts)
+    offers.push(Offer { label: "{letter}{index + 1}", plan, change: trade.change, peaks })
   }
 
   Scenario { offers, is_complete: found.is_complete }
