@@ -3,12 +3,13 @@ import cli
 import io
 import system
 import ./clock { Minutes, TimeOfDay }
-import ./district { Length, Policy }
+import ./district { District, Length, Policy }
 import ./frontier { OfferCount }
 import ./input
 import ./report
 import ./search { Effort }
-import ./study { Question }
+import ./study { Question, Study }
+import ./timetable
 
 // Staggers schools' start times, so that each bus can serve several schools in turn.
 data Options {
@@ -16,6 +17,8 @@ data Options {
   earliest_pickup: TimeOfDay,  // no child is picked up before this, as in 6:30
   // what counts as a later morning
   high_school_start: TimeOfDay = TimeOfDay { minutes: 8 * 60 + 30 },
+  show: Text?,  // print one plan bus by bus, as in B2
+  csv: Bool,  // print every plan, or the one to show, as CSV
   drivers: Size?,  // include the plan with the least change that needs at most N buses
   plans: OfferCount = 5,  // how many plans to offer
   step: Length = 5,  // new start times are multiples of this
@@ -28,6 +31,7 @@ Options is cli.Cli {
   folder as "FOLDER",
   earliest_pickup as "--earliest-pickup TIME",
   high_school_start as "--high-school-start TIME",
+  show as "--show PLAN",
   step as "--step MINUTES",
   arrive_early as "--arrive-early MINUTES",
   midday_travel as "--midday-travel MINUTES"
@@ -69,6 +73,24 @@ fn read_files(folder: Path) -> input.Files {
   }
 }
 
+fn render(options: Options, district: District, answer: Study) -> Text {
+  offers = answer.offers()
+  label = options.show else {
+    return if options.csv {
+      timetable.as_csv(district, offers)
+    } else {
+      report.overview(district, answer)
+    }
+  }
+
+  offer = offers.first_where(each => each.label == label.upper_ascii()) else {
+    labels = offers.map(each => each.label).join(", ")
+    fail Failure(:bad_input, "there's no plan {label}, only {labels}")
+  }
+
+  if options.csv { timetable.as_csv(district, [offer]) } else { timetable.as_text(district, offer) }
+}
+
 fn run(options: Options) {
   district = input.parse(read_files(options.folder.path()), options.policy()) catch e {
     fail Failure(:bad_input, "{e}")
@@ -78,7 +100,7 @@ fn run(options: Options) {
     fail Failure { exit: :no_plan, lines: report.no_start(district, stuck) }
   }
 
-  output = report.overview(district, answer)
+  output = render(options, district, answer)
   io.with_stdout(add => add(output)) catch e {
     fail Failure(:lost_output, "the output is incomplete: {e}")
   }

@@ -107,6 +107,62 @@ test "compares plans" with scenarios {
   })
 }
 
+// With these, only one way to chain plan B1's routes has the least driving.
+fn list_midday_travel() {
+  rows = "Oak,Oak,20\nN2-am,N2-pm,0\nO1-pm,N2-pm,12"
+  write_file("town/travel.csv", "{two_schools().travel}\n{rows}")
+}
+
+test "shows one plan bus by bus" with scenarios {
+  with_town(() => {
+    list_midday_travel()
+    expect run_town("--show b1") == CommandResult {
+      stdout: """
+        Plan B1 needs 3 buses.
+
+        School      Today  First bell  Last bell
+        North High   8:00        8:30      15:30
+        Oak          8:00        8:00      14:30
+
+        Bus  Route  School       Drive  Begins   Ends  Peak
+          1  O1-am  Oak                   7:25   7:50  yes
+             O1-pm  Oak         20 min   14:30  14:55
+             N1-pm  North High  10 min   15:30  16:10
+          2  N1-am  North High            7:40   8:20  yes
+          3  N2-am  North High            7:50   8:20  yes
+             N2-pm  North High   0 min   15:30  16:00
+
+        """,
+    }
+  })
+}
+
+test "writes plans as CSV" with scenarios {
+  with_town(() => {
+    list_midday_travel()
+    expect run_town("--show B1 --csv") == CommandResult {
+      stdout: """
+        plan,bus,route,period,school,first_bell,last_bell,drive_minutes,begins,ends,peak
+        B1,1,O1-am,morning,Oak,8:00,14:30,,7:25,7:50,yes
+        B1,1,O1-pm,afternoon,Oak,8:00,14:30,20,14:30,14:55,no
+        B1,1,N1-pm,afternoon,North High,8:30,15:30,10,15:30,16:10,no
+        B1,2,N1-am,morning,North High,8:30,15:30,,7:40,8:20,yes
+        B1,3,N2-am,morning,North High,8:30,15:30,,7:50,8:20,yes
+        B1,3,N2-pm,afternoon,North High,8:30,15:30,0,15:30,16:00,no
+
+        """,
+    }
+
+    expect run_town("--csv").stdout.lines().size == 1 + 4 * 6
+  })
+}
+
+test "lists the plans when asked for one that isn't there" with scenarios {
+  with_town(() => {
+    expect run_town("--show A9") == refusal(2, "there's no plan A9, only A1, A2, B1, B2")
+  })
+}
+
 test "says which plan suits the number of drivers" with scenarios {
   with_town(() => {
     expect run_town("--drivers 2").stdout.contains("With 2 buses or fewer, A2 changes the least.")

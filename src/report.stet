@@ -206,9 +206,7 @@ fn peaks(district: District, offers: [Offer]) -> Text {
   for offer in offers {
     needs = offer.peaks.map(peak => "{buses(peak.buses)} for the {peak.span.text}")
     text += "\n{offer.label} needs {needs.join(" and ")}.\n"
-    for peak in offer.peaks {
-      if peak.buses == offer.plan.buses.size { text += peak_routes(district, peak) }
-    }
+    for peak in offer.highest_peaks() { text += peak_routes(district, peak) }
   }
 
   text

@@ -20,6 +20,15 @@ pub data Question {
 // `change` is in student-minutes.
 pub data Offer { label: Text, plan: Plan, change: Int, peaks: List<Peak> }
 
+// The peaks of the rushes that need the whole fleet.
+pub fn Offer.highest_peaks(self) -> List<Peak> {
+  @peaks.filter(peak => peak.buses == @plan.buses.size)
+}
+
+pub fn Offer.is_in_peak(self, route: Size) -> Bool {
+  @highest_peaks().any(peak => peak.routes.has(route))
+}
+
 // The offers go from the least change to the fewest buses.
 pub data Scenario { offers: List<Offer>, is_complete: Bool }
 
