@@ -179,6 +179,13 @@ test "says why there are no plans for later high school mornings" with scenarios
   })
 }
 
+test "points out missing travel times" with scenarios {
+  with_town(() => {
+    write_file("town/travel.csv", two_schools().travel.replace("North High,O1-am,10\n", ""))
+    expect run_town("").stdout.contains("rules out 2 pairs of routes, such as N1-am to O1-am.\n")
+  })
+}
+
 test "says why a school can't stay as it is" with scenarios {
   with_town(() => {
     write_file("town/schools.csv", two_schools().schools.replace("6:30,7:30", "6:30,8:15"))

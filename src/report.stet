@@ -55,7 +55,25 @@ fn today(district: District, study: Study) -> Text {
     }
   }
 
-  text
+  text + missing_travel(district)
+}
+
+// A time that was left out by mistake costs buses, and nothing else would show it.
+fn missing_travel(district: District) -> Text {
+  var count = 0, example = ""
+  for from, first in district.routes {
+    for to, second in district.routes {
+      could_connect = first.period == second.period and first.school != second.school
+      if not could_connect or district.travel_minutes(from, to) is not none { continue }
+      if count == 0 { example = "{first.name} to {second.name}" }
+      count += 1
+    }
+  }
+
+  if count == 0 { return "" }
+  pairs = count.with_noun("pair", "pairs")
+  "No bus makes a trip that has no travel time. That rules out {pairs} of routes, "
+    + "such as {example}.\n"
 }
 
 fn objection_to_today(district: District, index: Size) -> Text? {
