@@ -6,13 +6,16 @@ pub data Trade { starts: List<Int>, buses: Size, change: Int }
 pub type OfferCount = Int where it >= 3
 
 pub type Frontier { pub readonly trades: List<Trade> = [] }
-  // Each trade asks more of families than the ones before it, and needs fewer buses.
-  claim every later in 0..@trades.size {
+  claim are_real_trades(@trades)
+
+// Each trade asks more of families than the ones before it, and needs fewer buses.
+pub spec fn are_real_trades(trades: [Trade]) -> Bool {
+  every later in 0..trades.size {
     every earlier in 0..later {
-      @trades[earlier].change < @trades[later].change
-        and @trades[earlier].buses > @trades[later].buses
+      trades[earlier].change < trades[later].change and trades[earlier].buses > trades[later].buses
     }
   }
+}
 
 pub fn Frontier.new() -> Frontier { Frontier {} }
 
@@ -50,6 +53,8 @@ pub fn Frontier.best_within(self, buses: Int) -> Trade? {
 // one that there are enough drivers for, and then each time the one that's farthest from those so
 // far.
 pub fn Frontier.spread(self, count: OfferCount, drivers: Size) -> List<Trade> {
+  claim are_real_trades(result)
+
   var chosen = List<Size>()
   for wanted in [@trades.first()?.buses, @trades.last()?.buses, @best_within(drivers)?.buses] {
     if wanted is some(buses) { chosen.push_unique(buses) }

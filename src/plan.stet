@@ -51,6 +51,15 @@ spec fn makes_its_connections(district: District, bus: [Trip]) -> Bool {
   every index in 1..bus.size { leaves_time(district, bus[index - 1], bus[index]) }
 }
 
+pub spec fn keeps_the_rules(district: District, high_school_start: Int, plan: Plan) -> Bool {
+  keeps_school_days(district, high_school_start, plan.bells)
+    and runs_each_route_once(district, plan.buses)
+    and every bus in plan.buses {
+      makes_its_connections(district, bus)
+        and every trip in bus { serves_its_school(district, plan.bells, trip) }
+    }
+}
+
 // Makes a plan from each school's start and each bus's routes, or fails with a rule that it breaks.
 pub fn Plan.new(
   district: District,
@@ -59,13 +68,9 @@ pub fn Plan.new(
   chains: [List<Size>],
 ) -> Plan {
   require starts.size == district.schools.size
-  claim if succeeds { keeps_school_days(district, high_school_start, result.bells) }
-  claim if succeeds { runs_each_route_once(district, result.buses) }
+  claim if succeeds { keeps_the_rules(district, high_school_start, result) }
   claim if succeeds {
-    every bus in result.buses {
-      makes_its_connections(district, bus)
-        and every trip in bus { serves_its_school(district, result.bells, trip) }
-    }
+    every school, start in starts { result.bells[school].start == start }
   }
 
   // The harms, without regard to how the times were worked out. No bus is in two places at once.
@@ -107,6 +112,8 @@ fn check_starts(district: District, high_school_start: Minutes, bells: [Bells]) 
 }
 
 fn check_coverage(district: District, buses: [List<Trip>]) {
+  claim succeeds == runs_each_route_once(district, buses)
+
   for route in 0..district.routes.size {
     runs = buses.sum(bus => bus.count(trip => trip.route == route))
     if runs != 1 { fail BrokenRule.route_coverage }

@@ -5,7 +5,7 @@ import ./clock { Minutes }
 import ./district { District, Length }
 import ./frontier { OfferCount, Trade }
 import ./peak { Peak }
-import ./plan { Plan }
+import ./plan { Plan, keeps_the_rules }
 import ./search { Aims, Effort, Found }
 
 // If `drivers` isn't given, it's as many as today's bell times need.
@@ -56,7 +56,22 @@ pub fn Study.offers(self) -> List<Offer> {
 // The positions of the schools that can't start at any time.
 pub data NoStart { schools: List<Size> }
 
+// Every offer keeps the rules, and one that asks more of families needs fewer buses.
+spec fn is_sound(district: District, high_school_start: Int, offers: [Offer]) -> Bool {
+  every later, offer in offers {
+    keeps_the_rules(district, high_school_start, offer.plan) and every earlier in 0..later {
+      offers[earlier].change < offer.change
+        and offers[earlier].plan.buses.size > offer.plan.buses.size
+    }
+  }
+}
+
 pub fn run(district: District, question: Question) -> Study {
+  claim if succeeds { is_sound(district, 0, result.any_start.offers) }
+  claim if succeeds and result.later is :planned(later) {
+    is_sound(district, question.high_school_start, later.offers)
+  }
+
   choices = choices_for(district, 0, question.step)
   buses_today = chains.fewest_buses(district, district.starts_today()).size
   drivers = question.drivers else buses_today
@@ -70,6 +85,10 @@ pub fn run(district: District, question: Question) -> Study {
 // The two searches share what they find. Otherwise one's luck could show up as a cost of later
 // mornings, or even as a saving.
 fn plan_later(district: District, question: Question, aims: Aims, edit any_start: Found) -> Later {
+  claim if succeeds and result is :planned(later) {
+    is_sound(district, question.high_school_start, later.offers)
+  }
+
   if not district.schools.any(school => school.level is :high) { return :no_high_schools }
   not_before = question.high_school_start
   var found = search.find_trades(district, choices_for(district, not_before, question.step), aims)
@@ -107,6 +126,8 @@ fn make_scenario(
   found: Found,
   aims: Aims,
 ) -> Scenario {
+  claim is_sound(district, high_school_start, result.offers)
+
   var offers = List<Offer>()
   for index, trade in found.frontier.spread(aims.offers, aims.drivers) {
     buses = chains.fewest_buses(district, trade.starts)
