@@ -23,3 +23,18 @@ expect_text err 'no such file or folder'
 
 expect_exit 0 "$PROGRAM" --help
 expect_text out usage
+
+# A plan's label has to mean the same in a later run, however the search's threads were scheduled.
+example=$(dirname "$0")/../example
+expect_exit 0 "$PROGRAM" "$example" --earliest-pickup 6:30 --csv
+mv out first
+expect_exit 0 "$PROGRAM" "$example" --earliest-pickup 6:30 --csv
+cmp first out
+
+# Trying every combination, which takes minutes, finds these same plans.
+expect_exit 0 "$PROGRAM" "$example" --earliest-pickup 6:30
+expect_text out 'A5        6      -10        6     1,698  33.5 min'
+expect_text out 'B5        7       -9        5     1,502  48.1 min'
+
+expect_exit 1 "$PROGRAM" "$example" --earliest-pickup 8:30
+expect_text err "Lincoln High can't start until 9:10"
