@@ -91,6 +91,10 @@ fn render(options: Options, district: District, answer: Study) -> Text {
   if options.csv { timetable.as_csv(district, [offer]) } else { timetable.as_text(district, offer) }
 }
 
+fn print_errors(lines: [Text]) {
+  for line in lines { Log.line("bells: {system.unquoted_line(line)}") }
+}
+
 fn run(options: Options) {
   district = input.parse(read_files(options.folder.path()), options.policy()) catch e {
     fail Failure(:bad_input, "{e}")
@@ -100,6 +104,8 @@ fn run(options: Options) {
     fail Failure { exit: :no_plan, lines: report.no_start(district, stuck) }
   }
 
+  // A CSV file has no room to say why some plans are missing.
+  if options.csv { print_errors(report.no_later_plans(district, answer.later)) }
   output = render(options, district, answer)
   io.with_stdout(add => add(output)) catch e {
     fail Failure(:lost_output, "the output is incomplete: {e}")
@@ -109,7 +115,7 @@ fn run(options: Options) {
 fn main() -> u8 {
   options = cli.read<Options>("bells") catch e { return cli.report(e) }
   run(options) catch failure {
-    for line in failure.lines { Log.line("bells: {system.unquoted_line(line)}") }
+    print_errors(failure.lines)
     return failure.exit.code
   }
 

@@ -173,9 +173,12 @@ test "says which plan suits the number of drivers" with scenarios {
 test "says why there are no plans for later high school mornings" with scenarios {
   with_town(() => {
     expect run_town("--high-school-start 9:01").stdout
-      .contains("There are none while North High's latest start is 9:00.\n")
+      .contains("There are no B plans while North High's latest start is 9:00.\n")
+    expect run_town("--high-school-start 9:01 --csv").stderr
+      == "bells: There are no B plans while North High's latest start is 9:00.\n"
     write_file("town/schools.csv", two_schools().schools.replace(",high,", ",middle,"))
-    expect run_town("").stdout.contains("There are none, since the district has no high schools.\n")
+    expect run_town("").stdout
+      .contains("There are no B plans, since the district has no high schools.\n")
   })
 }
 

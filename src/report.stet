@@ -4,7 +4,7 @@ import ./bell_times
 import ./clock
 import ./district { District, School }
 import ./peak { Peak }
-import ./study { NoStart, Offer, Scenario, Study }
+import ./study { Later, NoStart, Offer, Scenario, Study }
 
 pub fn overview(district: District, study: Study) -> Text {
   sections = [
@@ -86,21 +86,27 @@ fn objection_to_today(district: District, index: Size) -> Text? {
   "means a pickup before {clock.show(district.policy.earliest_pickup)}"
 }
 
-fn later(district: District, study: Study) -> Text {
-  match study.later {
-    :planned(plans) => [
-      scenario(district, plans, study),
-      heading("What later high school mornings cost"),
-      cost(district, study.any_start, plans, study.drivers),
-    ].join("\n")
-    :blocked(stuck) => stuck.schools
-      .map(index => {
-        school = district.schools[index]
-        "There are none while {school.name}'s latest start is {clock.show(school.latest_start)}.\n"
-      })
-      .join("")
-    :no_high_schools => "There are none, since the district has no high schools.\n"
+// Says why there are no plans for later high school mornings. It's empty if there are some.
+pub fn no_later_plans(district: District, later: Later) -> List<Text> {
+  match later {
+    :planned(_) => []
+    :blocked(stuck) => stuck.schools.map(index => {
+      school = district.schools[index]
+      "There are no B plans while {school.name}'s latest start is {clock.show(school.latest_start)}."
+    })
+    :no_high_schools => ["There are no B plans, since the district has no high schools."]
   }
+}
+
+fn later(district: District, study: Study) -> Text {
+  :planned(plans) = study.later else return no_later_plans(district, study.later).join("\n") + "\n"
+  parts = [
+    scenario(district, plans, study),
+    heading("What later high school mornings cost"),
+    cost(district, study.any_start, plans, study.drivers),
+  ]
+
+  parts.join("\n")
 }
 
 fn cost(district: District, any_start: Scenario, later: Scenario, drivers: Size) -> Text {
