@@ -222,3 +222,55 @@ test "the earliest pickup has to be given, as a time" with scenarios {
     expect run.exit_code == 2 and run.stderr.contains("--earliest-pickup")
   })
 }
+
+test "a half day is planned as one rush" with scenarios {
+  with_town(() => {
+    write_file("town/schools.csv", two_schools().schools.replace("8:00,6:30", "8:00,0:30"))
+    expect run_town("").stdout.contains("A1 needs 4 buses for the day.\n  The day's peak:\n")
+  })
+}
+
+// Two routes lead to Hub and two lead away from it, but only one bus can go that way.
+test "says when the peak doesn't account for every bus" with scenarios {
+  with_town(() => {
+    write_file(
+      "town/schools.csv",
+      """
+        school,level,students,start,day_length,earliest_start,latest_start
+        Early,middle,1,7:30,6:00,7:30,7:30
+        Middle,middle,1,8:00,6:00,8:00,8:00
+        Late,middle,1,8:30,6:00,8:30,8:30
+        """,
+    )
+    write_file(
+      "town/routes.csv",
+      """
+        route,school,period,minutes
+        E1,Early,morning,20
+        E2,Early,morning,20
+        Hub,Middle,morning,20
+        L1,Late,morning,20
+        L2,Late,morning,20
+        """,
+    )
+    write_file("town/travel.csv", "from,to,minutes\nEarly,Hub,5\nHub,L1,5\nHub,L2,5")
+    report = run_town("").stdout
+    expect report.contains("A1 needs 3 buses for the morning")
+    expect report.contains("    Late: L1, L2\n    That leaves 1 bus due to travel times")
+  })
+}
+
+test "a damaged file gets a report or a reason" (position: u16, new_byte: u8?) with scenarios {
+  town = two_schools()
+  (name, text) = each(("schools", town.schools), ("routes", town.routes), ("travel", town.travel))
+  var bytes = copy text.bytes
+  index = Int(position) % bytes.size
+  if new_byte is some(byte) { bytes[index] = byte } else { bytes.truncate(index) }
+  with_town(() => {
+    write_file("town/{name}.csv", bytes)
+    run = run_town("")
+    expect run.exit_code <= 2
+    expect run.stdout.is_empty() == (run.exit_code != 0)
+    expect run.stderr.is_empty() == (run.exit_code == 0)
+  })
+}
