@@ -46,6 +46,14 @@ pub fn District.travel_minutes(self, from: Size, to: Size) -> Int? {
   require from < @routes.size, to < @routes.size
   claim if result is some(minutes) { minutes >= 0 }
 
+  // A listed time is always used, and the only one that's ever assumed is the midday one.
+  claim if @travel[from][to] is some(listed) { result == Int(listed) }
+  claim if @travel[from][to] is none and result is some(assumed) {
+    assumed == @policy.midday_travel
+      and @routes[from].period is :morning
+      and @routes[to].period is :afternoon
+  }
+
   if @travel[from][to] is some(listed) { return Int(listed) }
   is_midday = @routes[from].period is :morning and @routes[to].period is :afternoon
   if is_midday { @policy.midday_travel } else { none }
