@@ -2,6 +2,8 @@
 
 ## Open questions about the spec
 - **Is a route one run, or a morning run and an afternoon run together?** One run. A neighborhood's morning and afternoon runs are two routes, and may go to different buses.
+- **What if a travel time isn't given?** No bus makes that trip, and the report says how many are missing. From a morning route to an afternoon one, two hours are assumed to be enough.
+- **What is the earliest permitted pickup?** The spec gives no time, so the user has to, and it's the same for every school.
 - **How are "changes for families" measured?** As student-minutes: each school's students, times how far its start moves from today's. Earlier and later count the same.
 - **How late is a "later high school morning"?** 8:30 or later, unless the user asks about other times.
 - **What if a high school's allowed range ends before that?** The range wins. The report says which school is in the way, and offers no plans for that time.
@@ -14,3 +16,15 @@
 5. No child is picked up before the earliest permitted time.
 6. In a plan for later high school mornings, no high school starts before the time that was asked about.
 7. Every plan on offer is a real trade: one that asks more of families needs fewer buses.
+
+## Other rules
+- A route's times follow from its school's bells. A bus may wait between routes, but doesn't drop children off earlier or collect them later to make a connection.
+- A connection may have no time to spare. Any margin belongs in the travel times.
+- Any bus can run any route. Capacity, depots and drivers' hours aren't considered.
+- Today's bus count is the fewest that today's bell times allow, which may be fewer than the district runs. It's given even if those times break a rule.
+- Today's start is always a choice if it's allowed, even if it isn't a multiple of `--step`. A school with no other choice starts at its first allowed minute.
+- Of the ways to chain a plan's routes onto the fewest buses, it uses one with the least driving between routes.
+- Where several sets of routes would do as a peak, just one is named.
+- The B plans count as A plans too, so the A plans never do worse at the fewest buses, or within the number of drivers.
+- A school needs at least one student, and a route at least one minute. A school day or a route that could run past midnight is refused as a mistake.
+- Names are matched exactly, apart from spaces at either end.
