@@ -88,7 +88,17 @@ pub fn District.starts_today(self) -> List<Int> { @schools.map(school => school.
 // The change for a school's families, in student-minutes. Earlier and later count the same.
 pub fn School.change(self, start: Int) -> Int { @students * (start - @start_today).abs() }
 
+// Each school's students, times how far its start is from today's.
+pub spec fn student_minutes(district: District, starts: [Int]) -> Int {
+  range_list(0, min(district.schools.size, starts.size)).sum(index => {
+    school = district.schools[index]
+    school.students * max(starts[index] - school.start_today, school.start_today - starts[index])
+  })
+}
+
 pub fn District.change(self, starts: [Int]) -> Int {
+  claim result == student_minutes(self, starts)
+
   var total = 0
   for index, school in @schools { total += school.change(starts[index]) }
   total

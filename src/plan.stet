@@ -13,6 +13,8 @@ pub data Trip { route: Size, begins: Int, ends: Int }
 // them.
 pub type Plan { pub readonly bells: List<Bells>, pub readonly buses: List<List<Trip>> }
 
+pub spec fn first_bells(bells: [Bells]) -> [Int] { bells.map(day => day.start) }
+
 pub type BrokenRule = start_time | route_coverage | early_pickup | connection
 
 spec fn keeps_school_days(district: District, high_school_start: Int, bells: [Bells]) -> Bool {
@@ -69,9 +71,7 @@ pub fn Plan.new(
 ) -> Plan {
   require starts.size == district.schools.size
   claim if succeeds { keeps_the_rules(district, high_school_start, result) }
-  claim if succeeds {
-    every school, start in starts { result.bells[school].start == start }
-  }
+  claim if succeeds { first_bells(result.bells) == starts }
 
   // The harms, without regard to how the times were worked out. No bus is in two places at once.
   claim if succeeds {

@@ -2,10 +2,10 @@
 import ./bell_times
 import ./chains
 import ./clock { Minutes }
-import ./district { District, Length }
+import ./district { District, Length, student_minutes }
 import ./frontier { OfferCount, Trade }
 import ./peak { Peak }
-import ./plan { Plan, keeps_the_rules }
+import ./plan { Plan, first_bells, keeps_the_rules }
 import ./search { Aims, Effort, Found }
 
 // If `drivers` isn't given, it's as many as today's bell times need.
@@ -56,10 +56,16 @@ pub fn Study.offers(self) -> List<Offer> {
 // The positions of the schools that can't start at any time.
 pub data NoStart { schools: List<Size> }
 
-// Every offer keeps the rules, and one that asks more of families needs fewer buses.
+// The plan keeps the rules, and what the offer says about it is true.
+spec fn is_honest(district: District, high_school_start: Int, offer: Offer) -> Bool {
+  keeps_the_rules(district, high_school_start, offer.plan)
+    and offer.change == student_minutes(district, first_bells(offer.plan.bells))
+}
+
+// Every offer is honest, and one that asks more of families needs fewer buses.
 spec fn is_sound(district: District, high_school_start: Int, offers: [Offer]) -> Bool {
   every later, offer in offers {
-    keeps_the_rules(district, high_school_start, offer.plan) and every earlier in 0..later {
+    is_honest(district, high_school_start, offer) and every earlier in 0..later {
       offers[earlier].change < offer.change
         and offers[earlier].plan.buses.size > offer.plan.buses.size
     }
@@ -130,15 +136,24 @@ fn make_scenario(
 
   var offers = List<Offer>()
   for index, trade in found.frontier.spread(aims.offers, aims.drivers) {
-    buses = chains.fewest_buses(district, trade.starts)
-    plan = Plan.new(district, high_school_start, trade.starts, buses) catch rule {
-      panic("the search made a plan that breaks the rule {rule.name}")
-    }
-
-    if plan.buses.size != trade.buses { panic("the search miscounted a plan's buses") }
-    peaks = peak.find(district, trade.starts)
-    offers.push(Offer { label: "{letter}{index + 1}", plan, change: trade.change, peaks })
+    offers.push(make_offer(district, high_school_start, "{letter}{index + 1}", trade))
   }
 
   Scenario { offers, is_complete: found.is_complete }
+}
+
+// Nothing that the search says is taken on trust. If any of it is wrong, the program stops.
+fn make_offer(district: District, high_school_start: Minutes, label: Str, trade: Trade) -> Offer {
+  claim is_honest(district, high_school_start, result)
+  claim result.plan.buses.size == trade.buses and result.change == trade.change
+
+  buses = chains.fewest_buses(district, trade.starts)
+  plan = Plan.new(district, high_school_start, trade.starts, buses) catch rule {
+    panic("the search made a plan that breaks the rule {rule.name}")
+  }
+
+  if plan.buses.size != trade.buses { panic("the search miscounted a plan's buses") }
+  change = district.change(trade.starts)
+  if change != trade.change { panic("the search miscounted a plan's change for families") }
+  Offer { label, plan, change, peaks: peak.find(district, trade.starts) }
 }

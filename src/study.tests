@@ -1,3 +1,5 @@
+import sim
+import tasks
 import ./district { Policy }
 import ./input
 import ./model
@@ -60,4 +62,21 @@ test "offers the model's trades for later high school mornings, or says why ther
   }
 
   expect outcomes_seen.size == 3
+}
+
+test "the program stops if the search is wrong about a trade" {
+  district = input.parse(two_schools(), policy)
+  trade = Trade { starts: [485, 450], buses: 2, change: 5 * 600 + 30 * 200 }
+  expect make_offer(district, 0, "A1", trade).change == 9000
+
+  sim.allow_panics(1)
+  wrong = each(
+    Trade { ..trade, change: 8999 },
+    Trade { ..trade, buses: 3 },
+    Trade { ..trade, starts: [485, 449], change: 9200 },
+  )
+
+  expect tasks.isolated(() => make_offer(district, 0, "A1", wrong).label) fails tasks.StopReport {
+    ..,
+  }
 }
