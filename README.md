@@ -63,6 +63,10 @@ On four cores, 25 schools with 360 routes took 7 seconds, and 130 schools with 2
 - its figure for change is what its own bells add up to: each school's students, times how far its start moves
 - it needs fewer buses than each plan of its letter that asks less of families.
 
-**Proved.** The list of starts that's worked out for a school has only allowed ones, and is empty only if no start is allowed. A trade leaves the list of the best ones only for another that's as good in both buses and change.
+**Proved,** for every run that isn't stopped by a check or some other fault:
+- A district whose schools all have an allowed start gets at least one A plan. Any other is told just which schools have none, and no plan could keep the rules there.
+- There's at least one B plan too, unless there's no high school, or a high school's range ends before the time that was asked about. Then just those schools are named, and no B plan could keep the rules.
+- The list of starts that's worked out for a school has only allowed ones. It has every allowed multiple of `--step`, and today's start if that's allowed.
+- A trade leaves the list of the best ones only for another that's as good in both buses and change.
 
 **Only tested.** Reading the files and printing the plans are only tested. So is the quality of the answers: that a plan uses the fewest buses its bell times allow, that the search finds the best trades, and that the right routes are named as the peak. Those are compared with brute force on hundreds of tiny districts. test/plans.py checks the built program's plans against the input files for 30 schools, and slow/city.sh does so for 130.

@@ -35,6 +35,8 @@ pub fn Frontier.add(edit self, starts: [Int], buses: Size, change: Int) {
 }
 
 pub fn Frontier.add_all(edit self, trades: [Trade]) {
+  claim if not (old @trades).is_empty() { not @trades.is_empty() }
+
   for trade in trades { @add(trade.starts, trade.buses, trade.change) }
 }
 
@@ -54,13 +56,15 @@ pub fn Frontier.best_within(self, buses: Int) -> Trade? {
 // far.
 pub fn Frontier.spread(self, count: OfferCount, drivers: Size) -> List<Trade> {
   claim are_real_trades(result)
+  claim result.is_empty() == @trades.is_empty()
 
-  var chosen = List<Size>()
-  for wanted in [@trades.first()?.buses, @trades.last()?.buses, @best_within(drivers)?.buses] {
-    if wanted is some(buses) { chosen.push_unique(buses) }
-  }
-
+  gentlest = @trades.first() else return []
+  var chosen: List<Size> = [gentlest.buses]
+  chosen.push_unique(@trades[@trades.size - 1].buses)
+  if @best_within(drivers) is some(best) { chosen.push_unique(best.buses) }
   while chosen.size < min(count, @trades.size) {
+    invariant chosen.has(gentlest.buses)
+
     farthest = @trades.max_by(
       trade => chosen.map(buses => (buses - trade.buses).abs()).min() else 0
     ) else panic("there's a trade left")

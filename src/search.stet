@@ -22,6 +22,8 @@ const walks_per_round = 8
 const combinations_worth_trying = 250_000
 
 pub fn find_trades(district: District, choices: [List<Int>], aims: Aims) -> Found {
+  claim not result.frontier.trades.is_empty()
+
   if has_few_combinations(choices, combinations_worth_trying * aims.effort) {
     return Found { frontier: try_everything(district, choices), is_complete: true }
   }
@@ -52,6 +54,8 @@ fn budget_for(district: District, effort: Effort) -> Budget {
 }
 
 fn try_everything(district: District, choices: [List<Int>]) -> Frontier {
+  claim not result.trades.is_empty()
+
   var fleet = Fleet(district, choices), frontier = Frontier()
   var positions = List.filled(choices.size, 0)
   loop {
@@ -70,6 +74,8 @@ fn try_everything(district: District, choices: [List<Int>]) -> Frontier {
 
 // Each round's walks set out from the best trades so far, and run side by side.
 fn anneal(district: District, choices: [List<Int>], aims: Aims, budget: Budget) -> Frontier {
+  claim not result.trades.is_empty()
+
   var fleet = Fleet(district, choices), frontier = Frontier()
   for index, school in district.schools {
     fleet.move(index, choices[index][annealing.nearest(choices[index], school.start_today)])
@@ -149,6 +155,8 @@ fn settle_offers(
   aims: Aims,
   edit frontier: Frontier,
 ) {
+  claim if not (old frontier).trades.is_empty() { not frontier.trades.is_empty() }
+
   loop {
     offers = frontier.spread(aims.offers, aims.drivers)
     frontier.add_all(parallel.map(offers, offer => settle(district, choices, fleet, offer)))

@@ -1,5 +1,5 @@
 // Answers the office's question about a district, with plans that have been checked.
-import ./bell_times
+import ./bell_times { has_a_start, is_allowed }
 import ./chains
 import ./clock { Minutes }
 import ./district { District, Length, student_minutes }
@@ -62,9 +62,9 @@ spec fn is_honest(district: District, high_school_start: Int, offer: Offer) -> B
     and offer.change == student_minutes(district, first_bells(offer.plan.bells))
 }
 
-// Every offer is honest, and one that asks more of families needs fewer buses.
+// There are offers, each is honest, and one that asks more of families needs fewer buses.
 spec fn is_sound(district: District, high_school_start: Int, offers: [Offer]) -> Bool {
-  every later, offer in offers {
+  not offers.is_empty() and every later, offer in offers {
     is_honest(district, high_school_start, offer) and every earlier in 0..later {
       offers[earlier].change < offer.change
         and offers[earlier].plan.buses.size > offer.plan.buses.size
@@ -72,10 +72,83 @@ spec fn is_sound(district: District, high_school_start: Int, offers: [Offer]) ->
   }
 }
 
+spec fn can_start(district: District, high_school_start: Int, school: Size) -> Bool {
+  level = district.schools.get(school)?.level
+  has_a_start(district, school, if level == :high { high_school_start } else { 0 })
+}
+
+// It names some schools, which are just those that have no start.
+spec fn names_the_stuck(district: District, high_school_start: Int, stuck: NoStart) -> Bool {
+  not stuck.schools.is_empty() and every school: Size {
+    stuck.schools.has(school)
+      == (school < district.schools.size and not can_start(district, high_school_start, school))
+  }
+}
+
+// Either there are sound plans for later mornings, or the reason that's given is true.
+spec fn answers_later(district: District, high_school_start: Int, later: Later) -> Bool {
+  match later {
+    :planned(scenario) => is_sound(district, high_school_start, scenario.offers)
+    :blocked(stuck) => names_the_stuck(district, high_school_start, stuck)
+    :no_high_schools => every school in district.schools { school.level is not :high }
+  }
+}
+
+spec fn has_no_plan(district: District, high_school_start: Int) -> Bool {
+  every plan: Plan { not keeps_the_rules(district, high_school_start, plan) }
+}
+
+spec fn ends_too_early(district: District, high_school_start: Int, index: Size) -> Bool {
+  school = district.schools.get(index) else return false
+  school.level is :high and school.latest_start < high_school_start
+}
+
+// If a school can start at all, it can start at the end of its range.
+proof fn range_is_to_blame(district: District, high_school_start: Minutes, school: Size) {
+  about can_start(district, high_school_start, school)
+  claim if can_start(district, 0, school) and not can_start(district, high_school_start, school) {
+    ends_too_early(district, high_school_start, school)
+  }
+
+  if can_start(district, 0, school) {
+    prove is_allowed(district, school, district.schools[school].latest_start)
+  }
+}
+
+proof fn stuck_means_no_plan(district: District, high_school_start: Minutes, stuck: NoStart) {
+  about names_the_stuck(district, high_school_start, stuck)
+  claim if names_the_stuck(district, high_school_start, stuck) {
+    has_no_plan(district, high_school_start)
+  }
+
+  if names_the_stuck(district, high_school_start, stuck) {
+    prove stuck.schools.has(stuck.schools[0])
+    prove every plan: Plan {
+      if keeps_the_rules(district, high_school_start, plan) { false }
+    } by {
+      bell_times.plans_use_allowed_starts(district, plan, stuck.schools[0])
+    }
+  }
+}
+
 pub fn run(district: District, question: Question) -> Study {
+  claim succeeds == every school in 0..district.schools.size { can_start(district, 0, school) }
+  claim if fails NoStart(stuck) { names_the_stuck(district, 0, stuck) }
   claim if succeeds { is_sound(district, 0, result.any_start.offers) }
-  claim if succeeds and result.later is :planned(later) {
-    is_sound(district, question.high_school_start, later.offers)
+  claim if succeeds {
+    answers_later(district, question.high_school_start, result.later)
+  }
+
+  // The report blames the end of a high school's range, and nothing else can be to blame.
+  claim if succeeds and result.later is :blocked(stuck) {
+    every school in stuck.schools { ends_too_early(district, question.high_school_start, school) }
+  }
+
+  // The harm, without regard to how starts are chosen. A district is never told that there's no
+  // plan when there is one.
+  claim if fails { has_no_plan(district, 0) }
+  claim if succeeds and result.later is :blocked(_) {
+    has_no_plan(district, question.high_school_start)
   }
 
   choices = choices_for(district, 0, question.step)
@@ -91,8 +164,11 @@ pub fn run(district: District, question: Question) -> Study {
 // The two searches share what they find. Otherwise one's luck could show up as a cost of later
 // mornings, or even as a saving.
 fn plan_later(district: District, question: Question, aims: Aims, edit any_start: Found) -> Later {
-  claim if succeeds and result is :planned(later) {
-    is_sound(district, question.high_school_start, later.offers)
+  claim if succeeds { answers_later(district, question.high_school_start, result) }
+  claim if succeeds { result is not :blocked(_) }
+  claim if fails NoStart(stuck) { names_the_stuck(district, question.high_school_start, stuck) }
+  claim if not (old any_start).frontier.trades.is_empty() {
+    not any_start.frontier.trades.is_empty()
   }
 
   if not district.schools.any(school => school.level is :high) { return :no_high_schools }
@@ -114,6 +190,12 @@ fn is_late_enough(district: District, high_school_start: Minutes, trade: Trade) 
 }
 
 fn choices_for(district: District, high_school_start: Minutes, step: Length) -> List<List<Int>> {
+  claim if succeeds {
+    every school in 0..district.schools.size { can_start(district, high_school_start, school) }
+  }
+
+  claim if fails NoStart(stuck) { names_the_stuck(district, high_school_start, stuck) }
+
   var choices = List<List<Int>>(), stuck = List<Size>()
   for index, school in district.schools {
     not_before = if school.level is :high { high_school_start } else { 0 }
@@ -132,6 +214,7 @@ fn make_scenario(
   found: Found,
   aims: Aims,
 ) -> Scenario {
+  proved require not found.frontier.trades.is_empty()
   claim is_sound(district, high_school_start, result.offers)
 
   var offers = List<Offer>()
