@@ -66,7 +66,8 @@ On four cores, 25 schools with 360 routes took 7 seconds, and 130 schools with 2
 **Proved,** for every run that isn't stopped by a check or some other fault:
 - A district whose schools all have an allowed start gets at least one A plan. Any other is told just which schools have none, and no plan could keep the rules there.
 - There's at least one B plan too, unless there's no high school, or a high school's range ends before the time that was asked about. Then just those schools are named, and no B plan could keep the rules.
+- The A plans never do worse than the B plans, at the fewest buses or within the number of drivers. So those two rows of the cost table never show a saving.
 - The list of starts that's worked out for a school has only allowed ones. It has every allowed multiple of `--step`, and today's start if that's allowed.
-- A trade leaves the list of the best ones only for another that's as good in both buses and change.
+- A trade leaves the list of the best ones only for another that's as good in both buses and change. The plans on offer include the one on that list with the fewest buses, and the one with the least change that there are drivers for.
 
 **Only tested.** Reading the files and printing the plans are only tested. So is the quality of the answers: that a plan uses the fewest buses its bell times allow, that the search finds the best trades, and that the right routes are named as the peak. Those are compared with brute force on hundreds of tiny districts. test/plans.py checks the built program's plans against the input files for 30 schools, and slow/city.sh does so for 130.

@@ -19,14 +19,19 @@ pub spec fn are_real_trades(trades: [Trade]) -> Bool {
 
 pub fn Frontier.new() -> Frontier { Frontier {} }
 
-spec fn has_as_good(trades: [Trade], buses: Int, change: Int) -> Bool {
+pub spec fn has_as_good(trades: [Trade], buses: Int, change: Int) -> Bool {
   any trade in trades { trade.buses <= buses and trade.change <= change }
+}
+
+// Whatever `others` has, `trades` has one that's at least as good in both ways.
+pub spec fn covers(trades: [Trade], others: [Trade]) -> Bool {
+  every other in others { has_as_good(trades, other.buses, other.change) }
 }
 
 pub fn Frontier.add(edit self, starts: [Int], buses: Size, change: Int) {
   // A trade is only ever dropped for one that's at least as good in both ways.
   claim has_as_good(@trades, buses, change)
-  claim every trade in old @trades { has_as_good(@trades, trade.buses, trade.change) }
+  claim covers(@trades, old @trades)
 
   if @trades.any(trade => trade.buses <= buses and trade.change <= change) { return }
   gentler = @trades.filter(trade => trade.change < change)
@@ -35,9 +40,14 @@ pub fn Frontier.add(edit self, starts: [Int], buses: Size, change: Int) {
 }
 
 pub fn Frontier.add_all(edit self, trades: [Trade]) {
+  claim covers(@trades, trades) and covers(@trades, old @trades)
   claim if not (old @trades).is_empty() { not @trades.is_empty() }
 
-  for trade in trades { @add(trade.starts, trade.buses, trade.change) }
+  for at, trade in trades {
+    invariant covers(@trades, trades[..at]) and covers(@trades, old @trades)
+
+    @add(trade.starts, trade.buses, trade.change)
+  }
 }
 
 // Returns the trade with the least change that needs no more than this many buses.
@@ -45,6 +55,7 @@ pub fn Frontier.best_within(self, buses: Int) -> Trade? {
   claim (result is none) == every trade in @trades { trade.buses > buses }
   claim if result is some(best) {
     best.buses <= buses
+      and @trades.has(best)
       and every trade in @trades { trade.buses > buses or trade.change >= best.change }
   }
 
@@ -57,13 +68,26 @@ pub fn Frontier.best_within(self, buses: Int) -> Trade? {
 pub fn Frontier.spread(self, count: OfferCount, drivers: Size) -> List<Trade> {
   claim are_real_trades(result)
   claim result.is_empty() == @trades.is_empty()
+  claim every trade in result { @trades.has(trade) }
+
+  // Nothing that's left out needs fewer buses, or suits the drivers with less change.
+  claim every trade in @trades {
+    any kept in result { kept.buses <= trade.buses }
+  }
+
+  claim every trade in @trades {
+    trade.buses > drivers or has_as_good(result, drivers, trade.change)
+  }
 
   gentlest = @trades.first() else return []
-  var chosen: List<Size> = [gentlest.buses]
-  chosen.push_unique(@trades[@trades.size - 1].buses)
-  if @best_within(drivers) is some(best) { chosen.push_unique(best.buses) }
+  smallest = @trades[@trades.size - 1]
+  for_drivers = @best_within(drivers) else gentlest
+  var chosen = List<Size>()
+  chosen.push(gentlest.buses)
+  chosen.push_unique(smallest.buses)
+  chosen.push_unique(for_drivers.buses)
   while chosen.size < min(count, @trades.size) {
-    invariant chosen.has(gentlest.buses)
+    invariant chosen.has(smallest.buses) and chosen.has(for_drivers.buses)
 
     farthest = @trades.max_by(
       trade => chosen.map(buses => (buses - trade.buses).abs()).min() else 0

@@ -3,7 +3,7 @@ import ./bell_times { has_a_start, is_allowed }
 import ./chains
 import ./clock { Minutes }
 import ./district { District, Length, student_minutes }
-import ./frontier { OfferCount, Trade }
+import ./frontier { OfferCount, Trade, has_as_good }
 import ./peak { Peak }
 import ./plan { Plan, first_bells, keeps_the_rules }
 import ./search { Aims, Effort, Found }
@@ -32,9 +32,23 @@ pub fn Offer.is_in_peak(self, route: Size) -> Bool {
 // The offers go from the least change to the fewest buses.
 pub data Scenario { offers: List<Offer>, is_complete: Bool }
 
-pub fn Scenario.smallest(self) -> read Offer { @offers[@offers.size - 1] }
+pub fn Scenario.smallest(self) -> read Offer {
+  require not @offers.is_empty()
+  claim never panics
+  claim if are_in_order(@offers) {
+    every offer in @offers { offer.plan.buses.size >= result.plan.buses.size }
+  }
+
+  @offers[@offers.size - 1]
+}
 
 pub fn Scenario.best_within(self, buses: Size) -> read Offer? {
+  claim (result is none) == every offer in @offers { offer.plan.buses.size > buses }
+  claim if result is some(best) and are_in_order(@offers) {
+    best.plan.buses.size <= buses
+      and every offer in @offers { offer.plan.buses.size > buses or offer.change >= best.change }
+  }
+
   @offers.first_where(offer => offer.plan.buses.size <= buses)
 }
 
@@ -62,13 +76,33 @@ spec fn is_honest(district: District, high_school_start: Int, offer: Offer) -> B
     and offer.change == student_minutes(district, first_bells(offer.plan.bells))
 }
 
-// There are offers, each is honest, and one that asks more of families needs fewer buses.
-spec fn is_sound(district: District, high_school_start: Int, offers: [Offer]) -> Bool {
-  not offers.is_empty() and every later, offer in offers {
-    is_honest(district, high_school_start, offer) and every earlier in 0..later {
+// Each offer asks more of families than the ones before it, and needs fewer buses.
+spec fn are_in_order(offers: [Offer]) -> Bool {
+  every later, offer in offers {
+    every earlier in 0..later {
       offers[earlier].change < offer.change
         and offers[earlier].plan.buses.size > offer.plan.buses.size
     }
+  }
+}
+
+spec fn is_sound(district: District, high_school_start: Int, offers: [Offer]) -> Bool {
+  not offers.is_empty()
+    and are_in_order(offers)
+    and every offer in offers { is_honest(district, high_school_start, offer) }
+}
+
+// Some offer needs no more than these buses. If there are drivers enough for them, some offer that
+// there are drivers for asks no more than this change.
+spec fn can_match(offers: [Offer], drivers: Int, buses: Int, change: Int) -> Bool {
+  (any offer in offers { offer.plan.buses.size <= buses })
+    and (buses > drivers
+      or any offer in offers { offer.plan.buses.size <= drivers and offer.change <= change })
+}
+
+spec fn is_no_worse(any_start: Scenario, later: Scenario, drivers: Size) -> Bool {
+  every offer in later.offers {
+    can_match(any_start.offers, drivers, offer.plan.buses.size, offer.change)
   }
 }
 
@@ -139,6 +173,21 @@ pub fn run(district: District, question: Question) -> Study {
     answers_later(district, question.high_school_start, result.later)
   }
 
+  // Later mornings never show up as a saving, at the fewest buses or within the number of drivers.
+  claim if succeeds { result.drivers == (question.drivers else result.buses_today) }
+  claim if succeeds and result.later is :planned(later) {
+    is_no_worse(result.any_start, later, result.drivers)
+  }
+
+  // The same, as the cost table looks it up.
+  claim if succeeds and result.later is :planned(later) {
+    result.any_start.smallest().plan.buses.size <= later.smallest().plan.buses.size
+      and if later.best_within(result.drivers) is some(after) {
+        result.any_start.best_within(result.drivers) is some(before)
+          and before.change <= after.change
+      }
+  }
+
   // The report blames the end of a high school's range, and nothing else can be to blame.
   claim if succeeds and result.later is :blocked(stuck) {
     every school in stuck.schools { ends_too_early(district, question.high_school_start, school) }
@@ -166,6 +215,12 @@ pub fn run(district: District, question: Question) -> Study {
 fn plan_later(district: District, question: Question, aims: Aims, edit any_start: Found) -> Later {
   claim if succeeds { answers_later(district, question.high_school_start, result) }
   claim if succeeds { result is not :blocked(_) }
+  claim if succeeds and result is :planned(later) {
+    every offer in later.offers {
+      has_as_good(any_start.frontier.trades, offer.plan.buses.size, offer.change)
+    }
+  }
+
   claim if fails NoStart(stuck) { names_the_stuck(district, question.high_school_start, stuck) }
   claim if not (old any_start).frontier.trades.is_empty() {
     not any_start.frontier.trades.is_empty()
@@ -216,9 +271,24 @@ fn make_scenario(
 ) -> Scenario {
   proved require not found.frontier.trades.is_empty()
   claim is_sound(district, high_school_start, result.offers)
+  claim every offer in result.offers {
+    has_as_good(found.frontier.trades, offer.plan.buses.size, offer.change)
+  }
+
+  claim every trade in found.frontier.trades {
+    can_match(result.offers, aims.drivers, trade.buses, trade.change)
+  }
 
   var offers = List<Offer>()
-  for index, trade in found.frontier.spread(aims.offers, aims.drivers) {
+  trades = found.frontier.spread(aims.offers, aims.drivers)
+  for index, trade in trades {
+    invariant offers.size == index
+    invariant every at, offer in offers {
+      is_honest(district, high_school_start, offer)
+        and offer.plan.buses.size == trades[at].buses
+        and offer.change == trades[at].change
+    }
+
     offers.push(make_offer(district, high_school_start, "{letter}{index + 1}", trade))
   }
 
