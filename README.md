@@ -64,6 +64,7 @@ On four cores, 25 schools with 360 routes took 7 seconds, and 130 schools with 2
 - it needs fewer buses than each plan of its letter that asks less of families.
 
 **Proved,** for every run that isn't stopped by a check or some other fault:
+- The travel time from one route to another is the longest of all the rows that were read that cover them. If none does, there's no time, apart from the midday one.
 - A district whose schools all have an allowed start gets at least one A plan. Any other is told just which schools have none, and no plan could keep the rules there.
 - There's at least one B plan too, unless there's no high school, or a high school's range ends before the time that was asked about. Then just those schools are named, and no B plan could keep the rules.
 - The A plans never do worse than the B plans, at the fewest buses or within the number of drivers. So those two rows of the cost table never show a saving.

@@ -3,19 +3,21 @@ import printf
 import ./clock
 import ./district { District, Level, Period, Policy, Route, School }
 import ./sheet { Mistake, Sheet }
+import ./travel { Named, holds_longest_times }
 
 // The text of each file.
 pub data Files { schools: Text, routes: Text, travel: Text }
 
-// What a name stands for. Schools and routes share one set of names.
-type Named = school(Size) | route(Size)
-
 pub fn parse(files: Files, policy: Policy) -> District {
+  claim if succeeds {
+    any parse_travel(_, _) returned rows { holds_longest_times(result.routes, rows, result.travel) }
+  }
+
   var names = Map<Text, Named>()
   schools = parse_schools(files.schools, edit names)
   routes = parse_routes(files.routes, schools, edit names)
-  travel = parse_travel(files.travel, schools, routes, names)
-  District { schools, routes, travel, policy }
+  rows = parse_travel(files.travel, names)
+  District { schools, routes, travel: travel.table_of(schools.size, routes, rows), policy }
 }
 
 fn add_name(sheet: Sheet, column: Str, named: Named, edit names: Map<Text, Named>) -> Text {
@@ -36,7 +38,7 @@ fn parse_schools(text: Str, edit names: Map<Text, Named>) -> List<School> {
   columns = ["school", "level", "students", "start", "day_length", "earliest_start", "latest_start"]
   var sheet = Sheet.open("schools.csv", text, columns), schools = List<School>()
   while sheet.next_row() {
-    name = add_name(sheet, "school", :school(schools.size), edit names)
+    name = add_name(sheet, "school", :school(u32(schools.size)), edit names)
     level = Level.from_name(sheet.cell("level").lower_ascii())
       else fail sheet.wrong_cell("level", "elementary, middle, high or other")
     school = School {
@@ -71,7 +73,7 @@ fn parse_routes(text: Str, schools: [School], edit names: Map<Text, Named>) -> L
   var sheet = Sheet.open("routes.csv", text, ["route", "school", "period", "minutes"])
   var routes = List<Route>()
   while sheet.next_row() {
-    name = add_name(sheet, "route", :route(routes.size), edit names)
+    name = add_name(sheet, "route", :route(u32(routes.size)), edit names)
     some(:school(school)) = names.get(sheet.cell("school"))
       else fail sheet.wrong_cell("school", "a name from schools.csv")
     period = Period.from_name(sheet.cell("period").lower_ascii())
@@ -92,50 +94,20 @@ fn parse_routes(text: Str, schools: [School], edit names: Map<Text, Named>) -> L
   routes
 }
 
-fn parse_travel(
-  text: Str,
-  schools: [School],
-  routes: [Route],
-  names: Map<Text, Named>,
-) -> List<List<u16?>> {
-  ending_at = routes_by_school(schools, routes, :morning)
-  beginning_at = routes_by_school(schools, routes, :afternoon)
-  var sheet = Sheet.open("travel.csv", text, ["from", "to", "minutes"])
-  var travel = List.filled(routes.size, List<u16?>.filled(routes.size, none))
+fn parse_travel(text: Str, names: Map<Text, Named>) -> List<travel.Row> {
+  var sheet = Sheet.open("travel.csv", text, ["from", "to", "minutes"]), rows = List<travel.Row>()
   while sheet.next_row() {
-    origins = routes_named(sheet, "from", names, ending_at)
-    destinations = routes_named(sheet, "to", names, beginning_at)
-    minutes = u16(sheet.number("minutes", 0, clock.minutes_per_day))
-    for from in origins {
-      // If rows disagree, the longest time is the one that can't make a bus late.
-      for to in destinations {
-        travel[from][to] = max(travel[from][to] else minutes, minutes)
-      }
-    }
+    rows.push(travel.Row {
+      from: look_up(sheet, "from", names),
+      to: look_up(sheet, "to", names),
+      minutes: u16(sheet.number("minutes", 0, clock.minutes_per_day)),
+    })
   }
 
-  travel
+  rows
 }
 
-fn routes_by_school(schools: [School], routes: [Route], period: Period) -> List<List<Size>> {
-  var by_school = List.filled(schools.size, List<Size>())
-  for index, route in routes {
-    if route.period == period { by_school[route.school].push(index) }
-  }
-
-  by_school
-}
-
-// A school's name stands for all the routes that end there, or all that begin there.
-fn routes_named(
-  sheet: Sheet,
-  column: Str,
-  names: Map<Text, Named>,
-  by_school: [List<Size>],
-) -> List<Size> {
-  match names.get(sheet.cell(column)) {
-    some(:route(route)) => [route]
-    some(:school(school)) => by_school[school]
-    none => fail sheet.wrong_cell(column, "the name of a route or a school")
-  }
+fn look_up(sheet: Sheet, column: Str, names: Map<Text, Named>) -> Named {
+  names.get(sheet.cell(column))
+    else fail sheet.wrong_cell(column, "the name of a route or a school")
 }

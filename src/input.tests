@@ -93,6 +93,27 @@ test "the longest time counts where rows disagree" {
   expect district.travel_minutes(1, 2) == 10
 }
 
+// The sample's names, with the routes that each stands for under `from` and under `to`.
+table Place  | text: Str    | ending: [Int] | beginning: [Int] {
+  north_high | "North High" | [0, 1]        | [3, 4]
+  oak        | "Oak"        | [2]           | [5]
+  n1_am      | "N1-am"      | [0]           | [0]
+  o1_am      | "O1-am"      | [2]           | [2]
+  n2_pm      | "N2-pm"      | [4]           | [4]
+  o1_pm      | "O1-pm"      | [5]           | [5]
+}
+
+test "every row of the file reaches the table" (rows: List<(Place, Place, u8)>) {
+  lines = rows.map(((from, to, minutes)) => "{from.text},{to.text},{minutes}")
+  district = parse(with_travel(lines.join("\n")), policy)
+  for from in 0..6 {
+    for to in 0..6 {
+      covering = rows.filter(row => row.0.ending.has(from) and row.1.beginning.has(to))
+      expect district.travel[from][to] == covering.map(row => u16(row.2)).max()
+    }
+  }
+}
+
 test "refuses a mistake in a travel time" {
   expect mistake_in(with_travel("Oak,Elm,5"))
     == `travel.csv, line 2: to should be the name of a route or a school, not "Elm"`

@@ -1,0 +1,143 @@
+// Works out the table of travel times from the rows of travel.csv.
+import ./district { District, Period, Route }
+
+// What a name stands for. Schools and routes share one set of names.
+pub type Named = school(u32) | route(u32)
+
+pub data Row { from: Named, to: Named, minutes: u16 }
+
+// A school's name stands for all its routes in the period.
+spec fn stands_for(routes: [Route], named: Named, period: Period, index: Int) -> Bool {
+  route = routes.get(index) else return false
+  match named {
+    :route(position) => position == index
+    :school(school) => route.school == school and route.period == period
+  }
+}
+
+// A trip goes from where one route ends to where another begins, and it's a morning route that ends
+// at its school.
+pub spec fn covers(routes: [Route], row: Row, from: Int, to: Int) -> Bool {
+  stands_for(routes, row.from, :morning, from) and stands_for(routes, row.to, :afternoon, to)
+}
+
+spec fn is_longest(routes: [Route], rows: [Row], from: Int, to: Int, time: u16?) -> Bool {
+  longest = time else return every row in rows { not covers(routes, row, from, to) }
+  (every row in rows { not covers(routes, row, from, to) or row.minutes <= longest })
+    and any row in rows { covers(routes, row, from, to) and row.minutes == longest }
+}
+
+// Each pair of routes has the longest time of the rows that cover it, or none if no row does.
+pub spec fn holds_longest_times(routes: [Route], rows: [Row], table: [List<u16?>]) -> Bool {
+  is_square(routes.size, table) and every from in 0..routes.size {
+    every to in 0..routes.size { is_longest(routes, rows, from, to, table[from][to]) }
+  }
+}
+
+spec fn is_square(size: Int, table: [List<u16?>]) -> Bool {
+  table.size == size and every times in table { times.size == size }
+}
+
+// The harm, without regard to how the table is kept. No row of the file says that a trip takes
+// longer than a bus is given for it.
+pub proof fn no_row_is_outrun(district: District, rows: [Row], from: Size, to: Size) {
+  require holds_longest_times(district.routes, rows, district.travel)
+  require from < district.routes.size, to < district.routes.size
+  claim every row in rows {
+    if covers(district.routes, row, from, to) {
+      district.travel_minutes(from, to) is some(minutes) and minutes >= row.minutes
+    }
+  }
+}
+
+pub fn table_of(schools: Size, routes: [Route], rows: [Row]) -> List<List<u16?>> {
+  claim holds_longest_times(routes, rows, result)
+
+  ending_at = routes_by_school(schools, routes, :morning)
+  beginning_at = routes_by_school(schools, routes, :afternoon)
+  var table = List.filled(routes.size, List<u16?>.filled(routes.size, none))
+  for at, row in rows {
+    invariant holds_longest_times(routes, rows[..at], table)
+
+    origins = routes_named(row.from, ending_at)
+    destinations = routes_named(row.to, beginning_at)
+    prove every from in 0..routes.size {
+      origins.has(from) == stands_for(routes, row.from, :morning, from)
+    }
+
+    prove every to in 0..routes.size {
+      destinations.has(to) == stands_for(routes, row.to, :afternoon, to)
+    }
+
+    lengthen_all(edit table, origins, destinations, row.minutes)
+  }
+
+  table
+}
+
+// The times to `destinations` are now at least `minutes`, and nothing else has changed.
+spec fn is_lengthened(before: [u16?], after: [u16?], destinations: [Size], minutes: u16) -> Bool {
+  after.size == before.size and every to, time in before {
+    after[to] == if destinations.has(to) { some(max(time else minutes, minutes)) } else { time }
+  }
+}
+
+fn lengthen_all(edit table: [List<u16?>], origins: [Size], destinations: [Size], minutes: u16) {
+  claim every from, times in old table {
+    is_lengthened(times, table[from], if origins.has(from) { destinations } else { [] }, minutes)
+  }
+
+  for at, origin in origins {
+    invariant every from, times in old table {
+      is_lengthened(
+        times,
+        table[from],
+        if origins[..at].has(from) { destinations } else { [] },
+        minutes,
+      )
+    }
+
+    lengthen(edit table[origin], destinations, minutes)
+  }
+}
+
+// If rows disagree, the longest time is the one that can't make a bus late.
+fn lengthen(edit times: [u16?], destinations: [Size], minutes: u16) {
+  claim is_lengthened(old times, times, destinations, minutes)
+
+  for at, to in destinations {
+    invariant is_lengthened(old times, times, destinations[..at], minutes)
+
+    times[to] = max(times[to] else minutes, minutes)
+  }
+}
+
+fn routes_by_school(schools: Size, routes: [Route], period: Period) -> List<List<Size>> {
+  claim result.size == schools
+  claim every school, listed in result {
+    every index in 0..routes.size {
+      listed.has(index) == (routes[index].school == school and routes[index].period == period)
+    }
+  }
+
+  var by_school = List.filled(schools, List<Size>())
+  for index, route in routes {
+    invariant by_school.size == schools and every school, listed in by_school {
+      every other in 0..routes.size {
+        listed.has(other)
+          == (other < index and routes[other].school == school and routes[other].period == period)
+      }
+    }
+
+    if route.period == period { by_school[route.school].push(index) }
+  }
+
+  by_school
+}
+
+fn routes_named(named: Named, by_school: [List<Size>]) -> List<Size> {
+  match named {
+    :route(route) => [route]
+    :school(school) => by_school[school]
+  }
+}
