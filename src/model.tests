@@ -57,6 +57,28 @@ fn try_every_bus(
   _ = last_routes.pop()
 }
 
+// Returns every way to chain the routes onto buses, however many buses it takes.
+pub fn every_chaining(district: District, starts: [Int]) -> List<List<List<Size>>> {
+  routes = List<Size>.filled_by(district.routes.size, index => index)
+  var ways: List<List<List<Size>>> = [[]]
+  for route in routes.sorted_by(route => times(district, starts, route).0) {
+    var longer = List<List<List<Size>>>()
+    for buses in ways {
+      longer.push(buses + [[route]])
+      for at, bus in buses {
+        if not can_follow(district, starts, bus[bus.size - 1], route) { continue }
+        var way = copy buses
+        way[at].push(route)
+        longer.push(way)
+      }
+    }
+
+    ways = longer
+  }
+
+  ways
+}
+
 // Returns every way to give each school one of its choices.
 fn combinations(choices: [List<Int>]) -> List<List<Int>> {
   if choices.is_empty() { return [[]] }

@@ -17,15 +17,20 @@ pub spec fn first_bells(bells: [Bells]) -> [Int] { bells.map(day => day.start) }
 
 pub type BrokenRule = start_time | route_coverage | early_pickup | connection
 
-spec fn keeps_school_days(district: District, high_school_start: Int, bells: [Bells]) -> Bool {
+pub spec fn has_full_days(district: District, bells: [Bells]) -> Bool {
   bells.size == district.schools.size and every index, school in district.schools {
+    bells[index].end - bells[index].start == school.day_length
+  }
+}
+
+spec fn keeps_school_days(district: District, high_school_start: Int, bells: [Bells]) -> Bool {
+  has_full_days(district, bells) and every index, school in district.schools {
     school.earliest_start <= bells[index].start <= school.latest_start
-      and bells[index].end - bells[index].start == school.day_length
       and (school.level is not :high or bells[index].start >= high_school_start)
   }
 }
 
-spec fn runs_each_route_once(district: District, buses: [List<Trip>]) -> Bool {
+pub spec fn runs_each_route_once(district: District, buses: [List<Trip>]) -> Bool {
   every route in 0..district.routes.size {
     buses.sum(bus => bus.count(trip => trip.route == route)) == 1
   }
@@ -34,12 +39,10 @@ spec fn runs_each_route_once(district: District, buses: [List<Trip>]) -> Bool {
 spec fn serves_its_school(district: District, bells: [Bells], trip: Trip) -> Bool {
   route = district.routes.get(trip.route) else return false
   day = bells.get(route.school) else return false
-  trip.begins >= district.policy.earliest_pickup
-    and trip.ends - trip.begins == route.minutes
-    and match route.period {
-      :morning => trip.ends == day.start - district.policy.arrive_early
-      :afternoon => trip.begins == day.end
-    }
+  trip.ends - trip.begins == route.minutes and match route.period {
+    :morning => trip.ends == day.start - district.policy.arrive_early
+    :afternoon => trip.begins == day.end
+  }
 }
 
 spec fn leaves_time(district: District, previous: Trip, next: Trip) -> Bool {
@@ -53,13 +56,29 @@ spec fn makes_its_connections(district: District, bus: [Trip]) -> Bool {
   every index in 1..bus.size { leaves_time(district, bus[index - 1], bus[index]) }
 }
 
+// One bus could make these trips, in this order.
+pub spec fn can_run(district: District, bells: [Bells], bus: [Trip]) -> Bool {
+  makes_its_connections(district, bus)
+    and every trip in bus { serves_its_school(district, bells, trip) }
+}
+
+// These buses get all the routes run. The bells needn't be allowed ones, as today's may not be.
+pub spec fn is_schedule(district: District, bells: [Bells], buses: [List<Trip>]) -> Bool {
+  runs_each_route_once(district, buses) and every bus in buses { can_run(district, bells, bus) }
+}
+
 pub spec fn keeps_the_rules(district: District, high_school_start: Int, plan: Plan) -> Bool {
   keeps_school_days(district, high_school_start, plan.bells)
-    and runs_each_route_once(district, plan.buses)
+    and is_schedule(district, plan.bells, plan.buses)
     and every bus in plan.buses {
-      makes_its_connections(district, bus)
-        and every trip in bus { serves_its_school(district, plan.bells, trip) }
+      every trip in bus { trip.begins >= district.policy.earliest_pickup }
     }
+}
+
+spec fn has_no_overlap(bus: [Trip]) -> Bool {
+  every later in 0..bus.size {
+    every earlier in 0..later { bus[earlier].ends <= bus[later].begins }
+  }
 }
 
 // Makes a plan from each school's start and each bus's routes, or fails with a rule that it breaks.
@@ -75,11 +94,7 @@ pub fn Plan.new(
 
   // The harms, without regard to how the times were worked out. No bus is in two places at once.
   claim if succeeds {
-    every bus in result.buses {
-      every later in 0..bus.size {
-        every earlier in 0..later { bus[earlier].ends <= bus[later].begins }
-      }
-    }
+    every bus in result.buses { has_no_overlap(bus) }
   }
 
   // No child rides a bus while their school is in session.
@@ -92,15 +107,37 @@ pub fn Plan.new(
     }
   }
 
-  bells = List.filled_by(starts.size, school => {
+  bells = bells_at(district, starts)
+  check_starts(district, high_school_start, bells)
+  buses = schedule(district, bells, chains)
+  if buses.any(bus => bus.any(trip => trip.begins < district.policy.earliest_pickup)) {
+    fail BrokenRule.early_pickup
+  }
+
+  Plan { bells, buses }
+}
+
+pub fn bells_at(district: District, starts: [Int]) -> List<Bells> {
+  require starts.size == district.schools.size
+  claim has_full_days(district, result) and first_bells(result) == starts
+
+  List.filled_by(starts.size, school => {
     Bells { start: starts[school], end: starts[school] + district.schools[school].day_length }
   })
+}
 
-  check_starts(district, high_school_start, bells)
+// Gives each bus's routes their times, or fails with a rule that they break.
+pub fn schedule(district: District, bells: [Bells], chains: [List<Size>]) -> List<List<Trip>> {
+  proved require has_full_days(district, bells)
+  claim if succeeds { is_schedule(district, bells, result) }
+  claim if succeeds {
+    every bus in result { has_no_overlap(bus) }
+  }
+
   var buses = List<List<Trip>>()
   for chain in chains { buses.push(trips_of_bus(district, bells, chain)) }
   check_coverage(district, buses)
-  Plan { bells, buses }
+  buses
 }
 
 fn check_starts(district: District, high_school_start: Minutes, bells: [Bells]) {
@@ -121,23 +158,13 @@ fn check_coverage(district: District, buses: [List<Trip>]) {
 }
 
 fn trips_of_bus(district: District, bells: [Bells], chain: [Size]) -> List<Trip> {
-  proved require keeps_school_days(district, 0, bells)
-  claim if succeeds { makes_its_connections(district, result) }
-  claim if succeeds {
-    every trip in result { serves_its_school(district, bells, trip) }
-  }
-
-  claim if succeeds {
-    every later in 0..result.size {
-      every earlier in 0..later { result[earlier].ends <= result[later].begins }
-    }
-  }
+  proved require has_full_days(district, bells)
+  claim if succeeds { can_run(district, bells, result) and has_no_overlap(result) }
 
   var trips = List<Trip>()
   for index in chain {
     route = district.routes[index]
     begins = bells[route.school].start + district.pickup_offset(route)
-    if begins < district.policy.earliest_pickup { fail BrokenRule.early_pickup }
     if trips.last() is some(previous) {
       travel = district.travel_minutes(previous.route, index) else fail BrokenRule.connection
       if previous.ends + travel > begins { fail BrokenRule.connection }

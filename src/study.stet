@@ -1,11 +1,12 @@
 // Answers the office's question about a district, with plans that have been checked.
 import ./bell_times { has_a_start, is_allowed }
+import ./bottleneck { is_fewest }
 import ./chains
 import ./clock { Minutes }
 import ./district { District, Length, student_minutes }
 import ./frontier { OfferCount, Trade, has_as_good }
 import ./peak { Peak }
-import ./plan { Plan, first_bells, keeps_the_rules }
+import ./plan { Bells, Plan, first_bells, has_full_days, keeps_the_rules }
 import ./search { Aims, Effort, Found }
 
 // If `drivers` isn't given, it's as many as today's bell times need.
@@ -74,6 +75,7 @@ pub data NoStart { schools: List<Size> }
 spec fn is_honest(district: District, high_school_start: Int, offer: Offer) -> Bool {
   keeps_the_rules(district, high_school_start, offer.plan)
     and offer.change == student_minutes(district, first_bells(offer.plan.bells))
+    and is_fewest(district, offer.plan.bells, offer.plan.buses.size)
 }
 
 // Each offer asks more of families than the ones before it, and needs fewer buses.
@@ -103,6 +105,14 @@ spec fn can_match(offers: [Offer], drivers: Int, buses: Int, change: Int) -> Boo
 spec fn is_no_worse(any_start: Scenario, later: Scenario, drivers: Size) -> Bool {
   every offer in later.offers {
     can_match(any_start.offers, drivers, offer.plan.buses.size, offer.change)
+  }
+}
+
+spec fn is_fewest_today(district: District, buses: Int) -> Bool {
+  any bells: List<Bells> {
+    has_full_days(district, bells)
+      and first_bells(bells) == district.schools.map(school => Int(school.start_today))
+      and is_fewest(district, bells, buses)
   }
 }
 
@@ -173,6 +183,8 @@ pub fn run(district: District, question: Question) -> Study {
     answers_later(district, question.high_school_start, result.later)
   }
 
+  claim if succeeds { is_fewest_today(district, result.buses_today) }
+
   // Later mornings never show up as a saving, at the fewest buses or within the number of drivers.
   claim if succeeds { result.drivers == (question.drivers else result.buses_today) }
   claim if succeeds and result.later is :planned(later) {
@@ -201,13 +213,26 @@ pub fn run(district: District, question: Question) -> Study {
   }
 
   choices = choices_for(district, 0, question.step)
-  buses_today = chains.fewest_buses(district, district.starts_today()).size
+  buses_today = count_buses_today(district)
   drivers = question.drivers else buses_today
   aims = Aims { offers: question.offers, drivers, effort: question.effort }
   var found = search.find_trades(district, choices, aims)
   later = plan_later(district, question, aims, edit found) catch stuck { :blocked(stuck) }
   any_start = make_scenario(district, 0, "A", found, aims)
   Study { buses_today, drivers, any_start, high_school_start: question.high_school_start, later }
+}
+
+fn count_buses_today(district: District) -> Size {
+  claim is_fewest_today(district, result)
+
+  starts = district.starts_today()
+  bells = plan.bells_at(district, starts)
+  buses = plan.schedule(district, bells, chains.fewest_buses(district, starts)) catch rule {
+    panic("today's buses break the rule {rule.name}")
+  }
+
+  if not bottleneck.shows_fewest(district, bells, buses) { panic("today has a bus to spare") }
+  buses.size
 }
 
 // The two searches share what they find. Otherwise one's luck could show up as a cost of later
@@ -306,6 +331,10 @@ fn make_offer(district: District, high_school_start: Minutes, label: Str, trade:
   }
 
   if plan.buses.size != trade.buses { panic("the search miscounted a plan's buses") }
+  if not bottleneck.shows_fewest(district, plan.bells, plan.buses) {
+    panic("a plan has a bus to spare")
+  }
+
   change = district.change(trade.starts)
   if change != trade.change { panic("the search miscounted a plan's change for families") }
   Offer { label, plan, change, peaks: peak.find(district, trade.starts) }
