@@ -61,6 +61,7 @@ On four cores, 25 schools with 360 routes took 7 seconds, and 130 schools with 2
 - no child is picked up before the earliest permitted time
 - in a B plan, no high school starts before the time that was asked about
 - no way of chaining the routes could run its bell times with fewer buses. The count for today's bell times is checked in the same way
+- no bus could run two routes of one of its peaks, even with others in between, and its busiest rush is said to need all its buses
 - its figure for change is what its own bells add up to: each school's students, times how far its start moves
 - it needs fewer buses than each plan of its letter that asks less of families.
 
@@ -72,4 +73,4 @@ On four cores, 25 schools with 360 routes took 7 seconds, and 130 schools with 2
 - The list of starts that's worked out for a school has only allowed ones. It has every allowed multiple of `--step`, and today's start if that's allowed.
 - A trade leaves the list of the best ones only for another that's as good in both buses and change. The plans on offer include the one on that list with the fewest buses, and the one with the least change that there are drivers for.
 
-**Only tested.** Reading the files and printing the plans are only tested. So is the quality of the answers: that the search finds the best trades, and that the right routes are named as the peak. Those are compared with brute force on hundreds of tiny districts. test/plans.py checks the built program's plans against the input files for 30 schools, and slow/city.sh does so for 130.
+**Only tested.** Reading the files and printing the plans are only tested. So is the quality of the answers: that the search finds the best trades, and that a peak has as many routes as it could. Those are compared with brute force on hundreds of tiny districts. test/plans.py checks the built program's plans against the input files for 30 schools, and slow/city.sh does so for 130.

@@ -36,6 +36,40 @@ pub fn shows_fewest(district: District, bells: [Bells], buses: List<List<Trip>>)
   crowded.count(is_in => is_in) - next.count(is_in => is_in) >= buses.size
 }
 
+// No bus can run two of these routes, even with others in between.
+pub spec fn are_apart(district: District, bells: [Bells], routes: [Size]) -> Bool {
+  (every route in routes { route < district.routes.size and routes.count_of(route) == 1 })
+    and every bus: List<Trip> {
+      not can_run(district, bells, bus) or bus.count(trip => routes.has(trip.route)) <= 1
+    }
+}
+
+// A bus that has run one of `routes` can only go on to a set of others that it can never leave.
+pub fn shows_apart(district: District, bells: [Bells], routes: [Size]) -> Bool {
+  proved require has_full_days(district, bells)
+  claim if result { are_apart(district, bells, routes) }
+
+  starts = bells.map(day => day.start)
+  onward = explore(district, starts, routes, to => to)
+  next = routes_after(district, starts, onward)
+  for route in routes {
+    if routes.count(other => other == route) != 1 { return false }
+    if not onward[route] or next[route] { return false }
+  }
+
+  for route, is_next in next {
+    if is_next and not onward[route] { return false }
+  }
+
+  prove every bus: List<Trip> {
+    if can_run(district, bells, bus) { bus.count(trip => routes.has(trip.route)) <= 1 }
+  } by {
+    never_comes_back(district, bells, routes, onward, next, bus)
+  }
+
+  true
+}
+
 // `next` has every route that a bus could run straight after one of `routes`.
 spec fn leads_only_to(district: District, starts: [Int], routes: [Bool], next: [Bool]) -> Bool {
   routes.size == district.routes.size

@@ -21,6 +21,19 @@ pub fn can_follow(district: District, starts: [Int], from: Size, to: Size) -> Bo
     and times(district, starts, from).1 + minutes <= times(district, starts, to).0
 }
 
+fn can_share(district: District, starts: [Int], from: Size, to: Size) -> Bool {
+  for next in 0..district.routes.size {
+    if not can_follow(district, starts, from, next) { continue }
+    if next == to or can_share(district, starts, next, to) { return true }
+  }
+
+  false
+}
+
+pub fn are_apart(district: District, starts: [Int], routes: [Size]) -> Bool {
+  routes.all(from => routes.all(to => not can_share(district, starts, from, to)))
+}
+
 // Takes the routes in order of time, and tries each on every bus so far, and on a new one.
 pub fn fewest_buses(district: District, starts: [Int]) -> Int {
   var routes = List<Size>.filled_by(district.routes.size, index => index)

@@ -11,31 +11,18 @@ test "a route that can share a bus isn't in the peak" {
   ]
 }
 
-fn can_share(district: District, starts: [Int], from: Size, to: Size) -> Bool {
-  for next in 0..district.routes.size {
-    if not model.can_follow(district, starts, from, next) { continue }
-    if next == to or can_share(district, starts, next, to) { return true }
-  }
-
-  false
-}
-
-fn are_apart(district: District, starts: [Int], routes: [Size]) -> Bool {
-  routes.all(from => routes.all(to => not can_share(district, starts, from, to)))
-}
-
 test "the peak is the largest set of routes of which no two can share a bus" {
   for seed in 0..500 {
     district = awkward_district(seed)
     starts = district.starts_today()
     peaks = find(district, starts)
     expect peaks.map(peak => peak.buses).max() == model.fewest_buses(district, starts)
-    for peak in peaks { expect are_apart(district, starts, peak.routes) }
+    for peak in peaks { expect model.are_apart(district, starts, peak.routes) }
 
     all_routes = List<Size>.filled_by(district.routes.size, route => route)
     for members in 0..1 << all_routes.size {
       routes = all_routes.filter(route => ((members >> route) & 1) == 1)
-      if are_apart(district, starts, routes) {
+      if model.are_apart(district, starts, routes) {
         expect peaks.any(peak => peak.routes.size >= routes.size)
       }
     }

@@ -1,6 +1,6 @@
 // Answers the office's question about a district, with plans that have been checked.
 import ./bell_times { has_a_start, is_allowed }
-import ./bottleneck { is_fewest }
+import ./bottleneck { are_apart, is_fewest }
 import ./chains
 import ./clock { Minutes }
 import ./district { District, Length, student_minutes }
@@ -71,11 +71,19 @@ pub fn Study.offers(self) -> List<Offer> {
 // The positions of the schools that can't start at any time.
 pub data NoStart { schools: List<Size> }
 
+// The busiest rush needs the whole fleet, and no bus can run two routes of the same peak.
+spec fn names_its_peak(district: District, plan: Plan, peaks: [Peak]) -> Bool {
+  (any peak in peaks { peak.buses == plan.buses.size }) and every peak in peaks {
+    peak.buses <= plan.buses.size and are_apart(district, plan.bells, peak.routes)
+  }
+}
+
 // The plan keeps the rules, and what the offer says about it is true.
 spec fn is_honest(district: District, high_school_start: Int, offer: Offer) -> Bool {
   keeps_the_rules(district, high_school_start, offer.plan)
     and offer.change == student_minutes(district, first_bells(offer.plan.bells))
     and is_fewest(district, offer.plan.bells, offer.plan.buses.size)
+    and names_its_peak(district, offer.plan, offer.peaks)
 }
 
 // Each offer asks more of families than the ones before it, and needs fewer buses.
@@ -337,5 +345,19 @@ fn make_offer(district: District, high_school_start: Minutes, label: Str, trade:
 
   change = district.change(trade.starts)
   if change != trade.change { panic("the search miscounted a plan's change for families") }
-  Offer { label, plan, change, peaks: peak.find(district, trade.starts) }
+  peaks = peak.find(district, trade.starts)
+  if not peaks_fit(district, plan, peaks) { panic("the wrong routes were named as a plan's peak") }
+  Offer { label, plan, change, peaks }
+}
+
+fn peaks_fit(district: District, plan: Plan, peaks: [Peak]) -> Bool {
+  proved require has_full_days(district, plan.bells)
+  claim if result { names_its_peak(district, plan, peaks) }
+
+  for peak in peaks {
+    if peak.buses > plan.buses.size { return false }
+    if not bottleneck.shows_apart(district, plan.bells, peak.routes) { return false }
+  }
+
+  peaks.any(peak => peak.buses == plan.buses.size)
 }

@@ -91,3 +91,25 @@ proof fn some_buses_stop(
     one_trip_is_last(district, bells, routes, next, bus)
   }
 }
+
+// Once a bus has run one of `routes`, it stays in `onward`, where it can't reach another.
+proof fn never_comes_back(
+  district: District,
+  bells: [Bells],
+  routes: [Size],
+  onward: [Bool],
+  next: [Bool],
+  bus: [Trip],
+) {
+  require has_full_days(district, bells), can_run(district, bells, bus)
+  require leads_only_to(district, first_bells(bells), onward, next)
+  require every route in routes { route < onward.size and onward[route] and not next[route] }
+  require every route, is_next in next { not is_next or onward[route] }
+  claim bus.count(trip => routes.has(trip.route))
+    <= Int(bus.size > 0 and onward[bus[bus.size - 1].route])
+
+  if bus.size > 1 {
+    never_comes_back(district, bells, routes, onward, next, bus[..bus.size - 1])
+    bus_follows(district, bells, bus, bus.size - 1)
+  }
+}
