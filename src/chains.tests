@@ -22,3 +22,14 @@ test "uses as few buses as trying every way does" {
     }
   }
 }
+
+test "of the ways to use the fewest buses, it drives the least" {
+  for seed in 0..300 {
+    district = awkward_district(seed)
+    starts = district.starts_today()
+    ways = model.every_chaining(district, starts)
+    buses = fewest_buses(district, starts)
+    expect (buses.size, model.driving(district, buses))
+      == ways.map(way => (way.size, model.driving(district, way))).min()
+  }
+}

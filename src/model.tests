@@ -13,11 +13,26 @@ fn times(district: District, starts: [Int], index: Size) -> (Int, Int) {
   (dismissal, dismissal + route.minutes)
 }
 
-pub fn can_follow(district: District, starts: [Int], from: Size, to: Size) -> Bool {
-  var travel = district.travel[from][to].map(minutes => Int(minutes))
+fn travel(district: District, from: Size, to: Size) -> Int? {
+  if district.travel[from][to] is some(minutes) { return Int(minutes) }
   periods = (district.routes[from].period, district.routes[to].period)
-  if travel is none and periods is (:morning, :afternoon) { travel = district.policy.midday_travel }
-  travel is some(minutes)
+  if periods is (:morning, :afternoon) { district.policy.midday_travel } else { none }
+}
+
+// Returns the minutes that all the buses spend between routes.
+pub fn driving(district: District, buses: [List<Size>]) -> Int {
+  var total = 0
+  for bus in buses {
+    for at in 1..bus.size {
+      total += travel(district, bus[at - 1], bus[at]) else panic("no bus makes that trip")
+    }
+  }
+
+  total
+}
+
+pub fn can_follow(district: District, starts: [Int], from: Size, to: Size) -> Bool {
+  travel(district, from, to) is some(minutes)
     and times(district, starts, from).1 + minutes <= times(district, starts, to).0
 }
 

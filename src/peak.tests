@@ -28,3 +28,17 @@ test "the peak is the largest set of routes of which no two can share a bus" {
     }
   }
 }
+
+test "each rush needs as few buses as any way of chaining the routes gives it" {
+  for seed in 0..300 {
+    district = awkward_district(seed)
+    starts = district.starts_today()
+    ways = model.every_chaining(district, starts)
+    for peak in find(district, starts) {
+      in_rush =
+        district.routes.map(route => peak.span is :whole_day or peak.span.name == route.period.name)
+      expect peak.buses == ways.map(way => way.count(bus => bus.any(route => in_rush[route]))).min()
+      expect peak.routes.all(route => in_rush[route])
+    }
+  }
+}
