@@ -24,6 +24,7 @@
 - Today's bus count is the fewest that today's bell times allow, which may be fewer than the district runs. It's given even if those times break a rule.
 - Today's start is always a choice if it's allowed, even if it isn't a multiple of `--step`. A school with no other choice starts at its first allowed minute.
 - Of the ways to chain a plan's routes onto the fewest buses, it uses one with the least driving between routes.
+- An average move is shown to a tenth of a minute, and an exact half rounds up.
 - Where several sets of routes would do as a peak, just one is named.
 - The B plans count as A plans too, so the A plans never do worse at the fewest buses, or within the number of drivers.
 - A school needs at least one student, and a route at least one minute. A school day or a route that could run past midnight is refused as a mistake.

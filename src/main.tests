@@ -198,6 +198,15 @@ test "says why a school can't stay as it is" with scenarios {
   })
 }
 
+// 264 of 800 students move 5 minutes, which is 1.65 on average. No float is exactly that.
+test "an average that's halfway rounds up" with scenarios {
+  with_town(() => {
+    schools = two_schools().schools.replace("600,8:00", "536,8:00").replace("200,8:00", "264,7:25")
+    write_file("town/schools.csv", schools)
+    expect run_town("").stdout.contains(" 264  1.7 min")
+  })
+}
+
 test "a district with no possible plan exits with 1" with scenarios {
   with_town(() => {
     expect run_command("town --earliest-pickup 8:15") == refusal(

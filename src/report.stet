@@ -189,8 +189,11 @@ fn summary_row(district: District, offer: Offer, buses_today: Size) -> List<Text
 
 // The average is over all the district's students, including those whose school doesn't move.
 fn average_move(district: District, change: Int) -> Text {
+  require change >= 0
+
   students = district.schools.sum(school => school.students)
-  "{(F64(change) / F64(students)).to_fixed(1)} min"
+  tenths = (20 * change + students) / (2 * students)
+  "{tenths / 10}.{tenths % 10} min"
 }
 
 fn verdict(scenario: Scenario, drivers: Size) -> Text {
