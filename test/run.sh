@@ -35,6 +35,16 @@ cmp first out
 expect_exit 0 "$PROGRAM" "$example" --earliest-pickup 6:30
 expect_text out 'A5        6      -10        6     1,698  33.5 min'
 expect_text out 'B5        7       -9        5     1,502  48.1 min'
+expect_text out 'better plans may exist'
+if grep -q 'Every combination' out; then
+  echo "the report says that the example's search was complete"
+  exit 1
+fi
 
 expect_exit 1 "$PROGRAM" "$example" --earliest-pickup 8:30
 expect_text err "Lincoln High can't start until 9:10"
+
+if [ -w /dev/full ]; then
+  expect_exit 3 sh -c '"$0" "$1" --earliest-pickup 6:30 --step 30 > /dev/full' "$PROGRAM" "$example"
+  expect_text err 'the output is incomplete'
+fi

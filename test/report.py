@@ -1,0 +1,254 @@
+#!/usr/bin/env python3
+# Runs the built program on small, awkward districts with every option varied. Each plan in the CSV
+# is checked against the files and options, and each figure in the report is worked out again from
+# those plans. It shares no code with the program.
+import csv
+import os
+import random
+import re
+import subprocess
+from collections import Counter, defaultdict
+from types import SimpleNamespace as Record
+
+from make_district import write
+
+
+def clock(minutes):
+    return f"{minutes // 60}:{minutes % 60:02}"
+
+
+def minutes(text):
+    hours, rest = text.split(":")
+    return int(hours) * 60 + int(rest)
+
+
+def signed(number):
+    return f"{number:+}" if number else "0"
+
+
+def buses(count):
+    return "1 bus" if count == 1 else f"{count} buses"
+
+
+# Days may be so short that the rushes overlap, and travel rows may be missing or disagree.
+def make_case(rng):
+    schools, routes = {}, {}
+    for number in range(rng.choice([1, 2, 3, 3])):
+        earliest = rng.randint(420, 480)
+        schools[f"S{number}"] = Record(
+            level=rng.choice(["high", "high", "middle", "elementary"]),
+            students=rng.randint(1, 900),
+            today=rng.randint(440, 510),
+            day=rng.choice([60, 150, 380, 400, 420]),
+            earliest=earliest,
+            latest=earliest + rng.choice([rng.randint(0, 60), rng.randint(80, 120), 120]),
+        )
+    for number in range(rng.randint(1, 14)):
+        routes[f"R{number}"] = Record(
+            school=rng.choice(list(schools)),
+            period=rng.choice(["morning", "afternoon"]),
+            minutes=rng.randint(5, 40),
+        )
+    names = [*schools, *routes]
+    travel = [
+        (rng.choice(names), rng.choice(names), rng.randint(0, 25)) for _ in range(10 * len(names))
+    ]
+    return Record(
+        schools=schools,
+        routes=routes,
+        travel=travel,
+        pickup=rng.randint(380, 440),
+        later=rng.randint(470, 530),
+        drivers=rng.randint(1, 6),
+        plans=rng.randint(3, 4),
+        step=rng.choice([4, 5, 15]),
+        early=rng.randint(0, 20),
+        midday=rng.choice([15, 60, 200]),
+    )
+
+
+def save(case):
+    rows = [
+        (name, s.level, s.students, *map(clock, [s.today, s.day, s.earliest, s.latest]))
+        for name, s in case.schools.items()
+    ]
+    header = "school,level,students,start,day_length,earliest_start,latest_start"
+    write(".", "schools.csv", header, rows)
+    rows = [(name, r.school, r.period, r.minutes) for name, r in case.routes.items()]
+    write(".", "routes.csv", "route,school,period,minutes", rows)
+    write(".", "travel.csv", "from,to,minutes", case.travel)
+
+
+def run(case, *more):
+    options = (
+        f"--earliest-pickup {clock(case.pickup)} --high-school-start {clock(case.later)} "
+        f"--drivers {case.drivers} --plans {case.plans} --step {case.step} "
+        f"--arrive-early {case.early} --midday-travel {case.midday}"
+    )
+    command = [os.environ["PROGRAM"], ".", *options.split(), *more]
+    return subprocess.run(command, capture_output=True, text=True)
+
+
+def allowed_starts(case, name, letter):
+    school = case.schools[name]
+    offsets = [
+        -case.early - route.minutes if route.period == "morning" else school.day
+        for route in case.routes.values()
+        if route.school == name
+    ]
+    return [
+        start
+        for start in range(school.earliest, school.latest + 1)
+        if all(start + offset >= case.pickup for offset in offsets)
+        and (letter == "A" or school.level != "high" or start >= case.later)
+    ]
+
+
+def travel_minutes(case, first, second):
+    before, after = case.routes[first], case.routes[second]
+    origins = [first, before.school] if before.period == "morning" else [first]
+    destinations = [second, after.school] if after.period == "afternoon" else [second]
+    is_midday = (before.period, after.period) == ("morning", "afternoon")
+    times = [time for a, b, time in case.travel if a in origins and b in destinations]
+    return max(times, default=case.midday if is_midday else None)
+
+
+# `starts` comes from the report, since the CSV leaves out a school that has no routes.
+def check_plan(case, label, trips, starts):
+    for name, start in starts.items():
+        assert start in allowed_starts(case, name, label[0])
+        firsts = [allowed_starts(case, name, letter)[:1] for letter in "AB"]
+        assert start % case.step == 0 or start == case.schools[name].today or [start] in firsts
+    assert sorted(trip["route"] for trip in trips) == sorted(case.routes)
+    last_trips = {}
+    for trip in trips:
+        route = case.routes[trip["route"]]
+        start, end = starts[route.school], starts[route.school] + case.schools[route.school].day
+        begins = start - case.early - route.minutes if route.period == "morning" else end
+        printed = [trip[column] for column in ["first_bell", "last_bell", "begins", "ends"]]
+        assert printed == [clock(time) for time in [start, end, begins, begins + route.minutes]]
+        if previous := last_trips.get(trip["bus"]):
+            drive = travel_minutes(case, previous["route"], trip["route"])
+            assert int(trip["drive_minutes"]) == drive
+            assert minutes(previous["ends"]) + drive <= begins
+        last_trips[trip["bus"]] = trip
+
+    moves = [(abs(starts[name] - s.today), s.students) for name, s in case.schools.items()]
+    return Record(
+        label=label,
+        trips=trips,
+        buses=len(last_trips),
+        moves=[(move, students) for move, students in moves if move],
+        change=sum(move * students for move, students in moves),
+    )
+
+
+# The average move, to the nearest tenth of a minute.
+def average(case, change):
+    students = sum(school.students for school in case.schools.values())
+    tenths = (20 * change + students) // (2 * students)
+    return f"{tenths // 10}.{tenths % 10} min"
+
+
+def summary_row(case, plan, buses_today):
+    return [
+        plan.label,
+        str(plan.buses),
+        signed(plan.buses - buses_today),
+        str(len(plan.moves)),
+        f"{sum(students for _, students in plan.moves):,}",
+        average(case, plan.change),
+        f"{max((move for move, _ in plan.moves), default=0)} min",
+        clock(min(minutes(trip["begins"]) for trip in plan.trips)),
+        clock(max(minutes(trip["ends"]) for trip in plan.trips)),
+    ]
+
+
+def best_within(case, plans):
+    fitting = [plan for plan in plans if plan.buses <= case.drivers]
+    return min(fitting, key=lambda plan: plan.change, default=None)
+
+
+def cost_rows(case, any_start, later):
+    for title, key in [("with the least change", "change"), ("at the fewest", "buses")]:
+        a, b = (min(plans, key=lambda plan: getattr(plan, key)) for plans in [any_start, later])
+        cells = [f"{plan.buses} ({plan.label})" for plan in [a, b]]
+        yield [f"Buses, {title}", *cells, signed(b.buses - a.buses)]
+    a, b = best_within(case, any_start), best_within(case, later)
+    cells = [f"{average(case, p.change)} ({p.label})" if p else "no plan" for p in [a, b]]
+    cost = [f"+{average(case, b.change - a.change)}"] if a and b else []
+    yield [f"Average move, within {buses(case.drivers)}", *cells, *cost]
+
+
+def read_starts(case, rows):
+    starts, labels = defaultdict(dict), []
+    for first, *cells in rows:
+        if first == "Start times":
+            labels = cells[1:]
+        elif first in case.schools:
+            today = case.schools[first].today
+            assert cells[0] == clock(today)
+            for label, cell in zip(labels, cells[1:]):
+                starts[label][first] = today if cell == "same" else minutes(cell)
+    return starts
+
+
+def check_report(case, report, table, seen):
+    rows = [re.split(r"  +", line.strip()) for line in report.splitlines()]
+    starts, trips = read_starts(case, rows), defaultdict(list)
+    for trip in csv.DictReader(table.splitlines()):
+        trips[trip["plan"]].append(trip)
+    assert list(starts) == list(trips)
+    plans = [check_plan(case, label, trips[label], starts[label]) for label in trips]
+    any_start, later = ([plan for plan in plans if plan.label[0] == letter] for letter in "AB")
+    has_high_school = any(school.level == "high" for school in case.schools.values())
+    blocking = [name for name in case.schools if not allowed_starts(case, name, "B")]
+    assert 1 <= len(any_start) <= case.plans and len(later) <= case.plans
+    assert bool(later) == (has_high_school and not blocking)
+    assert re.findall(r"no B plans while (\w+)'s", report) == blocking
+    assert re.findall(r"(\w+) moves in every plan", report) == [
+        name for name, s in case.schools.items() if s.today not in allowed_starts(case, name, "A")
+    ]
+
+    buses_today = int(re.search(r"today's bell times need (\d+)", report)[1])
+    for plan in plans:
+        assert summary_row(case, plan, buses_today) in rows
+        assert plan.change > 0 or plan.buses == buses_today
+        peaks = re.search(rf"\n{plan.label} needs .*\n((  .*\n)+)", report)[1]
+        in_peak = [trip["route"] for trip in plan.trips if trip["peak"] == "yes"]
+        assert sorted(re.findall(r"R\d+", peaks)) == sorted(in_peak) != []
+
+    verdicts = [
+        f"With {buses(case.drivers)} or fewer, {best.label} changes the least."
+        if (best := best_within(case, offers))
+        else f"None of these gets by with {buses(case.drivers)}."
+        for offers in [any_start, later]
+        if offers
+    ]
+    assert re.findall(r"(?m)^(?:With .* or fewer|None of these).*", report) == verdicts
+    seen["blocked"] += bool(blocking)
+    if later:
+        costs = list(cost_rows(case, any_start, later))
+        assert [row for row in rows if row[0].startswith(("Buses,", "Average move,"))] == costs
+        seen["costs buses"] += costs[1][3] != "0"
+        seen["too few drivers"] += "no plan" in costs[2]
+
+
+seen = Counter()
+for seed in range(500):
+    case = make_case(random.Random(seed))
+    save(case)
+    report, table = run(case), run(case, "--csv")
+    stuck = [name for name in case.schools if not allowed_starts(case, name, "A")]
+    try:
+        assert report.returncode == table.returncode == (1 if stuck else 0)
+        assert re.findall(r"(\w+) can't start", report.stderr) == stuck
+        seen["no plan"] += bool(stuck)
+        if not stuck:
+            check_report(case, report.stdout, table.stdout, seen)
+    except Exception:
+        print(f"seed {seed}: {case}\n{report.stdout}{report.stderr}")
+        raise
+
+print(dict(seen))
+assert len(seen) == 4 and min(seen.values()) >= 10, "the districts have stopped being awkward"
