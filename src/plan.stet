@@ -141,6 +141,9 @@ pub fn schedule(district: District, bells: [Bells], chains: [List<Size>]) -> Lis
 }
 
 fn check_starts(district: District, high_school_start: Minutes, bells: [Bells]) {
+  proved require has_full_days(district, bells)
+  claim succeeds == keeps_school_days(district, high_school_start, bells)
+
   for index, school in district.schools {
     start = bells[index].start
     if not school.earliest_start <= start <= school.latest_start { fail BrokenRule.start_time }
