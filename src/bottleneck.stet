@@ -44,7 +44,7 @@ pub spec fn are_apart(district: District, bells: [Bells], routes: [Size]) -> Boo
     }
 }
 
-// A bus that has run one of `routes` can only go on to a set of others that it can never leave.
+// Finds all the routes that a bus could go on to from `routes`, and sees that none leads back in.
 pub fn shows_apart(district: District, bells: [Bells], routes: [Size]) -> Bool {
   proved require has_full_days(district, bells)
   claim if result { are_apart(district, bells, routes) }
