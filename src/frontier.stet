@@ -43,11 +43,7 @@ pub fn Frontier.add_all(edit self, trades: [Trade]) {
   claim covers(@trades, trades) and covers(@trades, old @trades)
   claim if not (old @trades).is_empty() { not @trades.is_empty() }
 
-  for at, trade in trades {
-    invariant covers(@trades, trades[..at]) and covers(@trades, old @trades)
-
-    @add(trade.starts, trade.buses, trade.change)
-  }
+  for trade in trades { @add(trade.starts, trade.buses, trade.change) }
 }
 
 // Returns the trade with the least change that needs no more than this many buses.

@@ -290,11 +290,6 @@ fn make_scenario(
   trades = found.frontier.spread(aims.offers, aims.drivers)
   for index, trade in trades {
     invariant offers.size == index
-    invariant every at, offer in offers {
-      is_honest(district, high_school_start, offer)
-        and offer.plan.buses.size == trades[at].buses
-        and offer.change == trades[at].change
-    }
 
     offers.push(make_offer(district, high_school_start, "{letter}{index + 1}", trade))
   }

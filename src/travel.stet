@@ -61,14 +61,6 @@ pub fn table_of(schools: Size, routes: [Route], rows: [Row]) -> List<List<u16?>>
 
     origins = routes_named(row.from, ending_at)
     destinations = routes_named(row.to, beginning_at)
-    prove every from in 0..routes.size {
-      origins.has(from) == stands_for(routes, row.from, :morning, from)
-    }
-
-    prove every to in 0..routes.size {
-      destinations.has(to) == stands_for(routes, row.to, :afternoon, to)
-    }
-
     lengthen_all(edit table, origins, destinations, row.minutes)
   }
 
@@ -87,29 +79,14 @@ fn lengthen_all(edit table: [List<u16?>], origins: [Size], destinations: [Size],
     is_lengthened(times, table[from], if origins.has(from) { destinations } else { [] }, minutes)
   }
 
-  for at, origin in origins {
-    invariant every from, times in old table {
-      is_lengthened(
-        times,
-        table[from],
-        if origins[..at].has(from) { destinations } else { [] },
-        minutes,
-      )
-    }
-
-    lengthen(edit table[origin], destinations, minutes)
-  }
+  for origin in origins { lengthen(edit table[origin], destinations, minutes) }
 }
 
 // If rows disagree, the longest time is the one that can't make a bus late.
 fn lengthen(edit times: [u16?], destinations: [Size], minutes: u16) {
   claim is_lengthened(old times, times, destinations, minutes)
 
-  for at, to in destinations {
-    invariant is_lengthened(old times, times, destinations[..at], minutes)
-
-    times[to] = max(times[to] else minutes, minutes)
-  }
+  for to in destinations { times[to] = max(times[to] else minutes, minutes) }
 }
 
 fn routes_by_school(schools: Size, routes: [Route], period: Period) -> List<List<Size>> {

@@ -15,12 +15,6 @@ spec fn can_follow(district: District, starts: [Int], from: Int, to: Int) -> Boo
     and starts[district.routes[to].school] - starts[district.routes[from].school] >= needed
 }
 
-// The search's test of a connection misses none that the rules allow.
-proof fn bus_follows(district: District, bells: [Bells], bus: [Trip], at: Int) {
-  require has_full_days(district, bells), can_run(district, bells, bus), 1 <= at < bus.size
-  claim can_follow(district, first_bells(bells), bus[at - 1].route, bus[at].route)
-}
-
 // On one bus, each trip in `routes` but the last is followed by one in `next`.
 proof fn one_trip_is_last(
   district: District,
@@ -36,7 +30,9 @@ proof fn one_trip_is_last(
 
   if bus.size > 1 {
     one_trip_is_last(district, bells, routes, next, bus[..bus.size - 1])
-    bus_follows(district, bells, bus, bus.size - 1)
+
+    // The search's test of a connection misses none that the rules allow.
+    prove can_follow(district, first_bells(bells), bus[bus.size - 2].route, bus[bus.size - 1].route)
   }
 }
 
@@ -68,9 +64,6 @@ proof fn one_trip_each(district: District, routes: [Bool], buses: [List<Trip>]) 
   if routes.size > 0 {
     one_trip_each(district, routes[..routes.size - 1], buses)
     split_off_last(routes, buses, routes.size - 1)
-    prove size_of(routes) == size_of(routes[..routes.size - 1]) + Int(routes[routes.size - 1])
-  } else {
-    prove every bus in buses { trips_in(routes, bus) == 0 }
   }
 }
 
@@ -110,6 +103,5 @@ proof fn never_comes_back(
 
   if bus.size > 1 {
     never_comes_back(district, bells, routes, onward, next, bus[..bus.size - 1])
-    bus_follows(district, bells, bus, bus.size - 1)
   }
 }

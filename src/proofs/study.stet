@@ -20,7 +20,6 @@ proof fn stuck_means_no_plan(district: District, high_school_start: Minutes, stu
   }
 
   if names_the_stuck(district, high_school_start, stuck) {
-    prove stuck.schools.has(stuck.schools[0])
     prove every plan: Plan {
       if keeps_the_rules(district, high_school_start, plan) { false }
     } by {
