@@ -54,6 +54,11 @@ pub fn District.travel_minutes(self, from: Size, to: Size) -> Int? {
       and @routes[to].period is :afternoon
   }
 
+  // That one is never missing, or the fewest buses would be more than they need to be.
+  claim if @routes[from].period is :morning and @routes[to].period is :afternoon {
+    result is not none
+  }
+
   if @travel[from][to] is some(listed) { return Int(listed) }
   is_midday = @routes[from].period is :morning and @routes[to].period is :afternoon
   if is_midday { @policy.midday_travel } else { none }
