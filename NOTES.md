@@ -16,16 +16,20 @@
 5. No child is picked up before the earliest permitted time.
 6. In a plan for later high school mornings, no high school starts before the time that was asked about.
 7. Every plan on offer is a real trade: one that asks more of families needs fewer buses.
+8. A plan's bus count, and today's, is the fewest that its bell times allow.
+9. No bus can run two routes of the same peak, even with others in between.
+10. A district gets A plans whenever some plan could keep the rules. The same goes for B plans, if it has a high school.
+11. The A plans never do worse than the B plans at the fewest buses, or within the number of drivers.
 
 ## Other rules
 - A route's times follow from its school's bells. A bus may wait between routes, but doesn't drop children off earlier or collect them later to make a connection.
 - A connection may have no time to spare. Any margin belongs in the travel times.
 - Any bus can run any route. Capacity, depots and drivers' hours aren't considered.
-- Today's bus count is the fewest that today's bell times allow, which may be fewer than the district runs. It's given even if those times break a rule.
+- Today's bus count may be fewer than the district runs. It's given even if today's bell times break a rule.
 - Today's start is always a choice if it's allowed, even if it isn't a multiple of `--step`. A school with no other choice starts at its first allowed minute.
 - Of the ways to chain a plan's routes onto the fewest buses, it uses one with the least driving between routes.
 - An average move is shown to a tenth of a minute, and an exact half rounds up.
 - Where several sets of routes would do as a peak, just one is named.
-- The B plans count as A plans too, so the A plans never do worse at the fewest buses, or within the number of drivers.
+- The B plans count as A plans too, and an A plan whose high schools start late enough counts as a B plan.
 - A school needs at least one student, and a route at least one minute. A school day or a route that could run past midnight is refused as a mistake.
 - Names are matched exactly, apart from spaces at either end.

@@ -55,22 +55,30 @@ New start times are multiples of 5 minutes (`--step`). If there are few enough c
 On four cores, 25 schools with 360 routes took 7 seconds, and 130 schools with 2,900 routes took a minute and 120 MB. There, `--effort 4` brought the smallest fleet from 491 buses to 482.
 
 ## What's proved, checked and tested
-**Checked on every run.** The search isn't proved. Each plan goes through a check instead, and the program stops if one fails. It's proved that no plan is offered unless:
+The proofs begin once the files' rows and the options have been read, and end before the answer is printed.
+
+**Checked on every run.** The search isn't proved, and nor is the chaining of routes or the choice of a peak. Each plan goes through checks instead, and the program stops if one fails. It's proved that no plan is offered unless:
 - every route is run by exactly one bus, which has time to get there from its previous route and is never in two places at once
 - each school keeps its full day, with no child on a bus during it, and starts within its allowed range
 - no child is picked up before the earliest permitted time
 - in a B plan, no high school starts before the time that was asked about
-- no way of chaining the routes could run its bell times with fewer buses. The count for today's bell times is checked in the same way
-- no bus could run two routes of one of its peaks, even with others in between, and its busiest rush is said to need all its buses
+- no way of chaining the routes could run its bell times with fewer buses, and the same goes for today's count
+- no bus could run two routes of the same peak, even with others in between
 - its figure for change is what its own bells add up to: each school's students, times how far its start moves
 - it needs fewer buses than each plan of its letter that asks less of families.
 
-**Proved,** for every run that isn't stopped by a check or some other fault:
-- The travel time from one route to another is the longest of all the rows that were read that cover them. If none does, there's no time, apart from the midday one.
+**Proved,** of every run that finishes:
+- The travel time from one route to another is the longest of all the rows that cover them. If no row does, it's the midday time from a morning route to an afternoon one, and otherwise there's none.
 - A district whose schools all have an allowed start gets at least one A plan. Any other is told just which schools have none, and no plan could keep the rules there.
 - There's at least one B plan too, unless there's no high school, or a high school's range ends before the time that was asked about. Then just those schools are named, and no B plan could keep the rules.
-- The A plans never do worse than the B plans, at the fewest buses or within the number of drivers. So those two rows of the cost table never show a saving.
+- The A plans never do worse than the B plans, at the fewest buses or within the number of drivers.
 - The list of starts that's worked out for a school has only allowed ones. It has every allowed multiple of `--step`, and today's start if that's allowed.
 - A trade leaves the list of the best ones only for another that's as good in both buses and change. The plans on offer include the one on that list with the fewest buses, and the one with the least change that there are drivers for.
 
-**Only tested.** Reading the files and printing the plans are only tested. So is the quality of the answers: that the search finds the best trades, and that a peak has as many routes as it could. Those are compared with brute force on hundreds of tiny districts. test/plans.py checks the built program's plans against the input files for 30 schools, and slow/city.sh does so for 130.
+**Only tested.**
+- That a run does finish, and isn't stopped by a check or another fault.
+- The quality of the answers: that the search finds the best trades, that a plan has the least driving between routes, that a peak has as many routes as it could, and how many buses the morning and the afternoon each need. Those are compared with brute force on hundreds of tiny districts.
+- Reading the files and options, which includes finding the route or school that a name stands for.
+- Printing, and the figures that are worked out for it, such as the average move and the differences in the cost table.
+
+Two scripts check the built program against its input files, and share no code with it. test/report.py works out the report's tables again for 500 small, awkward districts with varied options. test/plans.py checks the plans for 30 schools, and slow/city.sh has it do so for 130.
