@@ -189,6 +189,28 @@ test "points out missing travel times" with scenarios {
   })
 }
 
+// The bus that takes the early class home at 11:00 could bring the late one in, if it had a time.
+test "points out a missing travel time from an afternoon route to a morning one" with scenarios {
+  with_town(() => {
+    write_file(
+      "town/schools.csv",
+      """
+        school,level,students,start,day_length,earliest_start,latest_start
+        Early,elementary,40,8:00,3:00,8:00,8:00
+        Late,elementary,40,12:30,3:00,12:30,12:30
+        """,
+    )
+    write_file(
+      "town/routes.csv",
+      "route,school,period,minutes\nE-pm,Early,afternoon,30\nL-am,Late,morning,30",
+    )
+    write_file("town/travel.csv", "from,to,minutes")
+    expect run_town("").stdout.contains("rules out 1 pair of routes, such as E-pm to L-am.\n")
+    write_file("town/travel.csv", "from,to,minutes\nE-pm,L-am,10")
+    expect run_town("").stdout.contains("today's bell times need 1 bus.\n\n")
+  })
+}
+
 test "says why a school can't stay as it is" with scenarios {
   with_town(() => {
     write_file("town/schools.csv", two_schools().schools.replace("6:30,7:30", "6:30,8:15"))
