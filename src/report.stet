@@ -5,6 +5,7 @@ import ./clock
 import ./district { District, School }
 import ./peak { Peak }
 import ./study { Later, NoStart, Offer, Scenario, Study }
+import ./travel
 
 pub fn overview(district: District, study: Study) -> Text {
   sections = [
@@ -63,8 +64,7 @@ fn missing_travel(district: District) -> Text {
   var count = 0, example = ""
   for from, first in district.routes {
     for to, second in district.routes {
-      could_connect = first.period == second.period and first.school != second.school
-      if not could_connect or district.travel_minutes(from, to) is not none { continue }
+      if not travel.is_missing(district, from, to) { continue }
       if count == 0 { example = "{first.name} to {second.name}" }
       count += 1
     }

@@ -1,5 +1,5 @@
-// Works out the table of travel times from the rows of travel.csv.
-import ./district { District, Period, Route }
+// Works out the table of travel times from the rows of travel.csv, and what the file lacks.
+import ./district { District, Period, Route, School }
 
 // What a name stands for. Schools and routes share one set of names.
 pub type Named = school(u32) | route(u32)
@@ -117,4 +117,38 @@ fn routes_named(named: Named, by_school: [List<Size>]) -> List<Size> {
     :route(route) => [route]
     :school(school) => by_school[school]
   }
+}
+
+// Buses are counted for today's start, and for those in the school's range.
+spec fn may_start(school: School, start: Int) -> Bool {
+  start == school.start_today or school.earliest_start <= start <= school.latest_start
+}
+
+// At these starts of their schools, one route is over by the time that the other begins.
+spec fn comes_before(district: District, from: Size, start: Int, to: Size, other: Int) -> Bool {
+  first = district.routes.get(from) else return false
+  second = district.routes.get(to) else return false
+  may_start(district.schools[first.school], start)
+    and may_start(district.schools[second.school], other)
+    and (first.school != second.school or start == other)
+    and start + district.pickup_offset(first) + first.minutes
+      <= other + district.pickup_offset(second)
+}
+
+// Says whether a trip has no travel time, and should have one.
+pub fn is_missing(district: District, from: Size, to: Size) -> Bool {
+  require from < district.routes.size, to < district.routes.size
+  claim if result { district.travel_minutes(from, to) is none }
+
+  // The harm. A trip that's passed over couldn't save a bus, however short it was.
+  claim if not result and district.travel_minutes(from, to) is none {
+    every start: Int {
+      every other: Int { not comes_before(district, from, start, to, other) }
+    }
+  }
+
+  if district.travel_minutes(from, to) is not none { return false }
+  first = district.routes[from]
+  second = district.routes[to]
+  first.period == second.period and first.school != second.school
 }
