@@ -23,6 +23,7 @@
 
 ## Other rules
 - A route's times follow from its school's bells. A bus may wait between routes, but doesn't drop children off earlier or collect them later to make a connection.
+- A travel time counts as missing between any two schools' routes of the same period, and from an afternoon route to a morning one that could come after it.
 - A connection may have no time to spare. Any margin belongs in the travel times.
 - Any bus can run any route. Capacity, depots and drivers' hours aren't considered.
 - Today's bus count may be fewer than the district runs. It's given even if today's bell times break a rule.

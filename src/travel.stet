@@ -150,5 +150,13 @@ pub fn is_missing(district: District, from: Size, to: Size) -> Bool {
   if district.travel_minutes(from, to) is not none { return false }
   first = district.routes[from]
   second = district.routes[to]
-  first.period == second.period and first.school != second.school
+  if first.school == second.school { return false }
+  if first.period == second.period { return true }
+
+  // An afternoon route leads to a morning one only if one school's day can end before another's
+  // begins, as with half days.
+  leaving = district.schools[first.school]
+  arriving = district.schools[second.school]
+  min(leaving.start_today, leaving.earliest_start) + district.pickup_offset(first) + first.minutes
+    <= max(arriving.start_today, arriving.latest_start) + district.pickup_offset(second)
 }
