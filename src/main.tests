@@ -189,6 +189,17 @@ test "points out missing travel times" with scenarios {
   })
 }
 
+test "warns of missing travel times beside a timetable" with scenarios {
+  with_town(() => {
+    write_file("town/travel.csv", two_schools().travel.replace("North High,O1-am,10\n", ""))
+    run = run_town(each("--csv", "--show A1", "--show A1 --csv"))
+    expect run.exit_code == 0
+    expect run.stderr
+      == "bells: No bus makes a trip that has no travel time. "
+        + "That rules out 2 pairs of routes, such as N1-am to O1-am.\n"
+  })
+}
+
 // The bus that takes the early class home at 11:00 could bring the late one in, if it had a time.
 test "points out a missing travel time from an afternoon route to a morning one" with scenarios {
   with_town(() => {
