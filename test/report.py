@@ -113,6 +113,36 @@ def travel_minutes(case, first, second):
     return max(times, default=case.midday if is_midday else None)
 
 
+# The trips with no travel time, apart from those that could only go back in time.
+def missing_trips(case):
+    def begins(route, pick):
+        school = case.schools[route.school]
+        start = pick(school.today, school.earliest, school.latest)
+        return start + (school.day if route.period == "afternoon" else -case.early - route.minutes)
+
+    return [
+        f"{first} to {second}"
+        for first, before in case.routes.items()
+        for second, after in case.routes.items()
+        if travel_minutes(case, first, second) is None
+        and before.school != after.school
+        and (
+            before.period == after.period
+            or begins(before, min) + before.minutes <= begins(after, max)
+        )
+    ]
+
+
+# Whichever way the plans are printed, the user hears once of the times that are missing.
+def check_warnings(case, outputs, seen):
+    missing = missing_trips(case)
+    expected = [(str(len(missing)), missing[0])] if missing else []
+    for output in outputs:
+        found = re.findall(r"rules out (\d+) .*, such as (.*)\.", output.stdout + output.stderr)
+        assert found == expected, output.args
+    seen["missing times"] += bool(missing)
+
+
 # `starts` comes from the report, since the CSV leaves out a school that has no routes.
 def check_plan(case, label, trips, starts):
     for name, start in starts.items():
@@ -246,9 +276,10 @@ for seed in range(500):
         seen["no plan"] += bool(stuck)
         if not stuck:
             check_report(case, report.stdout, table.stdout, seen)
+            check_warnings(case, [report, table, run(case, "--show", "A1")], seen)
     except Exception:
         print(f"seed {seed}: {case}\n{report.stdout}{report.stderr}")
         raise
 
 print(dict(seen))
-assert len(seen) == 4 and min(seen.values()) >= 10, "the districts have stopped being awkward"
+assert len(seen) == 5 and min(seen.values()) >= 10, "the districts have stopped being awkward"
