@@ -2,7 +2,7 @@
 
 ## Open questions about the spec
 - **Is a route one run, or a morning run and an afternoon run together?** One run. A neighborhood's morning and afternoon runs are two routes, and may go to different buses.
-- **What if a travel time isn't given?** No bus makes that trip, and the report says how many are missing. From a morning route to an afternoon one, two hours are assumed to be enough.
+- **What if a travel time isn't given?** No bus makes that trip, and the report says how many are missing. With `--csv` or `--show`, that goes to standard error. From a morning route to an afternoon one, two hours are assumed to be enough.
 - **What is the earliest permitted pickup?** The spec gives no time, so the user has to, and it's the same for every school.
 - **How are "changes for families" measured?** As student-minutes: each school's students, times how far its start moves from today's. Earlier and later count the same.
 - **How late is a "later high school morning"?** 8:30 or later, unless the user asks about other times.

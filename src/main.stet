@@ -104,7 +104,9 @@ fn run(options: Options) {
     fail Failure { exit: :no_plan, lines: report.no_start(district, stuck) }
   }
 
-  // A CSV file has no room to say why some plans are missing.
+  // A timetable has no room for the report's warnings.
+  is_timetable = options.csv or options.show is not none
+  if is_timetable and report.missing_travel(district) is some(warning) { print_errors([warning]) }
   if options.csv { print_errors(report.no_later_plans(district, answer.later)) }
   output = render(options, district, answer)
   io.with_stdout(add => add(output)) catch e {

@@ -56,11 +56,12 @@ fn today(district: District, study: Study) -> Text {
     }
   }
 
-  text + missing_travel(district)
+  if missing_travel(district) is some(warning) { text += "{warning}\n" }
+  text
 }
 
 // A time that was left out by mistake costs buses, and nothing else would show it.
-fn missing_travel(district: District) -> Text {
+pub fn missing_travel(district: District) -> Text? {
   var count = 0, example = ""
   for from, first in district.routes {
     for to, second in district.routes {
@@ -70,10 +71,10 @@ fn missing_travel(district: District) -> Text {
     }
   }
 
-  if count == 0 { return "" }
+  if count == 0 { return none }
   pairs = count.with_noun("pair", "pairs")
   "No bus makes a trip that has no travel time. That rules out {pairs} of routes, "
-    + "such as {example}.\n"
+    + "such as {example}."
 }
 
 fn objection_to_today(district: District, index: Size) -> Text? {
