@@ -14,6 +14,21 @@ test "reads a file as a spreadsheet saves it" {
   expect read_starts("notes;first_bell\nx;7:30\n") == [450]
 }
 
+test "other columns may share a heading, or hold another separator" {
+  text = each(
+    "Notes,first_bell,Notes\na,7:30,b\n",
+    "Notes,first_bell,notes\na,7:30,b\n",
+    "first_bell,stops; in; order\n7:30,Elm; Oak; Ash\n",
+  )
+
+  expect read_starts(text) == [450]
+}
+
+test "refuses a column that's needed and is there twice" {
+  expect mistake_in("first_bell,First Bell\n7:30,8:00\n")
+    == "a.csv, line 1: two columns have the same name"
+}
+
 test "says where a mistake is" {
   expect mistake_in("") == "a.csv: there's no column called first_bell"
   expect mistake_in("first_bell\n7:30\n\nsoon\n")
