@@ -24,6 +24,29 @@ test "other columns may share a heading, or hold another separator" {
   expect read_starts(text) == [450]
 }
 
+// A heading and a cell. There are few enough of these that a drawn list often repeats one.
+table Other  | heading: Str | cell: Str {
+  blank      | ""           | ""
+  notes      | "Notes"      | "a \"b\"\nc"
+  spaced     | " notes"     | "8:00"
+  commas     | "a, b, c, d" | "1, 2, 3, 4"
+  semicolons | "a; b; c; d" | "1; 2; 3; 4"
+  tabs       | "a\tb\tc\td" | "1\t2\t3\t4"
+  bars       | "a|b|c|d"    | "1|2|3|4"
+}
+
+test "other columns make no difference" (before: List<Other>, after: List<Other>, text: Text) {
+  var out = csv.Writer.for_programs(each(',', ';', '\t', '|'))
+  headings = before.map(other => other.heading) + ["First Bell"] + after.map(other => other.heading)
+  out.write_row(headings.map(heading => "{heading}") + ["x{text}"])
+  for start in ["7:30", "8:05"] {
+    cells = before.map(other => other.cell) + [start] + after.map(other => other.cell)
+    out.write_row(cells.map(cell => "{cell}") + [text])
+  }
+
+  expect read_starts(out.take_text()) == [450, 485]
+}
+
 test "refuses a column that's needed and is there twice" {
   expect mistake_in("first_bell,First Bell\n7:30,8:00\n")
     == "a.csv, line 1: two columns have the same name"
