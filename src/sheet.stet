@@ -11,32 +11,56 @@ Mistake is Shown {
 }
 
 // A file, and the row of it that's being read.
-pub type Sheet { file: Str, reader: csv.Reader }
+pub type Sheet { file: Str, reader: csv.Reader, headings: List<Text> = [] }
+
+const separators: List<csv.Separator> = [',', ';', '\t', '|']
 
 // Headings may be in any order and either case, with spaces for underscores. Others are ignored.
 pub fn Sheet.open(file: Str, text: Str, columns: [Str]) -> Sheet {
-  var reader = csv.named_reader(text, csv.guess_separator(text)) catch e { fail not_csv(file, e) }
-  reader.rename_columns(name => name.trim().lower_ascii().replace(" ", "_")) catch e {
-    fail not_csv(file, e)
-  }
-
+  separator = separators.max_by(each => count_columns(file, text, each, columns))
+    else panic("there are separators")
+  sheet = read_headings(file, text, separator)
   for column in columns {
-    if not reader.names.any(name => name == column) {
-      fail Mistake { file, line: none, message: "there's no column called {column}" }
+    match sheet.headings.count(heading => heading == column) {
+      0 => fail Mistake { file, line: none, message: "there's no column called {column}" }
+      1 => {}
+      else => fail sheet.not_csv(:duplicate_column)
     }
   }
 
-  Sheet { file, reader }
+  sheet
 }
 
-fn not_csv(file: Str, error: csv.ParseError) -> Mistake {
-  Mistake { file, line: error.line, message: "{error.kind.message()}" }
+// Returns how many of `columns` the file has, if this is its separator.
+fn count_columns(file: Str, text: Str, separator: csv.Separator, columns: [Str]) -> Size {
+  sheet = read_headings(file, text, separator) catch _ { return 0 }
+  columns.count(column => sheet.headings.any(heading => heading == column))
 }
+
+fn read_headings(file: Str, text: Str, separator: csv.Separator) -> Sheet {
+  var sheet = Sheet { file, reader: csv.reader(text, separator) }
+  if sheet.skip_to_content() {
+    sheet.headings = sheet.reader.row.map(cell => cell.trim().lower_ascii().replace(" ", "_"))
+  }
+
+  sheet
+}
+
+fn Sheet.not_csv(self, kind: csv.ErrorKind) -> Mistake { @mistake("{kind.message()}") }
 
 // Moves to the next row that has something in it. Returns false at the end of the file.
 pub fn Sheet.next_row(edit self) -> Bool {
+  if not @skip_to_content() { return false }
+  if @reader.row.size != @headings.size { fail @not_csv(:wrong_cell_count) }
+  true
+}
+
+fn Sheet.skip_to_content(edit self) -> Bool {
   loop {
-    has_row = @reader.next() catch e { fail not_csv(@file, e) }
+    has_row = @reader.next() catch e {
+      fail Mistake { file: @file, line: e.line, message: "{e.kind.message()}" }
+    }
+
     if not has_row { return false }
     if @reader.row.any(cell => not cell.is_blank()) { return true }
   }
@@ -51,8 +75,9 @@ pub fn Sheet.wrong_cell(self, column: Str, expected: Str) -> Mistake {
 }
 
 pub fn Sheet.cell(self, column: Str) -> Str {
-  cell = @reader.get(column) else panic("every column that's read is listed in Sheet.open")
-  cell.trim()
+  at = @headings.find_where(heading => heading == column)
+    else panic("every column that's read is listed in Sheet.open")
+  @reader.row[at].trim()
 }
 
 pub fn Sheet.number(self, column: Str, low: Int, high: Int) -> Int {

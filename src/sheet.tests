@@ -52,9 +52,14 @@ test "refuses a column that's needed and is there twice" {
     == "a.csv, line 1: two columns have the same name"
 }
 
+test "skips a blank row of any length, even above the headings" {
+  expect read_starts(",,\nfirst_bell,notes\n  \n7:30,a\n,,,\n") == [450]
+}
+
 test "says where a mistake is" {
   expect mistake_in("") == "a.csv: there's no column called first_bell"
   expect mistake_in("first_bell\n7:30\n\nsoon\n")
     == "a.csv, line 4: first_bell should be a time such as 7:30, not \"soon\""
   expect mistake_in("first_bell,notes\n7:30,a,b\n").starts_with("a.csv, line 2: ")
+  expect mistake_in("notes,first_bell\n7:30\n").starts_with("a.csv, line 2: ")
 }
