@@ -29,6 +29,23 @@ test "reads schools and routes" {
   expect district.routes[5] == Route { name: "O1-pm", school: 1, period: :afternoon, minutes: 25 }
 }
 
+// Text that's pasted from a web page has no-break spaces, and some programs put a narrow one before
+// AM.
+test "a no-break space counts as a space" {
+  space = each("\u{a0}", "\u{202f}")
+  (plain, spaced) = each(
+    ("Oak,", "{space}Oak{space},"),
+    ("200,8:00", "200,8:00{space}AM"),
+    ("students", "students{space}"),
+    ("day_length", "day{space}length"),
+    ("\nOak", "\n{space},,,,,,\nOak"),
+  )
+
+  files = Files { ..two_schools(), schools: two_schools().schools.replace(plain, spaced) }
+  expect mistake_in(files) == "no mistake"
+  expect parse(files, policy) == parse(two_schools(), policy)
+}
+
 test "refuses a mistake in a school" {
   (row, message) = each(
     ("Oak,high,1,8:00,7:00,8:00,8:00", `"Oak" is already the name of a school or a route`),
