@@ -1,4 +1,5 @@
 // Times of day and lengths of time, both in whole minutes.
+import unicode
 
 pub const minutes_per_day = 24 * 60
 
@@ -25,7 +26,7 @@ pub fn parse_time(text: Str) -> Minutes? {
 
 // Returns the minutes since midnight or noon, which a 12-hour clock calls 12:00.
 fn parse_half_day(text: Str) -> Minutes? {
-  minutes = try parse_length(text.trim())
+  minutes = try parse_length(unicode.trim(text))
   if 1 <= minutes / 60 <= 12 { minutes % (12 * 60) } else { none }
 }
 

@@ -1,5 +1,6 @@
 // Reads a CSV file that a person keeps in a spreadsheet, and says where any mistake is.
 import csv
+import unicode
 import ./clock { Minutes }
 
 pub data Mistake { file: Text, line: Int?, message: Text }
@@ -40,7 +41,7 @@ fn count_columns(file: Str, text: Str, separator: csv.Separator, columns: [Str])
 fn read_headings(file: Str, text: Str, separator: csv.Separator) -> Sheet {
   var sheet = Sheet { file, reader: csv.reader(text, separator) }
   if sheet.skip_to_content() {
-    sheet.headings = sheet.reader.row.map(cell => cell.trim().lower_ascii().replace(" ", "_"))
+    sheet.headings = sheet.reader.row.map(cell => unicode.words(cell).join("_").lower_ascii())
   }
 
   sheet
@@ -77,7 +78,7 @@ pub fn Sheet.wrong_cell(self, column: Str, expected: Str) -> Mistake {
 pub fn Sheet.cell(self, column: Str) -> Str {
   at = @headings.find_where(heading => heading == column)
     else panic("every column that's read is listed in Sheet.open")
-  @reader.row[at].trim()
+  unicode.trim(@reader.row[at])
 }
 
 pub fn Sheet.number(self, column: Str, low: Int, high: Int) -> Int {
