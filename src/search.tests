@@ -1,4 +1,5 @@
 import ./bell_times
+import ./district { Period, Route, School }
 import ./input
 import ./model
 import ./samples { awkward_district, example, policy }
@@ -54,4 +55,36 @@ test "even after a hasty search, no offer moves a school further than it has to"
       }
     }
   }
+}
+
+// Every school may start from 7:30 to `latest_start`. A morning route takes all but ten minutes of
+// `gap`, and so does an afternoon one. Any trip between routes takes ten.
+fn uniform_district(route_counts: [Size], gap: Int, latest_start: Int) -> District {
+  var schools = List<School>(), routes = List<Route>()
+  for school, count in route_counts {
+    schools.push(School {
+      name: "S{school}",
+      level: :other,
+      students: 100 * count,
+      start_today: 480,
+      day_length: 390,
+      earliest_start: 450,
+      latest_start,
+    })
+
+    for period in Period.all {
+      routes.grow_by(count, Route { name: "R", school, period, minutes: gap - 10 })
+    }
+  }
+
+  travel = List.filled(routes.size, List<u16?>.filled(routes.size, 10))
+  District { schools, routes, travel, policy }
+}
+
+// Three schools each at 7:30, 8:10 and 8:50 need 15 buses.
+test "finds three rounds of buses where there's just room for them" {
+  set_time_limit(120s)
+  district = uniform_district(List<Size>.filled(9, 5), 40, 530)
+  found = find_trades(district, choices_for(district, 5), aims)
+  expect found.frontier.trades.last()?.buses == 15
 }
