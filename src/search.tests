@@ -88,3 +88,27 @@ test "finds three rounds of buses where there's just room for them" {
   found = find_trades(district, choices_for(district, 5), aims)
   expect found.frontier.trades.last()?.buses == 15
 }
+
+// Each tier's schools have 12 routes a period between them, and no bus has time for more than one
+// route a tier. As in a B plan, the last tier's schools may have less of the range.
+test "annealing finds the fewest buses in districts that are built from tiers" {
+  set_time_limit(120s)
+  for seed in 0..30 {
+    var rng = random.new(seed), route_counts = List<Size>()
+    tiers = 2 + rng.below(3)
+    gap = 30 + 5 * rng.below(5)
+    for _ in 0..tiers {
+      (first, second) = (2 + rng.below(4), 2 + rng.below(4))
+      route_counts += [first, second, 12 - first - second]
+    }
+
+    latest_start = 450 + (tiers - 1) * gap
+    district = uniform_district(route_counts, gap, latest_start)
+    var choices = choices_for(district, if rng.chance(0.5) { 5 } else { 1 })
+    not_before = each(0, latest_start - 20)
+    for edit starts in choices[choices.size - 3..] { starts.retain(start => start >= not_before) }
+
+    frontier = anneal(district, choices, aims, Budget { rounds: 1, steps_per_walk: 4000 })
+    expect (seed, frontier.trades.last()?.buses) == (seed, 12)
+  }
+}
