@@ -16,7 +16,7 @@ pub data Aims { offers: OfferCount, drivers: Size, effort: Effort }
 pub data Found { frontier: Frontier, is_complete: Bool }
 
 // Work is measured in steps and not in time or cores, so that a run can be repeated anywhere.
-data Budget { rounds: Size, steps_per_walk: Size }
+data Budget { rounds: Size, steps_per_walk: Size, steps_per_tier_walk: Size }
 
 const walks_per_round = 8
 const combinations_worth_trying = 250_000
@@ -50,6 +50,7 @@ fn budget_for(district: District, effort: Effort) -> Budget {
   Budget {
     rounds: (150_000 / (schools * district.routes.size)).clamp(3, 60),
     steps_per_walk: min(500 * schools, 25_000) * effort,
+    steps_per_tier_walk: min(500 * schools, 6000) * effort,
   }
 }
 
@@ -100,10 +101,57 @@ fn anneal(district: District, choices: [List<Int>], aims: Aims, budget: Budget) 
     })
 
     for each in found { frontier.add_all(each.trades) }
+    if round == 0 { try_tiers(district, choices, fleet, budget, edit frontier) }
     settle_offers(district, choices, fleet, aims, edit frontier)
   }
 
   frontier
+}
+
+// Where the ranges only just leave room for another round of buses, nearly every school has to be
+// at one of a few times, which a walk seldom hits on. So these walks have no other times to go to.
+// The first has today's starts, and the others have two or more that are evenly spaced.
+fn try_tiers(
+  district: District,
+  choices: [List<Int>],
+  fleet: Fleet,
+  budget: Budget,
+  edit frontier: Frontier,
+) {
+  claim if not (old frontier).trades.is_empty() { not frontier.trades.is_empty() }
+
+  found = parallel.filled_by(walks_per_round, index => {
+    tiers = if index == 0 { district.starts_today() } else { even_tiers(choices, index + 1) }
+    narrowed = choices.map(starts => nearest_to_tiers(starts, tiers))
+    var rng = random.new(index), own_fleet = copy fleet
+    own_fleet.move_all(narrowed.map(starts => starts[0]))
+    walk = Walk {
+      ..toward_fewer_buses(district, 0, budget, edit rng),
+      steps: budget.steps_per_tier_walk,
+    }
+
+    walk.run(district, narrowed, edit own_fleet, edit rng)
+  })
+
+  for each in found { frontier.add_all(each.trades) }
+}
+
+// Spaces `count` times evenly across the district's usual range. Up to a quarter of the schools may
+// reach past each end, so that one with odd hours doesn't stretch it.
+fn even_tiers(choices: [List<Int>], count: Size) -> List<Int> {
+  require count >= 2, not choices.is_empty()
+
+  first = choices.map(starts => starts[0]).sorted()[choices.size / 4]
+  last = choices.map(starts => starts[starts.size - 1]).sorted().reversed()[choices.size / 4]
+  List.filled_by(count, tier => first + (last - first) * tier / (count - 1))
+}
+
+// Keeps a school's nearest start to each tier in its range, or all its starts if there's no such
+// tier.
+fn nearest_to_tiers(starts: [Int], tiers: [Int]) -> List<Int> {
+  in_range = tiers.filter(time => starts[0] <= time <= starts[starts.size - 1])
+  kept = in_range.map(time => starts[annealing.nearest(starts, time)])
+  starts.filter(start => kept.is_empty() or kept.has(start))
 }
 
 // The first walk of a round pays any price for a bus. Each later one pays half as much as the last,

@@ -22,11 +22,15 @@ test "trying everything finds the model's trades" {
 
 const aims = Aims { offers: 5, drivers: 0, effort: 1 }
 
+fn budget_of(rounds: Size, steps: Size) -> Budget {
+  Budget { rounds, steps_per_walk: steps, steps_per_tier_walk: steps }
+}
+
 test "annealing finds the model's trades in tiny districts" {
   for seed in 0..100 {
     district = awkward_district(seed)
     choices = choices_for(district, 15)
-    frontier = anneal(district, choices, aims, Budget { rounds: 3, steps_per_walk: 200 })
+    frontier = anneal(district, choices, aims, budget_of(3, 200))
     expect outcomes(frontier) == model.best_trades(district, choices)
   }
 }
@@ -35,7 +39,7 @@ test "annealing offers the same trades as trying everything, in the example" {
   set_time_limit(120s)
   district = input.parse(example(), policy)
   choices = choices_for(district, 20)
-  annealed = anneal(district, choices, aims, Budget { rounds: 6, steps_per_walk: 1000 })
+  annealed = anneal(district, choices, aims, budget_of(6, 1000))
   expect annealed.spread(5, 0).map(trade => (trade.buses, trade.change))
     == try_everything(district, choices).spread(5, 0).map(trade => (trade.buses, trade.change))
 }
@@ -44,8 +48,7 @@ test "even after a hasty search, no offer moves a school further than it has to"
   district = input.parse(example(), policy)
   choices = choices_for(district, 5)
   var fleet = Fleet(district, choices)
-  for offer in anneal(district, choices, aims, Budget { rounds: 1, steps_per_walk: 20 })
-      .spread(5, 0) {
+  for offer in anneal(district, choices, aims, budget_of(1, 20)).spread(5, 0) {
     for index, school in district.schools {
       fleet.move_all(offer.starts)
       for start in choices[index] {
@@ -93,6 +96,7 @@ test "finds three rounds of buses where there's just room for them" {
 // route a tier. As in a B plan, the last tier's schools may have less of the range.
 test "annealing finds the fewest buses in districts that are built from tiers" {
   set_time_limit(120s)
+  is_cut_short = each(false, true)
   for seed in 0..30 {
     var rng = random.new(seed), route_counts = List<Size>()
     tiers = 2 + rng.below(3)
@@ -105,10 +109,10 @@ test "annealing finds the fewest buses in districts that are built from tiers" {
     latest_start = 450 + (tiers - 1) * gap
     district = uniform_district(route_counts, gap, latest_start)
     var choices = choices_for(district, if rng.chance(0.5) { 5 } else { 1 })
-    not_before = each(0, latest_start - 20)
+    not_before = if is_cut_short { latest_start - 20 } else { 0 }
     for edit starts in choices[choices.size - 3..] { starts.retain(start => start >= not_before) }
 
-    frontier = anneal(district, choices, aims, Budget { rounds: 1, steps_per_walk: 4000 })
+    frontier = anneal(district, choices, aims, Budget { ..budget_of(1, 4000), steps_per_walk: 100 })
     expect (seed, frontier.trades.last()?.buses) == (seed, 12)
   }
 }
