@@ -66,7 +66,12 @@ pub fn Frontier.spread(self, count: OfferCount, drivers: Size) -> List<Trade> {
   claim result.is_empty() == @trades.is_empty()
   claim every trade in result { @trades.has(trade) }
 
-  // Nothing that's left out needs fewer buses, or suits the drivers with less change.
+  // Nothing that's left out asks less of families, needs fewer buses, or suits the drivers with
+  // less change.
+  claim every trade in @trades {
+    any kept in result { kept.change <= trade.change }
+  }
+
   claim every trade in @trades {
     any kept in result { kept.buses <= trade.buses }
   }
@@ -83,7 +88,9 @@ pub fn Frontier.spread(self, count: OfferCount, drivers: Size) -> List<Trade> {
   chosen.push_unique(smallest.buses)
   chosen.push_unique(for_drivers.buses)
   while chosen.size < min(count, @trades.size) {
-    invariant chosen.has(smallest.buses) and chosen.has(for_drivers.buses)
+    invariant chosen.has(gentlest.buses)
+      and chosen.has(smallest.buses)
+      and chosen.has(for_drivers.buses)
 
     farthest = @trades.max_by(
       trade => chosen.map(buses => (buses - trade.buses).abs()).min() else 0

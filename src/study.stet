@@ -167,6 +167,9 @@ pub fn run(district: District, question: Question) -> Study {
 
   claim if succeeds { is_fewest_today(district, result.buses_today) }
 
+  // The B plans are headed with the time that they were held to.
+  claim if succeeds { result.high_school_start == question.high_school_start }
+
   // Later mornings never show up as a saving, at the fewest buses or within the number of drivers.
   claim if succeeds { result.drivers == (question.drivers else result.buses_today) }
   claim if succeeds and result.later is :planned(later) {
