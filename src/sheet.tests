@@ -1,5 +1,5 @@
-fn read_starts(text: Str) -> List<Int> {
-  var sheet = Sheet.open("a.csv", text, ["first_bell"]), starts = List<Int>()
+fn read_starts(text: Str, columns: [Str] = ["first_bell"]) -> List<Int> {
+  var sheet = Sheet.open("a.csv", text, columns), starts = List<Int>()
   while sheet.next_row() { starts.push(sheet.time("first_bell")) }
   starts
 }
@@ -35,16 +35,27 @@ table Other  | heading: Str | cell: Str {
   bars       | "a|b|c|d"    | "1|2|3|4"
 }
 
+// Each of a district's files needs at least this many.
+const three_columns: [Str] = ["school", "level", "first_bell"]
+
 test "other columns make no difference" (before: List<Other>, after: List<Other>, text: Text) {
   var out = csv.Writer.for_programs(each(',', ';', '\t', '|'))
-  headings = before.map(other => other.heading) + ["First Bell"] + after.map(other => other.heading)
+  headings = before.map(other => other.heading)
+    + ["School", "Level", "First Bell"]
+    + after.map(other => other.heading)
   out.write_row(headings.map(heading => "{heading}") + ["x{text}"])
   for start in ["7:30", "8:05"] {
-    cells = before.map(other => other.cell) + [start] + after.map(other => other.cell)
+    cells =
+      before.map(other => other.cell) + ["Oak", "high", start] + after.map(other => other.cell)
     out.write_row(cells.map(cell => "{cell}") + [text])
   }
 
-  expect read_starts(out.take_text()) == [450, 485]
+  expect read_starts(out.take_text(), three_columns) == [450, 485]
+}
+
+test "another column's heading may mention one that's needed" {
+  text = "School\tLevel\tFirst Bell\tx;first_bell\nOak\thigh\t7:30\t;first_bell\n"
+  expect read_starts(text, three_columns) == [450]
 }
 
 test "refuses a column that's needed and is there twice" {
