@@ -7,6 +7,11 @@
 - **How are "changes for families" measured?** As student-minutes: each school's students, times how far its start moves from today's. Earlier and later count the same.
 - **How late is a "later high school morning"?** 8:30 or later, unless the user asks about other times.
 - **What if a high school's allowed range ends before that?** The range wins. The report says which school is in the way, and offers no plans for that time.
+- **Should the cost of later mornings ever read as a saving?** The cost table's first row can: -136 buses in a made-up city. Moving the high schools happens to stagger them, though an A plan saves as many buses with far less change. The row could compare plans of equal change instead, or go.
+- **Should the report say when the assumed midday trip costs a bus?** It doesn't. A route that ends at 8:50 and one that begins at 10:45 get two buses unless a time is listed. It could warn of those pairs as it does of missing times.
+- **Should the CSV have a school that has no routes?** It doesn't, even if a plan moves its bells. The report and `--show` have it. It could get a row with no route.
+- **Should the CSV stop a spreadsheet from changing names such as 007 or 3-4?** It doesn't. A ' before each would, but other programs would see the mark.
+- **May one of the three files be a link to another folder?** No, it's refused. Allowing it would let scenarios share a travel.csv, and let a district's folder point at any file.
 
 ## Rules that must always hold
 1. Every route is run by exactly one bus.
@@ -33,4 +38,5 @@
 - Where several sets of routes would do as a peak, just one is named.
 - The B plans count as A plans too, and an A plan whose high schools start late enough counts as a B plan.
 - A school needs at least one student, and a route at least one minute. A school day or a route that could run past midnight is refused as a mistake.
-- Names are matched exactly, apart from spaces at either end.
+- Names are matched exactly, apart from spaces of any kind at either end.
+- Cells may be separated by commas, semicolons, tabs or bars. Blank rows are skipped. A file is refused if it has a needed column twice, or a row with more or fewer cells than headings.

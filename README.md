@@ -31,7 +31,7 @@ The average move is over all the district's students, and is what each plan trie
     tmp/bells example --earliest-pickup 6:30 --show B5
     tmp/bells example --earliest-pickup 6:30 --csv > tmp/plans.csv
 
-The first finds the least change that 8 drivers can manage, the second prints one plan bus by bus, and the third writes every plan for a spreadsheet. The same files and options always give the same plans, so keep the other options as they were when you ask for a plan by its label. `--help` lists them all.
+The first finds the least change that 8 drivers can manage, the second prints one plan bus by bus, and the third writes every plan for a spreadsheet, with a row for each route. The same files and options always give the same plans, so keep the other options as they were when you ask for a plan by its label. `--help` lists them all.
 
 It exits with 1 if some school has no possible start, 2 for a mistake in the files or options, and 3 if it can't write its output.
 
@@ -47,12 +47,12 @@ The folder has three CSV files in UTF-8. Other columns are ignored. Times may be
 - Each school and each route needs a name of its own, so call a pair of runs 12-am and 12-pm.
 - A morning route ends at its school 10 minutes before the first bell (`--arrive-early`). An afternoon route begins there at the last bell.
 - In travel.csv, a school under `from` stands for all its morning routes, and under `to` for all its afternoon routes. If several rows cover the same two routes, the longest time counts.
-- No bus makes a trip that isn't listed, except from a morning route to an afternoon one, which is taken to need 120 minutes (`--midday-travel`).
+- No bus makes a trip that isn't listed, except from a morning route to an afternoon one, which is taken to need 120 minutes (`--midday-travel`). You're warned of trips that have no time, but not of that assumption, so list the midday trips if a school has half days.
 
 ## How good the plans are
-New start times are multiples of 5 minutes (`--step`). If there are few enough combinations, it tries them all and says so. Otherwise it searches, and better plans may exist, so treat a cost of a bus or two in a large district as uncertain. `--effort 4` searches four times as long.
+New start times are multiples of 5 minutes (`--step`). If there are few enough combinations, it tries them all and says so. Otherwise it searches, and nothing limits how much better some other plan could be. The cost of later mornings is then the difference between two searches, so before you quote it, see whether it holds with `--effort 4`, which searches four times as long.
 
-On four cores, 25 schools with 360 routes took 7 seconds, and 130 schools with 2,900 routes took a minute and 120 MB. There, `--effort 4` brought the smallest fleet from 491 buses to 482.
+On four cores, 25 schools with 360 routes took 7 seconds, and 130 schools with 2,900 routes took a minute and 120 MB. There, `--effort 4` brought the smallest fleet from 491 buses to 482, and the cost of later mornings went from 5 buses to 10.
 
 ## What's proved, checked and tested
 The proofs begin once the files' rows and the options have been read, and end before the answer is printed.
@@ -69,16 +69,17 @@ The proofs begin once the files' rows and the options have been read, and end be
 
 **Proved,** of every run that finishes:
 - The travel time from one route to another is the longest of all the rows that cover them. If no row does, it's the midday time from a morning route to an afternoon one, and otherwise there's none.
+- A trip with no time counts as missing whenever some allowed bell times, or today's, would put its two routes in that order.
 - A district whose schools all have an allowed start gets at least one A plan. Any other is told just which schools have none, and no plan could keep the rules there.
 - There's at least one B plan too, unless there's no high school, or a high school's range ends before the time that was asked about. Then just those schools are named, and no B plan could keep the rules.
 - The A plans never do worse than the B plans, at the fewest buses or within the number of drivers.
 - The list of starts that's worked out for a school has only allowed ones. It has every allowed multiple of `--step`, and today's start if that's allowed.
-- A trade leaves the list of the best ones only for another that's as good in both buses and change. The plans on offer include the one on that list with the fewest buses, and the one with the least change that there are drivers for.
+- A trade leaves the list of the best ones only for another that's as good in both buses and change. The plans on offer include the one on that list with the least change, the one with the fewest buses, and the one with the least change that there are drivers for.
 
 **Only tested.**
 - That a run does finish, and isn't stopped by a check or another fault.
-- The quality of the answers: that the search finds the best trades, that a plan has the least driving between routes, that a peak has as many routes as it could, and how many buses the morning and the afternoon each need. Those are compared with brute force on hundreds of tiny districts.
+- The quality of the answers: that the search finds the best trades, that a plan has the least driving between routes, that a peak has as many routes as it could, and how many buses the morning and the afternoon each need. Those are compared with brute force on hundreds of tiny districts. The search is also tried on districts of up to 12 schools whose fewest buses are known.
 - Reading the files and options, which includes finding the route or school that a name stands for.
-- Printing, and the figures that are worked out for it, such as the average move and the differences in the cost table.
+- Printing, and the figures that are worked out for it, such as the average move, the differences in the cost table and the count of missing travel times.
 
 Two scripts check the built program against its input files, and share no code with it. test/report.py works out the report's tables again for 500 small, awkward districts with varied options. test/plans.py checks the plans for 30 schools, and slow/city.sh has it do so for 130.
