@@ -116,3 +116,61 @@ test "annealing finds the fewest buses in districts that are built from tiers" {
     expect (seed, frontier.trades.last()?.buses) == (seed, 12)
   }
 }
+
+// Each tier's schools have 8 routes a period between them, which all take that tier's time. The
+// ranges have just room for a bus to run a route of every tier, and the last tier's schools are the
+// high schools.
+fn district_of_tiers(route_minutes: [Int], drive: u16, edit rng: random.Rng) -> District {
+  var latest_start = 450, members = List<(Size, Size)>()
+  for tier, minutes in route_minutes {
+    if tier > 0 {
+      latest_start += max(route_minutes[tier - 1], minutes) + drive
+    }
+
+    (first, second) = (1 + rng.below(3), 1 + rng.below(3))
+    members += [(tier, first), (tier, 4 - first), (tier, second), (tier, 4 - second)]
+  }
+
+  rng.shuffle(edit members)
+  var schools = List<School>(), routes = List<Route>()
+  for school, (tier, count) in members {
+    schools.push(School {
+      name: "S{school}",
+      level: if tier == route_minutes.size - 1 { :high } else { :elementary },
+      students: 100 * count,
+      start_today: 480,
+      day_length: 400,
+      earliest_start: 450,
+      latest_start,
+    })
+
+    for period in Period.all {
+      routes.grow_by(count, Route { name: "R", school, period, minutes: route_minutes[tier] })
+    }
+  }
+
+  travel = List.filled(routes.size, List<u16?>.filled(routes.size, drive))
+  District { schools, routes, travel, policy }
+}
+
+// A plan with 8 buses is built in, and its high schools start last. There may be a better one.
+test "late high schools cost no buses where a plan has them last, however its tiers are spaced" {
+  set_time_limit(120s)
+  var rng = random.new(each(0..24))
+  route_minutes = List.filled_by(3 + rng.below(3), _ => 15 + 5 * rng.below(8))
+  district = district_of_tiers(route_minutes, u16(5 + 5 * rng.below(2)), edit rng)
+  choices = List.filled_by(district.schools.size, index => {
+    school = district.schools[index]
+    not_before = if school.level is :high { school.latest_start - 10 } else { 0 }
+    bell_times.choices(district, index, not_before, 5)
+  })
+
+  budget = Budget {
+    ..budget_for(district, 1),
+    rounds: 1,
+    steps_per_walk: 100,
+    steps_per_tier_walk: 100,
+  }
+
+  expect anneal(district, choices, aims, budget).best_within(8) is not none
+}
