@@ -11,7 +11,7 @@ pub data Walk { buses: Size, price: F64, temperature: F64, steps: Size }
 // A walk ends at this share of its starting temperature.
 const cooling = 0.05
 
-data Move { school: Size, start: Int }
+pub data Move { school: Size, start: Int }
 
 fn Walk.penalty(self, need: Need) -> F64 {
   // The quieter rush counts too, or nothing would be gained by mending just one of the two.
@@ -64,7 +64,7 @@ fn apply(edit fleet: Fleet, edit moves: [Move]) {
 }
 
 // Replaces `moves` with a random step, in which no school moves twice.
-fn propose(
+pub fn propose(
   district: District,
   choices: [List<Int>],
   starts: [Int],

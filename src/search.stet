@@ -6,6 +6,7 @@ import ./clock
 import ./district { District }
 import ./fleet { Fleet }
 import ./frontier { Frontier, OfferCount, Trade }
+import ./packing
 
 pub type Effort = Int where 1 <= it <= 1000
 
@@ -16,7 +17,12 @@ pub data Aims { offers: OfferCount, drivers: Size, effort: Effort }
 pub data Found { frontier: Frontier, is_complete: Bool }
 
 // Work is measured in steps and not in time or cores, so that a run can be repeated anywhere.
-data Budget { rounds: Size, steps_per_walk: Size, steps_per_tier_walk: Size }
+data Budget {
+  rounds: Size,
+  steps_per_walk: Size,
+  steps_per_tier_walk: Size,
+  steps_per_packing: Size,
+}
 
 const walks_per_round = 8
 const combinations_worth_trying = 250_000
@@ -51,6 +57,7 @@ fn budget_for(district: District, effort: Effort) -> Budget {
     rounds: (150_000 / (schools * district.routes.size)).clamp(3, 60),
     steps_per_walk: min(500 * schools, 25_000) * effort,
     steps_per_tier_walk: min(500 * schools, 6000) * effort,
+    steps_per_packing: 2000 * schools * effort,
   }
 }
 
@@ -101,7 +108,11 @@ fn anneal(district: District, choices: [List<Int>], aims: Aims, budget: Budget) 
     })
 
     for each in found { frontier.add_all(each.trades) }
-    if round == 0 { try_tiers(district, choices, fleet, budget, edit frontier) }
+    if round == 0 {
+      try_tiers(district, choices, fleet, budget, edit frontier)
+      frontier.add_all(packed_trades(district, choices, fleet, budget))
+    }
+
     settle_offers(district, choices, fleet, aims, edit frontier)
   }
 
@@ -152,6 +163,23 @@ fn nearest_to_tiers(starts: [Int], tiers: [Int]) -> List<Int> {
   in_range = tiers.filter(time => starts[0] <= time <= starts[starts.size - 1])
   kept = in_range.map(time => starts[annealing.nearest(starts, time)])
   starts.filter(start => kept.is_empty() or kept.has(start))
+}
+
+// Packing finds tight tiers however they're spaced. Each try allows more for driving than the last.
+fn packed_trades(
+  district: District,
+  choices: [List<Int>],
+  fleet: Fleet,
+  budget: Budget,
+) -> List<Trade> {
+  parallel.filled_by(walks_per_round, index => {
+    var rng = random.new(index), own_fleet = copy fleet
+    percentile = 100 * (index + 1) / walks_per_round
+    starts =
+      packing.pack(district, choices, fleet.starts, percentile, budget.steps_per_packing, edit rng)
+    own_fleet.move_all(starts)
+    Trade { starts, buses: own_fleet.need().buses, change: district.change(starts) }
+  })
 }
 
 // The first walk of a round pays any price for a bus. Each later one pays half as much as the last,

@@ -22,8 +22,9 @@ test "trying everything finds the model's trades" {
 
 const aims = Aims { offers: 5, drivers: 0, effort: 1 }
 
+// It leaves packing out, which would hide a fault in the walks.
 fn budget_of(rounds: Size, steps: Size) -> Budget {
-  Budget { rounds, steps_per_walk: steps, steps_per_tier_walk: steps }
+  Budget { rounds, steps_per_walk: steps, steps_per_tier_walk: steps, steps_per_packing: 0 }
 }
 
 test "annealing finds the model's trades in tiny districts" {
