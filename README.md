@@ -20,6 +20,8 @@ The A plans put each school anywhere in its allowed range. The B plans also star
     Buses, at the fewest                 6 (A5)         7 (B5)         +1
     Average move, within 16 buses  0.0 min (A1)  27.9 min (B1)  +27.9 min
 
+    These costs come from a search, and may change with a larger --effort.
+
     B5 needs 7 buses for the morning and 7 buses for the afternoon.
       The morning's peak:
         Lincoln High: LH1-am, LH2-am, LH3-am, LH4-am
@@ -50,7 +52,7 @@ The folder has three CSV files in UTF-8. Other columns are ignored. Times may be
 - No bus makes a trip that isn't listed, except from a morning route to an afternoon one, which is taken to need 120 minutes (`--midday-travel`). You're warned of trips that have no time, but not of that assumption, so list the midday trips if a school has half days.
 
 ## How good the plans are
-New start times are multiples of 5 minutes (`--step`). If there are few enough combinations, it tries them all and says so. Otherwise it searches, and nothing limits how much better some other plan could be. The cost of later mornings is then the difference between two searches, so before you quote it, see whether it holds with `--effort 4`, which searches four times as long.
+New start times are multiples of 5 minutes (`--step`). If there are few enough combinations, it tries them all and says so. Otherwise it searches, and nothing limits how much better some other plan could be. The cost of later mornings is then the difference between two searches, and a line below the cost table says so. Before you quote it, see whether it holds with `--effort 4`, which searches four times as long.
 
 On four cores, 25 schools with 360 routes took 7 seconds, and 130 schools with 2,900 routes took a minute and 120 MB. There, `--effort 4` brought the smallest fleet from 491 buses to 482, and the cost of later mornings went from 5 buses to 10.
 

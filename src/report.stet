@@ -101,11 +101,15 @@ pub fn no_later_plans(district: District, later: Later) -> List<Text> {
 
 fn later(district: District, study: Study) -> Text {
   :planned(plans) = study.later else return no_later_plans(district, study.later).join("\n") + "\n"
-  parts = [
+  var parts: List<Text> = [
     scenario(district, plans, study),
     heading("What later high school mornings cost"),
     cost(district, study.any_start, plans, study.drivers),
   ]
+
+  if not (study.any_start.is_complete and plans.is_complete) {
+    parts.push("These costs come from a search, and may change with a larger --effort.\n")
+  }
 
   parts.join("\n")
 }

@@ -36,6 +36,7 @@ expect_exit 0 "$PROGRAM" "$example" --earliest-pickup 6:30
 expect_text out 'A5        6      -10        6     1,698  33.5 min'
 expect_text out 'B5        7       -9        5     1,502  48.1 min'
 expect_text out 'better plans may exist'
+expect_text out 'These costs come from a search'
 if grep -q 'Every combination' out; then
   echo "the report says that the example's search was complete"
   exit 1
