@@ -16,7 +16,6 @@ The A plans put each school anywhere in its allowed range. The B plans also star
     A5        6      -10        6     1,698  33.5 min   60 min    6:35     16:29
 
                                       Any start          Later       Cost
-    Buses, with the least change        16 (A1)        16 (B1)          0
     Buses, at the fewest                 6 (A5)         7 (B5)         +1
     Average move, within 16 buses  0.0 min (A1)  27.9 min (B1)  +27.9 min
 

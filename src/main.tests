@@ -68,7 +68,6 @@ test "compares plans" with scenarios {
         ------------------------------------
 
                                          Any start          Later       Cost
-        Buses, with the least change        3 (A1)         3 (B1)          0
         Buses, at the fewest                2 (A2)         2 (B2)          0
         Average move, within 3 buses  0.0 min (A1)  22.5 min (B1)  +22.5 min
 
@@ -314,5 +313,40 @@ test "a damaged file gets a report or a reason" (position: u16, new_byte: u8?) w
     expect run.exit_code <= 2
     expect run.stdout.is_empty() == (run.exit_code != 0)
     expect run.stderr.is_empty() == (run.exit_code == 0)
+  })
+}
+
+// Writes a district to the folder town. Each text is a file's rows, without its headings.
+fn write_town(schools: Str, routes: Str, travel: Str = "") {
+  headings = "school,level,students,start,day_length,earliest_start,latest_start"
+  write_file("town/schools.csv", "{headings}\n{schools}")
+  write_file("town/routes.csv", "route,school,period,minutes\n{routes}")
+  write_file("town/travel.csv", "from,to,minutes\n{travel}")
+}
+
+// Moving Ash High happens to stagger it with Oak, so B1 needs a bus fewer than A1.
+test "later mornings don't read as a saving" with scenarios {
+  with_town(() => {
+    write_town(
+      "Ash High,high,300,8:00,6:30,8:00,8:30\nOak,elementary,100,8:00,6:30,7:55,8:00",
+      """
+        ash-am,Ash High,morning,20
+        ash-pm,Ash High,afternoon,20
+        oak-am,Oak,morning,20
+        oak-pm,Oak,afternoon,20
+        """,
+      "Oak,ash-am,5\nAsh High,oak-am,5\noak-pm,Ash High,5\nash-pm,Oak,5",
+    )
+    report = run_town("").stdout
+    expect report.contains("\nB1        1       -1 ")
+    expect report.contains("""
+      ------------------------------------
+
+                                       Any start          Later       Cost
+      Buses, at the fewest                1 (A2)         1 (B1)          0
+      Average move, within 2 buses  0.0 min (A1)  22.5 min (B1)  +22.5 min
+
+      Routes that set the peak
+      """)
   })
 }

@@ -117,16 +117,20 @@ fn later(district: District, study: Study) -> Text {
 fn cost(district: District, any_start: Scenario, later: Scenario, drivers: Size) -> Text {
   table_of([
     ["", "Any start", "Later", "Cost"],
-    bus_cost_row("Buses, with the least change", any_start.offers[0], later.offers[0]),
-    bus_cost_row("Buses, at the fewest", any_start.smallest(), later.smallest()),
+    bus_cost_row(any_start.smallest(), later.smallest()),
     change_cost_row(district, drivers, any_start.best_within(drivers), later.best_within(drivers)),
   ])
 }
 
-fn bus_cost_row(title: Str, any_start: Offer, later: Offer) -> List<Text> {
+fn bus_cost_row(any_start: Offer, later: Offer) -> List<Text> {
   before = any_start.plan.buses.size
   after = later.plan.buses.size
-  [title, "{before} ({any_start.label})", "{after} ({later.label})", signed(after - before)]
+  [
+    "Buses, at the fewest",
+    "{before} ({any_start.label})",
+    "{after} ({later.label})",
+    signed(after - before),
+  ]
 }
 
 fn change_cost_row(

@@ -200,10 +200,9 @@ def best_within(case, plans):
 
 
 def cost_rows(case, any_start, later):
-    for title, key in [("with the least change", "change"), ("at the fewest", "buses")]:
-        a, b = (min(plans, key=lambda plan: getattr(plan, key)) for plans in [any_start, later])
-        cells = [f"{plan.buses} ({plan.label})" for plan in [a, b]]
-        yield [f"Buses, {title}", *cells, signed(b.buses - a.buses)]
+    a, b = (min(plans, key=lambda plan: plan.buses) for plans in [any_start, later])
+    cells = [f"{plan.buses} ({plan.label})" for plan in [a, b]]
+    yield ["Buses, at the fewest", *cells, signed(b.buses - a.buses)]
     a, b = best_within(case, any_start), best_within(case, later)
     cells = [f"{average(case, p.change)} ({p.label})" if p else "no plan" for p in [a, b]]
     cost = [f"+{average(case, b.change - a.change)}"] if a and b else []
@@ -260,8 +259,9 @@ def check_report(case, report, table, seen):
     if later:
         costs = list(cost_rows(case, any_start, later))
         assert [row for row in rows if row[0].startswith(("Buses,", "Average move,"))] == costs
-        seen["costs buses"] += costs[1][3] != "0"
-        seen["too few drivers"] += "no plan" in costs[2]
+        assert "-" not in re.search(r"(?s) Cost\n(.*?)\n\n", report)[1], "a cost is negative"
+        seen["costs buses"] += costs[0][3] != "0"
+        seen["too few drivers"] += "no plan" in costs[1]
 
 
 seen = Counter()
