@@ -48,7 +48,7 @@ The folder has three CSV files in UTF-8. Other columns are ignored. Times may be
 - Each school and each route needs a name of its own, so call a pair of runs 12-am and 12-pm.
 - A morning route ends at its school 10 minutes before the first bell (`--arrive-early`). An afternoon route begins there at the last bell.
 - In travel.csv, a school under `from` stands for all its morning routes, and under `to` for all its afternoon routes. If several rows cover the same two routes, the longest time counts.
-- No bus makes a trip that isn't listed, except from a morning route to an afternoon one, which is taken to need 120 minutes (`--midday-travel`). You're warned of trips that have no time, but not of that assumption, so list the midday trips if a school has half days.
+- No bus makes a trip that isn't listed, except from a morning route to an afternoon one, which is taken to need 120 minutes (`--midday-travel`). You're warned of trips that have no time, and of midday trips that the assumption may rule out, as it can if a school has half days. List their times to settle it.
 
 ## How good the plans are
 New start times are multiples of 5 minutes (`--step`). If there are few enough combinations, it tries them all and says so. Otherwise it searches, and nothing limits how much better some other plan could be. The cost of later mornings is then the difference between two searches, and a line below the cost table says so. Before you quote it, see whether it holds with `--effort 4`, which searches four times as long.

@@ -106,7 +106,7 @@ fn run(options: Options) {
 
   // A timetable has no room for the report's warnings.
   is_timetable = options.csv or options.show is not none
-  if is_timetable and report.missing_travel(district) is some(warning) { print_errors([warning]) }
+  if is_timetable { print_errors(report.travel_warnings(district)) }
   if options.csv { print_errors(report.no_later_plans(district, answer.later)) }
   output = render(options, district, answer)
   io.with_stdout(add => add(output)) catch e {

@@ -108,7 +108,7 @@ pub fn every_chaining(district: District, starts: [Int]) -> List<List<List<Size>
 }
 
 // Returns every way to give each school one of its choices.
-fn combinations(choices: [List<Int>]) -> List<List<Int>> {
+pub fn combinations(choices: [List<Int>]) -> List<List<Int>> {
   if choices.is_empty() { return [[]] }
   var all = List<List<Int>>()
   for rest in combinations(choices[1..]) {

@@ -56,25 +56,40 @@ fn today(district: District, study: Study) -> Text {
     }
   }
 
-  if missing_travel(district) is some(warning) { text += "{warning}\n" }
+  for warning in travel_warnings(district) { text += "{warning}\n" }
   text
 }
 
 // A time that was left out by mistake costs buses, and nothing else would show it.
-pub fn missing_travel(district: District) -> Text? {
+pub fn travel_warnings(district: District) -> List<Text> {
+  var warnings = List<Text>()
+  if pairs_where(district, (from, to) => travel.is_missing(district, from, to)) is some(pairs) {
+    warnings.push("No bus makes a trip that has no travel time. That rules out {pairs}.")
+  }
+
+  if midday_warning(district) is some(warning) { warnings.push(warning) }
+  warnings
+}
+
+fn midday_warning(district: District) -> Text? {
+  pairs = try pairs_where(district, (from, to) => travel.assumption_matters(district, from, to))
+  minutes = district.policy.midday_travel.with_noun("minute", "minutes")
+  "A midday trip that has no travel time is taken to need {minutes}. That may rule out {pairs}."
+}
+
+// Says how many pairs of routes count, and names the first. It's none if no pair does.
+fn pairs_where(district: District, counts: fn(Size, Size) -> Bool) -> Text? {
   var count = 0, example = ""
   for from, first in district.routes {
     for to, second in district.routes {
-      if not travel.is_missing(district, from, to) { continue }
+      if not counts(from, to) { continue }
       if count == 0 { example = "{first.name} to {second.name}" }
       count += 1
     }
   }
 
   if count == 0 { return none }
-  pairs = count.with_noun("pair", "pairs")
-  "No bus makes a trip that has no travel time. That rules out {pairs} of routes, "
-    + "such as {example}."
+  "{count.with_noun("pair", "pairs")} of routes, such as {example}"
 }
 
 fn objection_to_today(district: District, index: Size) -> Text? {

@@ -1,5 +1,7 @@
+import ./district { Policy }
 import ./input
-import ./samples { policy, two_schools }
+import ./model
+import ./samples { awkward_district, policy, two_schools }
 import ./study { Question }
 
 test "a cost is said to come from a search unless both letters tried every combination" {
@@ -17,4 +19,26 @@ test "a cost is said to come from a search unless both letters tried every combi
   }
 
   expect overview(district, answer).contains("+22.5 min\n\n{note}Routes that set the peak\n")
+}
+
+// The best that the unlisted midday trips could do is to take no time.
+test "the assumed midday time never costs a bus without a warning" {
+  var costly = 0
+  for seed in 0..1500 {
+    district = awkward_district(seed)
+    hopeful = District { ..district, policy: Policy { ..policy, midday_travel: 0 } }
+    choices = district.schools.map(school => {
+      [school.start_today, school.earliest_start, school.latest_start].map(start => Int(start))
+    })
+
+    is_costly = model.combinations(choices).any(starts => {
+      model.fewest_buses(district, starts) > model.fewest_buses(hopeful, starts)
+    })
+
+    if not is_costly { continue }
+    costly += 1
+    expect travel_warnings(district).any(warning => warning.starts_with("A midday trip"))
+  }
+
+  expect costly >= 10
 }

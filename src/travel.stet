@@ -1,4 +1,5 @@
 // Works out the table of travel times from the rows of travel.csv, and what the file lacks.
+import ./clock { Minutes }
 import ./district { District, Period, Route, School }
 
 // What a name stands for. Schools and routes share one set of names.
@@ -159,4 +160,44 @@ pub fn is_missing(district: District, from: Size, to: Size) -> Bool {
   arriving = district.schools[second.school]
   min(leaving.start_today, leaving.earliest_start) + district.pickup_offset(first) + first.minutes
     <= max(arriving.start_today, arriving.latest_start) + district.pickup_offset(second)
+}
+
+// Some starts, from `first` to `last`.
+data Window { first: Minutes, last: Minutes }
+
+fn today(school: School) -> Window {
+  Window { first: school.start_today, last: school.start_today }
+}
+
+fn range(school: School) -> Window {
+  Window { first: school.earliest_start, last: school.latest_start }
+}
+
+// Says whether the time that's assumed for a midday trip could be all that keeps a bus from it.
+pub fn assumption_matters(district: District, from: Size, to: Size) -> Bool {
+  require from < district.routes.size, to < district.routes.size
+
+  first = district.routes[from]
+  second = district.routes[to]
+  is_midday = first.period is :morning and second.period is :afternoon
+  if not is_midday or district.travel[from][to] is not none { return false }
+
+  // These are the staggers between the two schools that leave the trip too little time.
+  least = district.pickup_offset(first) + first.minutes - district.pickup_offset(second)
+  most = least + district.policy.midday_travel - 1
+  if first.school == second.school { return least <= 0 <= most }
+
+  // Today's start may be outside the range, and the minutes between them don't count.
+  leaving = district.schools[first.school]
+  arriving = district.schools[second.school]
+  [today(leaving), range(leaving)].any(starts => {
+    [today(arriving), range(arriving)].any(others => can_stagger(starts, others, least, most))
+  })
+}
+
+// Says whether one of `others` is from `least` to `most` minutes after one of `starts`.
+fn can_stagger(starts: Window, others: Window, least: Int, most: Int) -> Bool {
+  start = max(starts.first, others.first - most)
+  other = max(others.first, start + least)
+  start <= starts.last and other <= others.last and other - start <= most
 }

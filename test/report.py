@@ -104,13 +104,16 @@ def allowed_starts(case, name, letter):
     ]
 
 
-def travel_minutes(case, first, second):
+def listed_times(case, first, second):
     before, after = case.routes[first], case.routes[second]
     origins = [first, before.school] if before.period == "morning" else [first]
     destinations = [second, after.school] if after.period == "afternoon" else [second]
-    is_midday = (before.period, after.period) == ("morning", "afternoon")
-    times = [time for a, b, time in case.travel if a in origins and b in destinations]
-    return max(times, default=case.midday if is_midday else None)
+    return [time for a, b, time in case.travel if a in origins and b in destinations]
+
+
+def travel_minutes(case, first, second):
+    is_midday = (case.routes[first].period, case.routes[second].period) == ("morning", "afternoon")
+    return max(listed_times(case, first, second), default=case.midday if is_midday else None)
 
 
 # The trips with no travel time, apart from those that could only go back in time.
@@ -133,14 +136,42 @@ def missing_trips(case):
     ]
 
 
-# Whichever way the plans are printed, the user hears once of the times that are missing.
+# The midday trips with no listed time that some starts leave less than the assumed time for.
+def tight_midday_trips(case):
+    def starts(route):
+        school = case.schools[route.school]
+        return {school.today, *range(school.earliest, school.latest + 1)}
+
+    def is_tight(before, after):
+        day = case.schools[after.school].day
+        return any(
+            0 <= (other + day) - (start - case.early) < case.midday
+            for start in starts(before)
+            for other in ([start] if before.school == after.school else starts(after))
+        )
+
+    return [
+        f"{first} to {second}"
+        for first, before in case.routes.items()
+        for second, after in case.routes.items()
+        if (before.period, after.period) == ("morning", "afternoon")
+        and not listed_times(case, first, second)
+        and is_tight(before, after)
+    ]
+
+
+# Whichever way the plans are printed, the user hears once of the times that are missing, and once
+# of those that are assumed.
 def check_warnings(case, outputs, seen):
-    missing = missing_trips(case)
-    expected = [(str(len(missing)), missing[0])] if missing else []
-    for output in outputs:
-        found = re.findall(r"rules out (\d+) .*, such as (.*)\.", output.stdout + output.stderr)
-        assert found == expected, output.args
-    seen["missing times"] += bool(missing)
+    for kind, words, trips in [
+        ("missing times", "rules out", missing_trips(case)),
+        ("assumed times", f"{case.midday} minutes. That may rule out", tight_midday_trips(case)),
+    ]:
+        expected = [(str(len(trips)), trips[0])] if trips else []
+        for output in outputs:
+            found = re.findall(rf"{words} (\d+) .*, such as (.*)\.", output.stdout + output.stderr)
+            assert found == expected, output.args
+        seen[kind] += bool(trips)
 
 
 # `starts` comes from the report, since the CSV leaves out a school that has no routes.
@@ -282,4 +313,4 @@ for seed in range(500):
         raise
 
 print(dict(seen))
-assert len(seen) == 5 and min(seen.values()) >= 10, "the districts have stopped being awkward"
+assert len(seen) == 6 and min(seen.values()) >= 10, "the districts have stopped being awkward"
