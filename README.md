@@ -32,7 +32,7 @@ The average move is over all the district's students, and is what each plan trie
     tmp/bells example --earliest-pickup 6:30 --show B5
     tmp/bells example --earliest-pickup 6:30 --csv > tmp/plans.csv
 
-The first finds the least change that 8 drivers can manage, the second prints one plan bus by bus, and the third writes every plan for a spreadsheet, with a row for each route. The same files and options always give the same plans, so keep the other options as they were when you ask for a plan by its label. `--help` lists them all.
+The first finds the least change that 8 drivers can manage, the second prints one plan bus by bus, and the third writes every plan for a spreadsheet, with a row for each route and for each school that has none. The same files and options always give the same plans, so keep the other options as they were when you ask for a plan by its label. `--help` lists them all.
 
 It exits with 1 if some school has no possible start, 2 for a mistake in the files or options, and 3 if it can't write its output.
 

@@ -448,3 +448,31 @@ test "the midday warning names the first pair in routes.csv, and ends the paragr
     ]
   })
 }
+
+test "the CSV gives the bells of schools that have no routes" with scenarios {
+  with_town(() => {
+    write_town(
+      """
+        Ash High,high,300,7:30,7:00,7:30,8:30
+        Oak,elementary,100,8:00,6:30,8:00,8:00
+        Fir,middle,150,8:15,6:45,8:15,8:15
+        """,
+      "oak-am,Oak,morning,20\noak-pm,Oak,afternoon,20",
+    )
+    headings = "plan,bus,route,period,school,first_bell,last_bell,drive_minutes,begins,ends,peak"
+    a1 = """
+      A1,1,oak-am,morning,Oak,8:00,14:30,,7:30,7:50,yes
+      A1,1,oak-pm,afternoon,Oak,8:00,14:30,120,14:30,14:50,yes
+      A1,,,,Ash High,7:30,14:30,,,,
+      A1,,,,Fir,8:15,15:00,,,,
+      """
+    b1 = """
+      B1,1,oak-am,morning,Oak,8:00,14:30,,7:30,7:50,yes
+      B1,1,oak-pm,afternoon,Oak,8:00,14:30,120,14:30,14:50,yes
+      B1,,,,Ash High,8:30,15:30,,,,
+      B1,,,,Fir,8:15,15:00,,,,
+      """
+    expect run_town("--csv") == CommandResult { stdout: "{headings}\n{a1}\n{b1}\n" }
+    expect run_town("--show B1 --csv") == CommandResult { stdout: "{headings}\n{b1}\n" }
+  })
+}

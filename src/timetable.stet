@@ -39,7 +39,7 @@ pub fn as_text(district: District, offer: Offer) -> Text {
   parts.join("\n")
 }
 
-// Has a row for each route of each plan.
+// Each plan has a row for each route, and then one for each school that has no routes.
 pub fn as_csv(district: District, offers: [Offer]) -> Text {
   var out = csv.Writer.for_people(',', line_ending: :lf)
   out.write_row([
@@ -65,6 +65,13 @@ pub fn as_csv(district: District, offers: [Offer]) -> Text {
           if offer.is_in_peak(trip.route) { "yes" } else { "no" },
         ])
       }
+    }
+
+    for index, school in district.schools {
+      if district.routes.any(route => route.school == index) { continue }
+      bells = offer.plan.bells[index]
+      (first_bell, last_bell) = (clock.show(bells.start), clock.show(bells.end))
+      out.write_row([offer.label, "", "", "", school.name, first_bell, last_bell, "", "", "", ""])
     }
   }
 

@@ -174,8 +174,21 @@ def check_warnings(case, outputs, seen):
         seen[kind] += bool(trips)
 
 
-# `starts` comes from the report, since the CSV leaves out a school that has no routes.
-def check_plan(case, label, trips, starts):
+# `starts` comes from the report. A plan's rows in the CSV are its trips, and then the schools that
+# have no routes.
+def check_plan(case, label, rows, starts):
+    trips, others = rows[: len(case.routes)], rows[len(case.routes) :]
+    assert {row["school"] for row in rows} == set(case.schools)
+    assert [{column: cell for column, cell in row.items() if cell} for row in others] == [
+        {
+            "plan": label,
+            "school": name,
+            "first_bell": clock(starts[name]),
+            "last_bell": clock(starts[name] + school.day),
+        }
+        for name, school in case.schools.items()
+        if all(route.school != name for route in case.routes.values())
+    ]
     for name, start in starts.items():
         assert start in allowed_starts(case, name, label[0])
         firsts = [allowed_starts(case, name, letter)[:1] for letter in "AB"]
@@ -287,6 +300,7 @@ def check_report(case, report, table, seen):
     ]
     assert re.findall(r"(?m)^(?:With .* or fewer|None of these).*", report) == verdicts
     seen["blocked"] += bool(blocking)
+    seen["no routes"] += len(trips["A1"]) > len(case.routes)
     if later:
         costs = list(cost_rows(case, any_start, later))
         assert [row for row in rows if row[0].startswith(("Buses,", "Average move,"))] == costs
@@ -313,4 +327,4 @@ for seed in range(500):
         raise
 
 print(dict(seen))
-assert len(seen) == 6 and min(seen.values()) >= 10, "the districts have stopped being awkward"
+assert len(seen) == 7 and min(seen.values()) >= 10, "the districts have stopped being awkward"
