@@ -74,6 +74,8 @@ fn read_files(folder: Path) -> input.Files {
 }
 
 fn render(options: Options, district: District, answer: Study) -> Text {
+  proved require study.shows_no_saving(answer)
+
   offers = answer.offers()
   label = options.show else {
     return if options.csv {

@@ -4,10 +4,12 @@ import ./bell_times
 import ./clock
 import ./district { District, School }
 import ./peak { Peak }
-import ./study { Later, NoStart, Offer, Scenario, Study }
+import ./study { Later, NoStart, Offer, Scenario, Study, is_no_saving, shows_no_saving }
 import ./travel
 
 pub fn overview(district: District, study: Study) -> Text {
+  proved require shows_no_saving(study)
+
   sections = [
     today(district, study),
     heading("A. Plans with each school anywhere in its allowed range"),
@@ -72,6 +74,11 @@ pub fn travel_warnings(district: District) -> List<Text> {
 }
 
 fn midday_warning(district: District) -> Text? {
+  // The harm. Without a warning, the assumed time keeps no bus from any trip.
+  claim (result is none) == every from in 0..district.routes.size {
+    every to in 0..district.routes.size { travel.assumption_is_harmless(district, from, to) }
+  }
+
   pairs = try pairs_where(district, (from, to) => travel.assumption_matters(district, from, to))
   minutes = district.policy.midday_travel.with_noun("minute", "minutes")
   "A midday trip that has no travel time is taken to need {minutes}. That may rule out {pairs}."
@@ -115,6 +122,8 @@ pub fn no_later_plans(district: District, later: Later) -> List<Text> {
 }
 
 fn later(district: District, study: Study) -> Text {
+  proved require shows_no_saving(study)
+
   :planned(plans) = study.later else return no_later_plans(district, study.later).join("\n") + "\n"
   var parts: List<Text> = [
     scenario(district, plans, study),
@@ -130,6 +139,8 @@ fn later(district: District, study: Study) -> Text {
 }
 
 fn cost(district: District, any_start: Scenario, later: Scenario, drivers: Size) -> Text {
+  proved require is_no_saving(any_start, later, drivers)
+
   table_of([
     ["", "Any start", "Later", "Cost"],
     bus_cost_row(any_start.smallest(), later.smallest()),
@@ -138,6 +149,8 @@ fn cost(district: District, any_start: Scenario, later: Scenario, drivers: Size)
 }
 
 fn bus_cost_row(any_start: Offer, later: Offer) -> List<Text> {
+  proved require any_start.plan.buses.size <= later.plan.buses.size
+
   before = any_start.plan.buses.size
   after = later.plan.buses.size
   [
@@ -154,6 +167,10 @@ fn change_cost_row(
   any_start: read Offer?,
   later: read Offer?,
 ) -> List<Text> {
+  proved require if any_start is some(before) and later is some(after) {
+    before.change <= after.change
+  }
+
   cost = if any_start is some(before) and later is some(after) {
     "+{average_move(district, after.change - before.change)}"
   } else {

@@ -118,6 +118,20 @@ spec fn is_no_worse(any_start: Scenario, later: Scenario, drivers: Size) -> Bool
   }
 }
 
+// Neither of the cost table's differences is negative.
+pub spec fn is_no_saving(any_start: Scenario, later: Scenario, drivers: Size) -> Bool {
+  not any_start.offers.is_empty()
+    and not later.offers.is_empty()
+    and any_start.smallest().plan.buses.size <= later.smallest().plan.buses.size
+    and if later.best_within(drivers) is some(after) {
+      any_start.best_within(drivers) is some(before) and before.change <= after.change
+    }
+}
+
+pub spec fn shows_no_saving(study: Study) -> Bool {
+  if study.later is :planned(later) { is_no_saving(study.any_start, later, study.drivers) }
+}
+
 spec fn is_fewest_today(district: District, buses: Int) -> Bool {
   any bells: List<Bells> {
     has_full_days(district, bells)
@@ -177,13 +191,7 @@ pub fn run(district: District, question: Question) -> Study {
   }
 
   // The same, as the cost table looks it up.
-  claim if succeeds and result.later is :planned(later) {
-    result.any_start.smallest().plan.buses.size <= later.smallest().plan.buses.size
-      and if later.best_within(result.drivers) is some(after) {
-        result.any_start.best_within(result.drivers) is some(before)
-          and before.change <= after.change
-      }
-  }
+  claim if succeeds { shows_no_saving(result) }
 
   // The report blames the end of a high school's range, and nothing else can be to blame.
   claim if succeeds and result.later is :blocked(stuck) {

@@ -162,6 +162,34 @@ pub fn is_missing(district: District, from: Size, to: Size) -> Bool {
     <= max(arriving.start_today, arriving.latest_start) + district.pickup_offset(second)
 }
 
+// At these starts one route is over in time for the other, but with less than `minutes` to spare.
+spec fn is_tight(
+  district: District,
+  from: Size,
+  start: Int,
+  to: Size,
+  other: Int,
+  minutes: Int,
+) -> Bool {
+  first = district.routes.get(from) else return false
+  second = district.routes.get(to) else return false
+  comes_before(district, from, start, to, other)
+    and other + district.pickup_offset(second)
+      < start + district.pickup_offset(first) + first.minutes + minutes
+}
+
+// If the trip's time is assumed, a bus can make it whenever it could with no drive at all.
+pub spec fn assumption_is_harmless(district: District, from: Size, to: Size) -> Bool {
+  from >= district.routes.size
+    or to >= district.routes.size
+    or district.travel[from][to] is not none
+    or if district.travel_minutes(from, to) is some(assumed) {
+      every start: Int {
+        every other: Int { not is_tight(district, from, start, to, other, assumed) }
+      }
+    }
+}
+
 // Some starts, from `first` to `last`.
 data Window { first: Minutes, last: Minutes }
 
@@ -176,6 +204,7 @@ fn range(school: School) -> Window {
 // Says whether the time that's assumed for a midday trip could be all that keeps a bus from it.
 pub fn assumption_matters(district: District, from: Size, to: Size) -> Bool {
   require from < district.routes.size, to < district.routes.size
+  claim result == not assumption_is_harmless(district, from, to)
 
   first = district.routes[from]
   second = district.routes[to]
@@ -185,19 +214,28 @@ pub fn assumption_matters(district: District, from: Size, to: Size) -> Bool {
   // These are the staggers between the two schools that leave the trip too little time.
   least = district.pickup_offset(first) + first.minutes - district.pickup_offset(second)
   most = least + district.policy.midday_travel - 1
-  if first.school == second.school { return least <= 0 <= most }
-
-  // Today's start may be outside the range, and the minutes between them don't count.
   leaving = district.schools[first.school]
   arriving = district.schools[second.school]
-  [today(leaving), range(leaving)].any(starts => {
-    [today(arriving), range(arriving)].any(others => can_stagger(starts, others, least, most))
-  })
-}
+  if first.school == second.school {
+    // Any start gives the same gap, so today's stands for them all.
+    spec start = leaving.start_today
+    prove (least <= 0 <= most)
+      == is_tight(district, from, start, to, start, district.policy.midday_travel)
+    return least <= 0 <= most
+  }
 
-// Says whether one of `others` is from `least` to `most` minutes after one of `starts`.
-fn can_stagger(starts: Window, others: Window, least: Int, most: Int) -> Bool {
-  start = max(starts.first, others.first - most)
-  other = max(others.first, start + least)
-  start <= starts.last and other <= others.last and other - start <= most
+  // Today's start may be outside the range, and the minutes between them don't count.
+  for starts in [today(leaving), range(leaving)] {
+    for others in [today(arriving), range(arriving)] {
+      // If any two starts have such a stagger, these do.
+      start = max(starts.first, others.first - most)
+      other = max(others.first, start + least)
+      if start <= starts.last and other <= others.last and other - start <= most {
+        prove is_tight(district, from, start, to, other, district.policy.midday_travel)
+        return true
+      }
+    }
+  }
+
+  false
 }
