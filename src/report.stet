@@ -88,6 +88,10 @@ fn midday_warning(district: District) -> Text? {
 fn pairs_where(district: District, counts: fn(Size, Size) -> Bool) -> Text? {
   var count = 0, example = ""
   for from, first in district.routes {
+    invariant (count == 0) == every earlier in 0..from {
+      every to in 0..district.routes.size { not counts(earlier, to) }
+    }
+
     for to, second in district.routes {
       if not counts(from, to) { continue }
       if count == 0 { example = "{first.name} to {second.name}" }
