@@ -51,7 +51,7 @@ The folder has three CSV files in UTF-8. Other columns are ignored. Times may be
 - No bus makes a trip that isn't listed, except from a morning route to an afternoon one, which is taken to need 120 minutes (`--midday-travel`). You're warned of trips that have no time, and of midday trips that the assumption may rule out, as it can if a school has half days. List their times to settle it.
 
 ## How good the plans are
-New start times are multiples of 5 minutes (`--step`). If there are few enough combinations, it tries them all and says so. Otherwise it searches, and nothing limits how much better some other plan could be. The cost of later mornings is then the difference between two searches, and a line below the cost table says so. Before you quote it, see whether it holds with `--effort 4`, which searches four times as long.
+New start times are multiples of 5 minutes (`--step`). If there are few enough combinations, it tries them all and says so. Otherwise it searches, and nothing limits how much better some other plan could be. It looks out for tiers of start times that only just fit, however they're spaced. The cost of later mornings is then the difference between two searches, and a line below the cost table says so. Before you quote it, see whether it holds with `--effort 4`, which searches four times as long.
 
 On four cores, 25 schools with 360 routes took 7 seconds, and 130 schools with 2,900 routes took a minute and 120 MB. There, `--effort 4` brought the smallest fleet from 491 buses to 482, and the cost of later mornings went from 5 buses to 10.
 
@@ -71,16 +71,17 @@ The proofs begin once the files' rows and the options have been read, and end be
 **Proved,** of every run that finishes:
 - The travel time from one route to another is the longest of all the rows that cover them. If no row does, it's the midday time from a morning route to an afternoon one, and otherwise there's none.
 - A trip with no time counts as missing whenever some allowed bell times, or today's, would put its two routes in that order.
+- A pair of routes counts toward the midday warning just when its time is assumed, and some starts in the schools' ranges, or today's, would put the two in order with less than that time between them. There's no warning only if no pair counts, and then the assumption keeps no bus from any trip.
 - A district whose schools all have an allowed start gets at least one A plan. Any other is told just which schools have none, and no plan could keep the rules there.
 - There's at least one B plan too, unless there's no high school, or a high school's range ends before the time that was asked about. Then just those schools are named, and no B plan could keep the rules.
-- The A plans never do worse than the B plans, at the fewest buses or within the number of drivers.
+- The A plans never do worse than the B plans, at the fewest buses or within the number of drivers. So neither difference in the cost table is negative.
 - The list of starts that's worked out for a school has only allowed ones. It has every allowed multiple of `--step`, and today's start if that's allowed.
 - A trade leaves the list of the best ones only for another that's as good in both buses and change. The plans on offer include the one on that list with the least change, the one with the fewest buses, and the one with the least change that there are drivers for.
 
 **Only tested.**
 - That a run does finish, and isn't stopped by a check or another fault.
-- The quality of the answers: that the search finds the best trades, that a plan has the least driving between routes, that a peak has as many routes as it could, and how many buses the morning and the afternoon each need. Those are compared with brute force on hundreds of tiny districts. The search is also tried on districts of up to 12 schools whose fewest buses are known.
+- The quality of the answers: that the search finds the best trades, that a plan has the least driving between routes, that a peak has as many routes as it could, and how many buses the morning and the afternoon each need. Those are compared with brute force on hundreds of tiny districts. The search is also tried on districts of up to 20 schools that are built around a plan with tight tiers, evenly spaced or not.
 - Reading the files and options, which includes finding the route or school that a name stands for.
-- Printing, and the figures that are worked out for it, such as the average move, the differences in the cost table and the count of missing travel times.
+- Printing, and the figures that are worked out for it, such as the average move, the size of each cost, and the count and example in each warning. That includes that the warnings are printed, and that each plan in the CSV has every school.
 
-Two scripts check the built program against its input files, and share no code with it. test/report.py works out the report's tables again for 500 small, awkward districts with varied options. test/plans.py checks the plans for 30 schools, and slow/city.sh has it do so for 130.
+Two scripts check the built program against its input files, and share no code with it. test/report.py works out the report's tables again for 500 small, awkward districts with varied options. test/plans.py checks the plans for 30 schools, and slow/city.sh has it do so for 130. test/later_mornings.py checks that later mornings cost no buses in two districts where they needn't.
