@@ -45,6 +45,33 @@ fi
 expect_exit 1 "$PROGRAM" "$example" --earliest-pickup 8:30
 expect_text err "Lincoln High can't start until 9:10"
 
+# Three schools have too many combinations if they may start at any minute.
+mkdir town
+cat > town/schools.csv <<END
+school,level,students,start,day_length,earliest_start,latest_start
+Ash High,high,300,8:00,7:00,7:30,9:30
+Oak,elementary,100,8:00,6:30,7:30,9:30
+Fir,middle,200,8:15,6:45,7:30,9:30
+END
+cat > town/routes.csv <<END
+route,school,period,minutes
+007,Ash High,morning,20
+ash-pm,Ash High,afternoon,20
+END
+echo from,to,minutes > town/travel.csv
+expect_exit 0 "$PROGRAM" town --earliest-pickup 6:30 --step 1
+expect_text out 'Average move, within 1 bus  0.0 min (A1)  15.0 min (B1)  +15.0 min'
+expect_text out 'These costs come from a search, and may change with a larger --effort.'
+
+expect_exit 0 "$PROGRAM" town --earliest-pickup 6:30 --csv
+expect_text out 'A1,1,007,morning'
+
+# A file may not link out of its folder.
+mv town/travel.csv travel.csv
+ln -s ../travel.csv town/travel.csv
+expect_exit 2 "$PROGRAM" town --earliest-pickup 6:30
+expect_text err 'town/travel.csv'
+
 if [ -w /dev/full ]; then
   expect_exit 3 sh -c '"$0" "$1" --earliest-pickup 6:30 --step 30 > /dev/full' "$PROGRAM" "$example"
   expect_text err 'the output is incomplete'
