@@ -13,11 +13,12 @@ None.
 7. Every plan on offer is a real trade: one that asks more of families needs fewer buses.
 8. A plan's bus count, and today's, is the fewest that its bell times allow.
 9. No bus can run two routes of the same peak, even with others in between.
-10. A district gets A plans whenever some plan could keep the rules. The same goes for B plans, if it has a high school.
+10. A district gets A plans whenever some starts, at any minute, could keep the rules. The same goes for B plans, if it has a high school. The reason that's given for having none is true.
 11. The A plans never do worse than the B plans at the fewest buses, or within the number of drivers.
 12. No figure in the cost table's Cost column is ever negative.
 13. The assumed midday time never costs a bus without a warning.
 14. Every plan in the CSV gives the bells of every school.
+15. No plan has more tiers than were asked for, or splits a group.
 
 ## Other rules
 - A route is one run. A neighborhood's morning and afternoon runs are two routes, and may go to different buses.
@@ -30,15 +31,18 @@ None.
 - A connection may have no time to spare. Any margin belongs in the travel times.
 - Any bus can run any route. Capacity, depots and drivers' hours aren't considered.
 - Today's bus count may be fewer than the district runs. It's given even if today's bell times break a rule.
-- Today's start is always a choice if it's allowed, even if it isn't a multiple of `--step`. A school with no other choice starts at its first allowed minute.
+- A tier's time is allowed for all its schools, and is a multiple of `--step` or today's start of one of them. If no such time is allowed for all, it's the first minute that is. The same goes for an exempt school by itself, and without `--tiers` for each group and each other school.
+- An exempt high school is still held to the later morning in the B plans.
+- Only the first kind of reason for having no plan is given: schools with no start, then groups with no start in common, then too few tiers. They're named in the order of schools.csv, with a group at its first school. A group may have just one school.
+- Groups and tiers change neither today's bus count nor the warnings.
 - Of the ways to chain a plan's routes onto the fewest buses, it uses one with the least driving between routes.
 - An average move is shown to a tenth of a minute, and an exact half rounds up.
 - Where several sets of routes would do as a peak, just one is named.
-- The B plans count as A plans too, and an A plan whose high schools start late enough counts as a B plan.
+- The B plans count as A plans too, and an A plan whose high schools start late enough counts as a B plan. So an A plan may have a time that's only the first allowed minute in a B plan, such as 8:32, since rule 11 comes first.
 - The cost table compares the A and B plans at the fewest buses, and within the number of drivers. If either didn't try every combination, a line below it says that the costs come from a search.
 - In the CSV, a plan's routes are followed by a row for each school that has none, moved or not, in the order of schools.csv. It has only `plan`, `school`, `first_bell` and `last_bell`.
 - The CSV writes names such as 007 or 3-4 unmarked, though a spreadsheet may change them.
 - A school needs at least one student, and a route at least one minute. A school day or a route that could run past midnight is refused as a mistake.
-- Names are matched exactly, apart from spaces of any kind at either end.
-- Cells may be separated by commas, semicolons, tabs or bars. Blank rows are skipped. A file is refused if it has a needed column twice, or a row with more or fewer cells than headings.
+- Names are matched exactly, apart from spaces of any kind at either end. That goes for groups too, but `exempt` may be in any case.
+- Cells may be separated by commas, semicolons, tabs or bars. Blank rows are skipped. A file is refused if it has a needed column or `tier_group` twice, or a row with more or fewer cells than headings.
 - One of the three files is refused if it links out of its folder.
