@@ -9,6 +9,10 @@ pub type Period = morning | afternoon
 pub type Students = Int where 1 <= it <= u32.max_value()
 pub type Length = Int where 1 <= it <= clock.minutes_per_day
 
+// Schools whose group has the same name share a first bell. An exempt school is one that the
+// district only buses, so it's in no group and no tier.
+pub type Group = ungrouped | named(Text) | exempt
+
 pub data School {
   name: Text,
   level: Level,
@@ -17,6 +21,7 @@ pub data School {
   day_length: Length,
   earliest_start: Minutes,
   latest_start: Minutes,
+  group: Group = :ungrouped,
 }
 
 // `school` is a position in the district's list of schools.

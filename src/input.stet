@@ -1,7 +1,7 @@
 // Turns a district's CSV files into a District.
 import printf
 import ./clock
-import ./district { District, Level, Period, Policy, Route, School }
+import ./district { District, Group, Level, Period, Policy, Route, School }
 import ./sheet { Mistake, Sheet }
 import ./travel { Named, holds_longest_times }
 
@@ -20,12 +20,17 @@ pub fn parse(files: Files, policy: Policy) -> District {
   District { schools, routes, travel: travel.table_of(schools.size, routes, rows), policy }
 }
 
-fn add_name(sheet: Sheet, column: Str, named: Named, edit names: Map<Text, Named>) -> Text {
+fn read_name(sheet: Sheet, column: Str) -> Text {
   name = sheet.cell(column)
   if name.is_empty() or printf.replace_control_chars(name) != name {
     fail sheet.wrong_cell(column, "a name on one line")
   }
 
+  name
+}
+
+fn add_name(sheet: Sheet, column: Str, named: Named, edit names: Map<Text, Named>) -> Text {
+  name = read_name(sheet, column)
   if names.has(name) {
     fail sheet.mistake("\"{name}\" is already the name of a school or a route")
   }
@@ -36,7 +41,7 @@ fn add_name(sheet: Sheet, column: Str, named: Named, edit names: Map<Text, Named
 
 fn parse_schools(text: Str, edit names: Map<Text, Named>) -> List<School> {
   columns = ["school", "level", "students", "start", "day_length", "earliest_start", "latest_start"]
-  var sheet = Sheet.open("schools.csv", text, columns), schools = List<School>()
+  var sheet = Sheet.open("schools.csv", text, columns, ["tier_group"]), schools = List<School>()
   while sheet.next_row() {
     name = add_name(sheet, "school", :school(u32(schools.size)), edit names)
     level = Level.from_name(sheet.cell("level").lower_ascii())
@@ -49,6 +54,7 @@ fn parse_schools(text: Str, edit names: Map<Text, Named>) -> List<School> {
       day_length: sheet.length("day_length"),
       earliest_start: sheet.time("earliest_start"),
       latest_start: sheet.time("latest_start"),
+      group: read_group(sheet),
     }
 
     if school.earliest_start > school.latest_start {
@@ -63,6 +69,12 @@ fn parse_schools(text: Str, edit names: Map<Text, Named>) -> List<School> {
   }
 
   schools
+}
+
+fn read_group(sheet: Sheet) -> Group {
+  if not sheet.has_column("tier_group") or sheet.cell("tier_group").is_empty() { return :ungrouped }
+  name = read_name(sheet, "tier_group")
+  if name.lower_ascii() == "exempt" { :exempt } else { :named(name) }
 }
 
 fn latest_dismissal(school: School) -> Int {

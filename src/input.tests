@@ -1,4 +1,4 @@
-import ./samples { policy, two_schools }
+import ./samples { policy, two_schools, two_schools_with }
 
 fn mistake_in(files: Files) -> Text {
   _ = parse(files, policy) catch mistake { return "{mistake}" }
@@ -61,6 +61,29 @@ test "refuses a mistake in a school" {
   )
 
   expect with_school(row) == "schools.csv, line 4: {message}"
+}
+
+test "reads each school's group" {
+  (cell, group) = each(
+    ("", Group.ungrouped),
+    (" \u{a0}", Group.ungrouped),
+    ("exempt", Group.exempt),
+    (" EXEMPT", Group.exempt),
+    ("Exempt", Group.exempt),
+    ("\u{a0}West ", Group.named("West")),
+    ("Oak", Group.named("Oak")),
+    ("O1-am", Group.named("O1-am")),
+  )
+
+  district = parse(two_schools_with(each("tier_group", "Tier Group"), "west", cell), policy)
+  expect district.schools.map(school => school.group) == [:named("west"), group]
+}
+
+test "refuses a mistake in the groups" {
+  expect mistake_in(two_schools_with("tier_group", "", "a\tb"))
+    == "schools.csv, line 3: tier_group should be a name on one line, not \"a\tb\""
+  expect mistake_in(two_schools_with("tier_group,Tier Group", "a,a", "a,a"))
+    == "schools.csv, line 1: two columns have the same name"
 }
 
 test "refuses a mistake in a route" {

@@ -34,6 +34,13 @@ pub fn two_schools() -> Files {
   }
 }
 
+// The same, with more columns in schools.csv. Each text has a line's new cells.
+pub fn two_schools_with(headings: Str, north_high: Str, oak: Str) -> Files {
+  lines = two_schools().schools
+  [first, second, third] = lines.lines() else panic("there are two schools")
+  Files { ..two_schools(), schools: "{first},{headings}\n{second},{north_high}\n{third},{oak}" }
+}
+
 // The district that README.md shows.
 pub fn example() -> Files {
   Files { schools: example_schools, routes: example_routes, travel: example_travel }

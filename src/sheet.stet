@@ -17,7 +17,7 @@ pub type Sheet { file: Str, reader: csv.Reader, headings: List<Text> = [] }
 const separators: List<csv.Separator> = [',', ';', '\t', '|']
 
 // Headings may be in any order and either case, with spaces for underscores. Others are ignored.
-pub fn Sheet.open(file: Str, text: Str, columns: [Str]) -> Sheet {
+pub fn Sheet.open(file: Str, text: Str, columns: [Str], optional: [Str] = []) -> Sheet {
   separator = separators.max_by(each => count_columns(file, text, each, columns))
     else panic("there are separators")
   sheet = read_headings(file, text, separator)
@@ -29,13 +29,19 @@ pub fn Sheet.open(file: Str, text: Str, columns: [Str]) -> Sheet {
     }
   }
 
+  if optional.any(column => sheet.headings.count(heading => heading == column) > 1) {
+    fail sheet.not_csv(:duplicate_column)
+  }
+
   sheet
 }
+
+pub fn Sheet.has_column(self, column: Str) -> Bool { @headings.any(heading => heading == column) }
 
 // Returns how many of `columns` the file has, if this is its separator.
 fn count_columns(file: Str, text: Str, separator: csv.Separator, columns: [Str]) -> Size {
   sheet = read_headings(file, text, separator) catch _ { return 0 }
-  columns.count(column => sheet.headings.any(heading => heading == column))
+  columns.count(column => sheet.has_column(column))
 }
 
 fn read_headings(file: Str, text: Str, separator: csv.Separator) -> Sheet {
