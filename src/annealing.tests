@@ -5,7 +5,7 @@ import ./samples { awkward_district }
 test "a walk keeps to the choices, and reports true figures" {
   for seed in 0..200 {
     district = awkward_district(seed)
-    choices = List.filled_by(district.schools.size, s => bell_times.choices(district, s, 0, 10))
+    choices = List.filled_by(district.schools.size, s => bell_times.choices(district, [s], 0, 10))
     var fleet = Fleet(district, choices), rng = random.new(seed)
     walk = Walk { buses: 0, price: 5000.0, temperature: 5000.0, steps: 200 }
     trades = walk.run(district, choices, edit fleet, edit rng).trades

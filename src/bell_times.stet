@@ -17,8 +17,20 @@ pub spec fn is_allowed(district: District, school: Size, start: Int) -> Bool {
     }
 }
 
-pub spec fn has_a_start(district: District, school: Size, not_before: Int) -> Bool {
-  any start: Int { start >= not_before and is_allowed(district, school, start) }
+// The same, in a plan that holds high schools to `high_school_start`.
+pub spec fn may_start(district: District, high_school_start: Int, school: Int, start: Int) -> Bool {
+  0 <= school < district.schools.size
+    and is_allowed(district, school, start)
+    and (district.schools[school].level is not :high or start >= high_school_start)
+}
+
+spec fn all_may_start(
+  district: District,
+  high_school_start: Int,
+  schools: [Size],
+  start: Int,
+) -> Bool {
+  every school in schools { may_start(district, high_school_start, school, start) }
 }
 
 // No plan can give a school a start that isn't allowed, so nothing is lost by leaving those out.
@@ -41,31 +53,65 @@ pub fn first_start(district: District, school: Size) -> Int {
   first
 }
 
-// Returns the starts to consider, in order: each multiple of `step` that's allowed, and today's if
-// it is. If that leaves none, it's the first minute that's allowed.
-pub fn choices(district: District, school: Size, not_before: Minutes, step: Length) -> List<Int> {
-  require school < district.schools.size
-  claim every start in result { start >= not_before and is_allowed(district, school, start) }
+// Every minute from `first` to `last`.
+pub data Window { first: Int, last: Int }
 
-  // A school is left without a start only if there really is none.
-  claim result.is_empty() == not has_a_start(district, school, not_before)
+pub fn Window.is_empty(self) -> Bool { @first > @last }
 
-  // Today's start is always a choice if it's allowed, and so is every round time.
+// Returns the starts that are allowed for all these schools.
+pub fn window(district: District, schools: [Size], high_school_start: Minutes) -> Window {
+  require not schools.is_empty()
   claim every start: Int {
-    is_wanted = start % step == 0 or start == district.schools[school].start_today
-    if is_wanted and start >= not_before and is_allowed(district, school, start) {
+    (result.first <= start <= result.last)
+      == all_may_start(district, high_school_start, schools, start)
+  }
+
+  var first = 0, last = clock.minutes_per_day
+  for index in schools {
+    school = district.schools[index]
+    first = max(first, first_start(district, index))
+    if school.level is :high { first = max(first, high_school_start) }
+    last = min(last, school.latest_start)
+  }
+
+  Window { first, last }
+}
+
+// Returns the starts to consider, in order: each multiple of `step`, and each of today's starts. If
+// the window has none of those, it's the first minute.
+pub fn Window.starts(self, step: Length, starts_today: [Int]) -> List<Int> {
+  var starts = List<Int>()
+  for start in @first..@last + 1 {
+    if start % step == 0 or starts_today.has(start) { starts.push(start) }
+  }
+
+  if starts.is_empty() and not @is_empty() { starts.push(@first) }
+  starts
+}
+
+// Returns the starts to consider for schools that share a first bell.
+pub fn choices(
+  district: District,
+  schools: [Size],
+  high_school_start: Minutes,
+  step: Length,
+) -> List<Int> {
+  require not schools.is_empty()
+  claim every start in result { all_may_start(district, high_school_start, schools, start) }
+
+  // They're left without a start only if there really is none.
+  claim result.is_empty()
+    == not any start: Int { all_may_start(district, high_school_start, schools, start) }
+
+  // Today's starts are always choices if they're allowed, and so is every round time.
+  claim every start: Int {
+    is_wanted = start % step == 0
+      or any school in schools { district.schools[school].start_today == start }
+    if is_wanted and all_may_start(district, high_school_start, schools, start) {
       result.has(start)
     }
   }
 
-  first = max(first_start(district, school), not_before)
-  last = district.schools[school].latest_start
-  var starts = List<Int>()
-  for start in first..last + 1 {
-    if start % step == 0 or start == district.schools[school].start_today { starts.push(start) }
-  }
-
-  if starts.is_empty() and first <= last { starts.push(first) }
-  prove if not starts.is_empty() { is_allowed(district, school, starts[0]) }
-  starts
+  starts_today: List<Int> = schools.map(school => Int(district.schools[school].start_today))
+  window(district, schools, high_school_start).starts(step, starts_today)
 }

@@ -93,6 +93,38 @@ pub fn District.connects(self, starts: [Int], from: Size, to: Size) -> Bool {
     and starts[@routes[to].school] - starts[@routes[from].school] >= needed
 }
 
+// These are one school, or two of the same group.
+pub spec fn are_tied(district: District, school: Int, other: Int) -> Bool {
+  first = district.schools.get(school) else return false
+  second = district.schools.get(other) else return false
+  school == other or (first.group is :named(_) and first.group == second.group)
+}
+
+// Returns the schools of this one's group, or just this one if it's in none.
+pub fn District.tied_to(self, school: Size) -> List<Size> {
+  require school < @schools.size
+  claim every other: Size { result.has(other) == are_tied(self, school, other) }
+
+  group = @schools[school].group
+  if group is not :named(_) { return [school] }
+  var tied = List<Size>()
+  for index, other in @schools {
+    if other.group == group { tied.push(index) }
+  }
+
+  tied
+}
+
+// Returns the first school of each group, and each school that's in none, in order.
+pub fn District.leaders(self) -> List<Size> {
+  var leaders = List<Size>()
+  for school in 0..@schools.size {
+    if @tied_to(school).all(other => other >= school) { leaders.push(school) }
+  }
+
+  leaders
+}
+
 pub fn District.starts_today(self) -> List<Int> { @schools.map(school => school.start_today) }
 
 // The change for a school's families, in student-minutes. Earlier and later count the same.

@@ -102,8 +102,8 @@ fn run(options: Options) {
     fail Failure(:bad_input, "{e}")
   }
 
-  answer = study.run(district, options.question()) catch stuck {
-    fail Failure { exit: :no_plan, lines: report.no_start(district, stuck) }
+  answer = study.run(district, options.question()) catch reason {
+    fail Failure { exit: :no_plan, lines: report.no_plans(district, reason) }
   }
 
   // A timetable has no room for the report's warnings.

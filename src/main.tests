@@ -476,3 +476,64 @@ test "the CSV gives the bells of schools that have no routes" with scenarios {
     expect run_town("--show B1 --csv") == CommandResult { stdout: "{headings}\n{b1}\n" }
   })
 }
+
+// Writes a district with groups. Each school has a route of 20 minutes each way, and every drive
+// from one school's route to another's takes 5.
+fn write_tiered_town(schools: Str) {
+  names = schools.lines().map(line => line.cut(',').0)
+  var routes = List<Text>(), travel = List<Text>()
+  for name in names {
+    route = name.cut(' ').0.lower_ascii()
+    routes += ["{route}-am,{name},morning,20", "{route}-pm,{name},afternoon,20"]
+    for other in names {
+      if other != name { travel += ["{other},{route}-am,5", "{route}-pm,{other},5"] }
+    }
+  }
+
+  write_town("", routes.join("\n"), travel.join("\n"))
+  headings = "school,level,students,start,day_length,earliest_start,latest_start,tier_group"
+  write_file("town/schools.csv", "{headings}\n{schools}")
+}
+
+test "names each group that has no common start, unless a school has no start" with scenarios {
+  with_town(() => {
+    write_tiered_town("""
+      Elm,elementary,300,7:30,6:30,7:30,7:40,west
+      Ash High,high,410,8:00,6:30,8:00,8:40,east
+      Fir,middle,230,8:05,6:30,8:00,8:15,north
+      Birch,middle,230,7:45,6:30,7:30,7:59,east
+      Oak,elementary,100,8:00,6:30,7:41,8:10,west
+      Pine,middle,230,8:15,6:30,8:15,8:30,north
+      """)
+    expect run_town(each("", "--csv")) == CommandResult {
+      exit_code: 1,
+      stderr: """
+        bells: Group west has no start that suits all its schools.
+        bells: Group east has no start that suits all its schools.
+
+        """,
+    }
+
+    expect run_command("town --earliest-pickup 7:15") == refusal(
+      1,
+      "Elm can't start until 7:45 without a pickup before 7:15, but its latest start is 7:40.",
+    )
+  })
+}
+
+const campus_that_ends_early = """
+  Ash High,high,410,7:45,6:30,7:30,8:40,campus
+  Birch,middle,230,7:45,6:30,7:30,8:15,campus
+  Oak,elementary,100,8:05,6:30,8:00,8:20,
+  """
+
+test "says that a group rules out the B plans" with scenarios {
+  with_town(() => {
+    write_tiered_town(campus_that_ends_early)
+    reason = "Group campus has no start that suits all its schools."
+    expect run_town("").stdout.contains("-\n\nThere are no B plans.\n{reason}\n\nRoutes that set")
+    expect run_town("--csv").stderr == "bells: There are no B plans.\nbells: {reason}\n"
+    expect run_town("--high-school-start 8:41 --csv").stderr
+      == "bells: There are no B plans while Ash High's latest start is 8:40.\n"
+  })
+}

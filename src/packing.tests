@@ -4,7 +4,7 @@ import ./samples { awkward_district }
 test "the tolls that are due are those of the crowded minutes, and starts keep to the choices" {
   for seed in 0..200 {
     district = awkward_district(seed)
-    choices = List.filled_by(district.schools.size, s => bell_times.choices(district, s, 0, 10))
+    choices = List.filled_by(district.schools.size, s => bell_times.choices(district, [s], 0, 10))
     starts = choices.map(own => own[0])
     var rng = random.new(seed), moves = List<Move>()
     percentile = rng.below(101)

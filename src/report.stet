@@ -3,8 +3,9 @@ import unicode
 import ./bell_times
 import ./clock
 import ./district { District, School }
+import ./obstacle { Obstacle }
 import ./peak { Peak }
-import ./study { Later, NoStart, Offer, Scenario, Study, is_no_saving, shows_no_saving }
+import ./study { Later, Offer, Scenario, Study, is_no_saving, shows_no_saving }
 import ./travel
 
 pub fn overview(district: District, study: Study) -> Text {
@@ -22,15 +23,23 @@ pub fn overview(district: District, study: Study) -> Text {
   sections.join("\n")
 }
 
-// Says why each school has no start, a line for each.
-pub fn no_start(district: District, failure: NoStart) -> List<Text> {
-  failure.schools.map(index => {
-    school = district.schools[index]
-    first = clock.show(bell_times.first_start(district, index))
-    pickup = clock.show(district.policy.earliest_pickup)
-    "{school.name} can't start until {first} without a pickup before {pickup}, "
-      + "but its latest start is {clock.show(school.latest_start)}."
-  })
+// Says why there are no plans.
+pub fn no_plans(district: District, reason: Obstacle) -> List<Text> {
+  match reason {
+    :no_start(stuck) => stuck.map(index => no_start(district, index))
+    :no_common_start(divided) => divided.map(index => {
+      :named(name) = district.schools[index].group else panic("a lone school has a start")
+      "Group {name} has no start that suits all its schools."
+    })
+  }
+}
+
+fn no_start(district: District, index: Size) -> Text {
+  school = district.schools[index]
+  first = clock.show(bell_times.first_start(district, index))
+  pickup = clock.show(district.policy.earliest_pickup)
+  "{school.name} can't start until {first} without a pickup before {pickup}, "
+    + "but its latest start is {clock.show(school.latest_start)}."
 }
 
 fn buses(count: Int) -> Text { count.with_noun("bus", "buses") }
@@ -117,10 +126,11 @@ fn objection_to_today(district: District, index: Size) -> Text? {
 pub fn no_later_plans(district: District, later: Later) -> List<Text> {
   match later {
     :planned(_) => []
-    :blocked(stuck) => stuck.schools.map(index => {
+    :blocked(:no_start(stuck)) => stuck.map(index => {
       school = district.schools[index]
       "There are no B plans while {school.name}'s latest start is {clock.show(school.latest_start)}."
     })
+    :blocked(reason) => ["There are no B plans."] + no_plans(district, reason)
     :no_high_schools => ["There are no B plans, since the district has no high schools."]
   }
 }

@@ -5,7 +5,7 @@ import ./model
 import ./samples { awkward_district, example, policy }
 
 fn choices_for(district: District, step: Int) -> List<List<Int>> {
-  List.filled_by(district.schools.size, school => bell_times.choices(district, school, 0, step))
+  List.filled_by(district.schools.size, school => bell_times.choices(district, [school], 0, step))
 }
 
 fn outcomes(frontier: Frontier) -> List<(Int, Int)> {
@@ -163,7 +163,7 @@ test "late high schools cost no buses where a plan has them last, however its ti
   choices = List.filled_by(district.schools.size, index => {
     school = district.schools[index]
     not_before = if school.level is :high { school.latest_start - 10 } else { 0 }
-    bell_times.choices(district, index, not_before, 5)
+    bell_times.choices(district, [index], not_before, 5)
   })
 
   budget = Budget {

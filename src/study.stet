@@ -1,12 +1,11 @@
 // Answers the office's question about a district, with plans that have been checked.
-part proofs/study
-
-import ./bell_times { has_a_start, is_allowed }
+import ./bell_times
 import ./bottleneck { are_apart, is_fewest }
 import ./chains
 import ./clock { Minutes }
 import ./district { District, Length, student_minutes }
 import ./frontier { OfferCount, Trade, has_as_good }
+import ./obstacle { Obstacle, ends_too_early, has_no_plan, is_clear, is_true }
 import ./peak { Peak }
 import ./plan { Bells, Plan, first_bells, has_full_days, keeps_the_rules }
 import ./search { Aims, Effort, Found }
@@ -56,7 +55,7 @@ pub fn Scenario.best_within(self, buses: Size) -> read Offer? {
 }
 
 // What came of asking about later high school mornings.
-pub type Later = planned(Scenario) | blocked(NoStart) | no_high_schools
+pub type Later = planned(Scenario) | blocked(Obstacle) | no_high_schools
 
 pub data Study {
   buses_today: Size,
@@ -69,9 +68,6 @@ pub data Study {
 pub fn Study.offers(self) -> List<Offer> {
   if @later is :planned(later) { @any_start.offers + later.offers } else { @any_start.offers }
 }
-
-// The positions of the schools that can't start at any time.
-pub data NoStart { schools: List<Size> }
 
 // The busiest rush needs the whole fleet, and no bus can run two routes of the same peak.
 spec fn names_its_peak(district: District, plan: Plan, peaks: [Peak]) -> Bool {
@@ -140,40 +136,18 @@ spec fn is_fewest_today(district: District, buses: Int) -> Bool {
   }
 }
 
-spec fn can_start(district: District, high_school_start: Int, school: Size) -> Bool {
-  level = district.schools.get(school)?.level
-  has_a_start(district, school, if level == :high { high_school_start } else { 0 })
-}
-
-// It names some schools, which are just those that have no start.
-spec fn names_the_stuck(district: District, high_school_start: Int, stuck: NoStart) -> Bool {
-  not stuck.schools.is_empty() and every school: Size {
-    stuck.schools.has(school)
-      == (school < district.schools.size and not can_start(district, high_school_start, school))
-  }
-}
-
 // Either there are sound plans for later mornings, or the reason that's given is true.
 spec fn answers_later(district: District, high_school_start: Int, later: Later) -> Bool {
   match later {
     :planned(scenario) => is_sound(district, high_school_start, scenario.offers)
-    :blocked(stuck) => names_the_stuck(district, high_school_start, stuck)
+    :blocked(reason) => is_true(district, high_school_start, reason)
     :no_high_schools => every school in district.schools { school.level is not :high }
   }
 }
 
-spec fn has_no_plan(district: District, high_school_start: Int) -> Bool {
-  every plan: Plan { not keeps_the_rules(district, high_school_start, plan) }
-}
-
-spec fn ends_too_early(district: District, high_school_start: Int, index: Size) -> Bool {
-  school = district.schools.get(index) else return false
-  school.level is :high and school.latest_start < high_school_start
-}
-
 pub fn run(district: District, question: Question) -> Study {
-  claim succeeds == every school in 0..district.schools.size { can_start(district, 0, school) }
-  claim if fails NoStart(stuck) { names_the_stuck(district, 0, stuck) }
+  claim succeeds == is_clear(district, 0)
+  claim if fails Obstacle(reason) { is_true(district, 0, reason) }
   claim if succeeds { is_sound(district, 0, result.any_start.offers) }
   claim if succeeds {
     answers_later(district, question.high_school_start, result.later)
@@ -194,8 +168,8 @@ pub fn run(district: District, question: Question) -> Study {
   claim if succeeds { shows_no_saving(result) }
 
   // The report blames the end of a high school's range, and nothing else can be to blame.
-  claim if succeeds and result.later is :blocked(stuck) {
-    every school in stuck.schools { ends_too_early(district, question.high_school_start, school) }
+  claim if succeeds and result.later is :blocked(:no_start(stuck)) {
+    every school in stuck { ends_too_early(district, question.high_school_start, school) }
   }
 
   // The harm, without regard to how starts are chosen. A district is never told that there's no
@@ -210,7 +184,7 @@ pub fn run(district: District, question: Question) -> Study {
   drivers = question.drivers else buses_today
   aims = Aims { offers: question.offers, drivers, effort: question.effort }
   var found = search.find_trades(district, choices, aims)
-  later = plan_later(district, question, aims, edit found) catch stuck { :blocked(stuck) }
+  later = plan_later(district, question, aims, edit found) catch reason { :blocked(reason) }
   any_start = make_scenario(district, 0, "A", found, aims)
   Study { buses_today, drivers, any_start, high_school_start: question.high_school_start, later }
 }
@@ -239,7 +213,7 @@ fn plan_later(district: District, question: Question, aims: Aims, edit any_start
     }
   }
 
-  claim if fails NoStart(stuck) { names_the_stuck(district, question.high_school_start, stuck) }
+  claim if fails Obstacle(reason) { is_true(district, question.high_school_start, reason) }
   claim if not (old any_start).frontier.trades.is_empty() {
     not any_start.frontier.trades.is_empty()
   }
@@ -263,21 +237,10 @@ fn is_late_enough(district: District, high_school_start: Minutes, trade: Trade) 
 }
 
 fn choices_for(district: District, high_school_start: Minutes, step: Length) -> List<List<Int>> {
-  claim if succeeds {
-    every school in 0..district.schools.size { can_start(district, high_school_start, school) }
-  }
-
-  claim if fails NoStart(stuck) { names_the_stuck(district, high_school_start, stuck) }
-
-  var choices = List<List<Int>>(), stuck = List<Size>()
-  for index, school in district.schools {
-    not_before = if school.level is :high { high_school_start } else { 0 }
-    choices.push(bell_times.choices(district, index, not_before, step))
-    if choices[index].is_empty() { stuck.push(index) }
-  }
-
-  if not stuck.is_empty() { fail NoStart { schools: stuck } }
-  choices
+  obstacle.check(district, high_school_start)
+  List.filled_by(district.schools.size, school => {
+    bell_times.choices(district, [school], high_school_start, step)
+  })
 }
 
 fn make_scenario(

@@ -37,7 +37,7 @@ test "offers the model's trades" {
 
 test "names every school that has no start" {
   district = input.parse(two_schools(), Policy { ..policy, earliest_pickup: 8 * 60 + 30 })
-  expect run(district, question) fails NoStart { schools: [0, 1] }
+  expect run(district, question) fails :no_start([0, 1])
 }
 
 test "offers the model's trades for later high school mornings, or says why there are none" {
@@ -50,9 +50,10 @@ test "offers the model's trades for later high school mornings, or says why ther
         expect outcomes(scenario) == model.best_trades(district, allowed)
         outcomes_seen.add("planned")
       }
-      :blocked(stuck) => {
-        expect not stuck.schools.is_empty()
-        for school, starts in allowed { expect starts.is_empty() == stuck.schools.has(school) }
+      :blocked(reason) => {
+        :no_start(stuck) = reason else panic("there are no groups")
+        expect not stuck.is_empty()
+        for school, starts in allowed { expect starts.is_empty() == stuck.has(school) }
         outcomes_seen.add("blocked")
       }
       :no_high_schools => {
