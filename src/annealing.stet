@@ -1,5 +1,6 @@
 // One walk of simulated annealing through a district's possible bell times.
 import random
+import ./choices { Choices }
 import ./district { District }
 import ./fleet { Fleet, Need }
 import ./frontier { Frontier }
@@ -22,7 +23,7 @@ fn Walk.penalty(self, need: Need) -> F64 {
 pub fn Walk.run(
   self,
   district: District,
-  choices: [List<Int>],
+  choices: Choices,
   edit fleet: Fleet,
   edit rng: random.Rng,
 ) -> Frontier {
@@ -66,34 +67,36 @@ fn apply(edit fleet: Fleet, edit moves: [Move]) {
 // Replaces `moves` with a random step, in which no school moves twice.
 pub fn propose(
   district: District,
-  choices: [List<Int>],
+  choices: Choices,
   starts: [Int],
   edit rng: random.Rng,
   edit moves: List<Move>,
 ) {
-  school = rng.below(choices.size)
-  other = rng.below(choices.size)
+  unit = choices.units[rng.below(choices.units.size)]
+  other = choices.units[rng.below(choices.units.size)]
+  own = choices.of(unit)
+  (start, other_start) = (starts[unit[0]], starts[other[0]])
   direction = if rng.chance(0.5) { 1 } else { -1 }
   moves.clear()
   match rng.below(20) {
-    0..=3 => moves.push(Move { school, start: choices[school][rng.below(choices[school].size)] })
-    4 => moves.push(move_near(choices, school, district.schools[school].start_today))
-    5..=7 if other != school => {
-      moves.push(move_near(choices, school, starts[other]))
-      moves.push(move_near(choices, other, starts[school]))
+    0..=3 => move_to(unit, own[rng.below(own.size)], edit moves)
+    4 => move_near(choices, unit, district.schools[unit[0]].start_today, edit moves)
+    5..=7 if other[0] != unit[0] => {
+      move_near(choices, unit, other_start, edit moves)
+      move_near(choices, other, start, edit moves)
     }
-    8..=11 if other != school => {
-      moves.push(nudge(choices, starts, school, direction))
-      moves.push(nudge(choices, starts, other, if rng.chance(0.5) { 1 } else { -1 }))
+    8..=11 if other[0] != unit[0] => {
+      nudge(choices, starts, unit, direction, edit moves)
+      nudge(choices, starts, other, if rng.chance(0.5) { 1 } else { -1 }, edit moves)
     }
     // Schools whose buses are tightly chained can only move together. This step costs as much as
     // all its schools do, so it's rarer in a large district.
-    12 if rng.below(choices.size) < 20 => for each, start in starts {
-      if min(starts[school], starts[other]) <= start <= max(starts[school], starts[other]) {
-        moves.push(nudge(choices, starts, each, direction))
+    12 if rng.below(choices.units.size) < 20 => for each in choices.units {
+      if min(start, other_start) <= starts[each[0]] <= max(start, other_start) {
+        nudge(choices, starts, each, direction, edit moves)
       }
     }
-    else => moves.push(nudge(choices, starts, school, direction * (1 + rng.below(2))))
+    else => nudge(choices, starts, unit, direction * (1 + rng.below(2)), edit moves)
   }
 }
 
@@ -102,12 +105,17 @@ pub fn nearest(starts: [Int], time: Int) -> Size {
   starts.find_min_by(start => (start - time).abs()) else panic("every school has a start")
 }
 
-fn move_near(choices: [List<Int>], school: Size, time: Int) -> Move {
-  Move { school, start: choices[school][nearest(choices[school], time)] }
+fn move_to(unit: [Size], start: Int, edit moves: List<Move>) {
+  for school in unit { moves.push(Move { school, start }) }
 }
 
-// Moves a school some places along its choices, stopping at either end.
-fn nudge(choices: [List<Int>], starts: [Int], school: Size, places: Int) -> Move {
-  own = choices[school]
-  Move { school, start: own[(nearest(own, starts[school]) + places).clamp(0, own.size - 1)] }
+fn move_near(choices: Choices, unit: [Size], time: Int, edit moves: List<Move>) {
+  own = choices.of(unit)
+  move_to(unit, own[nearest(own, time)], edit moves)
+}
+
+// Moves a unit some places along its choices, stopping at either end.
+fn nudge(choices: Choices, starts: [Int], unit: [Size], places: Int, edit moves: List<Move>) {
+  own = choices.of(unit)
+  move_to(unit, own[(nearest(own, starts[unit[0]]) + places).clamp(0, own.size - 1)], edit moves)
 }

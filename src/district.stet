@@ -130,6 +130,11 @@ pub fn District.starts_today(self) -> List<Int> { @schools.map(school => school.
 // The change for a school's families, in student-minutes. Earlier and later count the same.
 pub fn School.change(self, start: Int) -> Int { @students * (start - @start_today).abs() }
 
+// The change for these schools' families, if they all start at this time.
+pub fn District.change_at(self, schools: [Size], start: Int) -> Int {
+  schools.sum(school => @schools[school].change(start))
+}
+
 // Each school's students, times how far its start is from today's.
 pub spec fn student_minutes(district: District, starts: [Int]) -> Int {
   range_list(0, min(district.schools.size, starts.size)).sum(index => {

@@ -537,3 +537,88 @@ test "says that a group rules out the B plans" with scenarios {
       == "bells: There are no B plans while Ash High's latest start is 8:40.\n"
   })
 }
+
+test "keeps a group on one bell" with scenarios {
+  with_town(() => {
+    write_tiered_town("""
+      Ash High,high,410,7:45,6:30,7:30,8:40,campus
+      Oak,elementary,100,8:05,6:30,7:45,8:40,
+      Birch,middle,230,7:55,6:30,7:30,8:40,campus
+      """)
+    expect run_town("") == CommandResult {
+      stdout: """
+        With 3 schools and 6 routes, today's bell times need 3 buses.
+
+        A. Plans with each school anywhere in its allowed range
+        -------------------------------------------------------
+
+                     Against  Schools  Students  Average  Largest   First      Last
+        Plan  Buses    today    moved     moved     move     move  pickup  drop-off
+        A1        3        0        1       230  3.1 min   10 min    7:15     14:55
+        A2        2       -1        2       330  3.8 min   10 min    7:15     15:00
+
+        With 3 buses or fewer, A1 changes the least.
+        Every combination of start times was tried.
+
+        Start times  Today    A1    A2
+        Ash High      7:45  same  same
+        Oak           8:05  same  8:10
+        Birch         7:55  7:45  7:45
+
+        B. Plans with high schools at 8:30 or later
+        -------------------------------------------
+
+                     Against  Schools  Students   Average  Largest   First      Last
+        Plan  Buses    today    moved     moved      move     move  pickup  drop-off
+        B1        2       -1        2       640  35.8 min   45 min    7:35     15:20
+
+        With 3 buses or fewer, B1 changes the least.
+        Every combination of start times was tried.
+
+        Start times  Today    B1
+        Ash High      7:45  8:30
+        Oak           8:05  same
+        Birch         7:55  8:30
+
+        What later high school mornings cost
+        ------------------------------------
+
+                                         Any start          Later       Cost
+        Buses, at the fewest                2 (A2)         2 (B1)          0
+        Average move, within 3 buses  3.1 min (A1)  35.8 min (B1)  +32.7 min
+
+        Routes that set the peak
+        ------------------------
+
+        No bus can run two routes of the same peak, so each of them takes a bus of its own.
+
+        A1 needs 3 buses for the morning and 3 buses for the afternoon.
+          The morning's peak:
+            Ash High: ash-am
+            Oak: oak-am
+            Birch: birch-am
+          The afternoon's peak:
+            Ash High: ash-pm
+            Oak: oak-pm
+            Birch: birch-pm
+
+        A2 needs 2 buses for the morning and 2 buses for the afternoon.
+          The morning's peak:
+            Ash High: ash-am
+            Birch: birch-am
+          The afternoon's peak:
+            Ash High: ash-pm
+            Birch: birch-pm
+
+        B1 needs 2 buses for the morning and 2 buses for the afternoon.
+          The morning's peak:
+            Ash High: ash-am
+            Birch: birch-am
+          The afternoon's peak:
+            Ash High: ash-pm
+            Birch: birch-pm
+
+        """,
+    }
+  })
+}

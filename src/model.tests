@@ -119,9 +119,9 @@ pub fn combinations(choices: [List<Int>]) -> List<List<Int>> {
 }
 
 // Returns the buses and the change of each plan that no other beats, with the most buses first.
-pub fn best_trades(district: District, choices: [List<Int>]) -> List<(Int, Int)> {
+pub fn best_trades(district: District, plans: [List<Int>]) -> List<(Int, Int)> {
   var outcomes = Set<(Int, Int)>()
-  for starts in combinations(choices) {
+  for starts in plans {
     var change = 0
     for index, school in district.schools {
       moved = max(starts[index], school.start_today) - min(starts[index], school.start_today)
@@ -133,4 +133,47 @@ pub fn best_trades(district: District, choices: [List<Int>]) -> List<(Int, Int)>
 
   all = outcomes.keys()
   all.filter(a => not all.any(b => b != a and b.0 <= a.0 and b.1 <= a.1)).sorted().reversed()
+}
+
+// The schools that share a first bell with this one because they have to.
+fn bell_mates(district: District, school: Size) -> List<Size> {
+  group = district.schools[school].group
+  List<Size>.filled_by(district.schools.size, other => other).filter(other => {
+    other == school or (group is :named(_) and district.schools[other].group == group)
+  })
+}
+
+// Returns the minutes from 7:00 to 10:00 that are allowed for a school.
+pub fn allowed_starts(district: District, high_school_start: Int, index: Size) -> List<Int> {
+  school = district.schools[index]
+  List.filled_by(181, minute => 420 + minute).filter(start => {
+    starts = List.filled(district.schools.size, start)
+    school.earliest_start <= start <= school.latest_start
+      and (school.level != :high or start >= high_school_start)
+      and List<Size>.filled_by(district.routes.size, route => route).all(route => {
+        district.routes[route].school != index
+          or times(district, starts, route).0 >= district.policy.earliest_pickup
+      })
+  })
+}
+
+// Returns the times that the ticket lets these schools share.
+fn shared_times(district: District, allowed: [List<Int>], schools: [Size], step: Int) -> List<Int> {
+  common = allowed[schools[0]].filter(time => schools.all(school => allowed[school].has(time)))
+  wanted = common.filter(time => {
+    time % step == 0 or schools.any(school => district.schools[school].start_today == time)
+  })
+
+  if wanted.is_empty() { copy common.first_items(1) } else { wanted }
+}
+
+// Returns the starts of every plan that the rules and the choice of times allow.
+pub fn every_plan(district: District, high_school_start: Int, step: Int) -> List<List<Int>> {
+  schools = List<Size>.filled_by(district.schools.size, school => school)
+  allowed = schools.map(school => allowed_starts(district, high_school_start, school))
+  choices =
+    schools.map(school => shared_times(district, allowed, bell_mates(district, school), step))
+  combinations(choices).filter(starts => schools.all(school => {
+    bell_mates(district, school).all(other => starts[other] == starts[school])
+  }))
 }

@@ -6,6 +6,7 @@
 // next to it, which makes its figures a guess. The caller counts the buses.
 import random
 import ./annealing { Move }
+import ./choices { Choices }
 import ./district { District }
 
 // A school keeps this many buses busy in the minute whose position is its start plus `offset`.
@@ -30,15 +31,16 @@ type Load {
 // longest at 100.
 pub fn pack(
   district: District,
-  choices: [List<Int>],
+  choices: Choices,
   starts: [Int],
   percentile: Size,
   steps: Size,
   edit rng: random.Rng,
 ) -> List<Int> {
-  var load = Load(district, choices, starts, percentile), moves = List<Move>(), best = copy starts
+  var load = Load(district, choices.by_school, starts, percentile)
+  var moves = List<Move>(), best = copy starts
   for step in 0..steps {
-    if step % (3 * choices.size) == 0 { load.raise_tolls() }
+    if step % (3 * choices.units.size) == 0 { load.raise_tolls() }
     annealing.propose(district, choices, load.starts, edit rng, edit moves)
     due_before = load.tolls_due
     load.apply(edit moves)

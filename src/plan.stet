@@ -1,7 +1,7 @@
 // A plan, and the rules that every plan keeps. Only this module can make one, so nothing that the
 // search gets wrong can be offered to a district.
 import ./clock { Minutes }
-import ./district { District }
+import ./district { District, are_tied }
 
 // A school's first and last bell.
 pub data Bells { start: Int, end: Int }
@@ -15,7 +15,7 @@ pub type Plan { pub readonly bells: List<Bells>, pub readonly buses: List<List<T
 
 pub spec fn first_bells(bells: [Bells]) -> [Int] { bells.map(day => day.start) }
 
-pub type BrokenRule = start_time | route_coverage | early_pickup | connection
+pub type BrokenRule = start_time | split_group | route_coverage | early_pickup | connection
 
 pub spec fn has_full_days(district: District, bells: [Bells]) -> Bool {
   bells.size == district.schools.size and every index, school in district.schools {
@@ -27,6 +27,14 @@ spec fn keeps_school_days(district: District, high_school_start: Int, bells: [Be
   has_full_days(district, bells) and every index, school in district.schools {
     school.earliest_start <= bells[index].start <= school.latest_start
       and (school.level is not :high or bells[index].start >= high_school_start)
+  }
+}
+
+spec fn keeps_groups(district: District, bells: [Bells]) -> Bool {
+  every school in 0..bells.size {
+    every other in 0..bells.size {
+      not are_tied(district, school, other) or bells[school].start == bells[other].start
+    }
   }
 }
 
@@ -69,6 +77,7 @@ pub spec fn is_schedule(district: District, bells: [Bells], buses: [List<Trip>])
 
 pub spec fn keeps_the_rules(district: District, high_school_start: Int, plan: Plan) -> Bool {
   keeps_school_days(district, high_school_start, plan.bells)
+    and keeps_groups(district, plan.bells)
     and is_schedule(district, plan.bells, plan.buses)
     and every bus in plan.buses {
       every trip in bus { trip.begins >= district.policy.earliest_pickup }
@@ -109,6 +118,7 @@ pub fn Plan.new(
 
   bells = bells_at(district, starts)
   check_starts(district, high_school_start, bells)
+  check_groups(district, bells)
   buses = schedule(district, bells, chains)
   if buses.any(bus => bus.any(trip => trip.begins < district.policy.earliest_pickup)) {
     fail BrokenRule.early_pickup
@@ -148,6 +158,17 @@ fn check_starts(district: District, high_school_start: Minutes, bells: [Bells]) 
     start = bells[index].start
     if not school.earliest_start <= start <= school.latest_start { fail BrokenRule.start_time }
     if school.level is :high and start < high_school_start { fail BrokenRule.start_time }
+  }
+}
+
+fn check_groups(district: District, bells: [Bells]) {
+  proved require has_full_days(district, bells)
+  claim succeeds == keeps_groups(district, bells)
+
+  for school, day in bells {
+    for other in district.tied_to(school) {
+      if bells[other].start != day.start { fail BrokenRule.split_group }
+    }
   }
 }
 

@@ -1,5 +1,5 @@
 import ./input
-import ./samples { policy, two_schools }
+import ./samples { policy, two_schools, two_schools_with }
 
 fn town() -> District { input.parse(two_schools(), policy) }
 
@@ -41,4 +41,14 @@ test "a school starts within its range, and a high school no earlier than was as
 test "a pickup may be at the earliest time, but not a minute before" {
   expect Plan.new(town(), 0, [440, 480], bus_for_each_route()).buses[0][0].begins == 390
   expect Plan.new(town(), 0, [439, 480], bus_for_each_route()) fails :early_pickup
+}
+
+test "a group can't be split" {
+  campus = input.parse(two_schools_with("tier_group", "campus", "campus"), policy)
+  expect Plan.new(campus, 0, [480, 481], bus_for_each_route()) fails :split_group
+  expect Plan.new(campus, 0, [481, 481], bus_for_each_route()).bells[1].end == 481 + 390
+
+  (first, second) = each(("campus", "Campus"), ("", ""), ("exempt", "exempt"))
+  apart = input.parse(two_schools_with("tier_group", first, second), policy)
+  expect Plan.new(apart, 0, [480, 481], bus_for_each_route()).buses.size == 6
 }

@@ -1,6 +1,6 @@
 // Districts that several modules' tests use.
 import random
-import ./district { District, Policy, Route, School }
+import ./district { District, Group, Policy, Route, School }
 import ./input { Files }
 
 pub const policy = Policy { earliest_pickup: 6 * 60 + 30, arrive_early: 10, midday_travel: 120 }
@@ -80,6 +80,38 @@ pub fn awkward_district(seed: Int) -> District {
   travel = List.filled_by(routes.size, _ => List<u16?>.filled_by(routes.size, _ => {
     if rng.chance(0.2) { none } else { u16(5 * rng.below(6)) }
   }))
+
+  District { schools, routes, travel, policy }
+}
+
+// A district of up to five schools, some in groups and some exempt. Its ranges are short and end at
+// any minute, so that schools often share no start, or no round one.
+pub fn grouped_district(seed: Int) -> District {
+  var rng = random.new(seed)
+  groups: List<Group> = [:ungrouped, :ungrouped, :ungrouped, :named("a"), :named("b"), :exempt]
+  schools = List.filled_by(1 + rng.below(5), index => {
+    earliest_start = 450 + rng.below(40)
+    School {
+      name: "S{index}",
+      level: if rng.chance(0.3) { :high } else { :elementary },
+      students: 100 + 10 * rng.below(30),
+      start_today: 450 + rng.below(60),
+      day_length: 360 + 15 * rng.below(3),
+      earliest_start,
+      latest_start: earliest_start + rng.below(60),
+      group: groups[rng.below(groups.size)],
+    }
+  })
+
+  routes = List.filled_by(1 + rng.below(7), index => Route {
+    name: "R{index}",
+    school: rng.below(schools.size),
+    period: if rng.chance(0.7) { :morning } else { :afternoon },
+    minutes: 5 + rng.below(20),
+  })
+
+  travel =
+    List.filled_by(routes.size, _ => { List<u16?>.filled_by(routes.size, _ => u16(rng.below(6))) })
 
   District { schools, routes, travel, policy }
 }

@@ -1,7 +1,8 @@
-// Chooses bell times. In all of these, `choices` has each school's possible starts, in order.
+// Chooses bell times.
 import parallel
 import random
 import ./annealing { Walk }
+import ./choices { Choices }
 import ./clock
 import ./district { District }
 import ./fleet { Fleet }
@@ -27,7 +28,7 @@ data Budget {
 const walks_per_round = 8
 const combinations_worth_trying = 250_000
 
-pub fn find_trades(district: District, choices: [List<Int>], aims: Aims) -> Found {
+pub fn find_trades(district: District, choices: Choices, aims: Aims) -> Found {
   claim not result.frontier.trades.is_empty()
 
   if has_few_combinations(choices, combinations_worth_trying * aims.effort) {
@@ -35,15 +36,15 @@ pub fn find_trades(district: District, choices: [List<Int>], aims: Aims) -> Foun
   }
 
   Found {
-    frontier: anneal(district, choices, aims, budget_for(district, aims.effort)),
+    frontier: anneal(district, choices, aims, budget_for(district, choices, aims.effort)),
     is_complete: false,
   }
 }
 
-fn has_few_combinations(choices: [List<Int>], limit: Int) -> Bool {
+fn has_few_combinations(choices: Choices, limit: Int) -> Bool {
   var combinations = 1
-  for starts in choices {
-    combinations *= starts.size
+  for unit in choices.units {
+    combinations *= choices.of(unit).size
     if combinations > limit { return false }
   }
 
@@ -51,44 +52,41 @@ fn has_few_combinations(choices: [List<Int>], limit: Int) -> Bool {
 }
 
 // A small district gets many short walks. A large one, whose steps are slow, gets a few long ones.
-fn budget_for(district: District, effort: Effort) -> Budget {
-  schools = district.schools.size
+fn budget_for(district: District, choices: Choices, effort: Effort) -> Budget {
+  units = choices.units.size
   Budget {
-    rounds: (150_000 / (schools * district.routes.size)).clamp(3, 60),
-    steps_per_walk: min(500 * schools, 25_000) * effort,
-    steps_per_tier_walk: min(500 * schools, 6000) * effort,
-    steps_per_packing: 2000 * schools * effort,
+    rounds: (150_000 / (district.schools.size * district.routes.size)).clamp(3, 60),
+    steps_per_walk: min(500 * units, 25_000) * effort,
+    steps_per_tier_walk: min(500 * units, 6000) * effort,
+    steps_per_packing: 2000 * units * effort,
   }
 }
 
-fn try_everything(district: District, choices: [List<Int>]) -> Frontier {
+fn try_everything(district: District, choices: Choices) -> Frontier {
   claim not result.trades.is_empty()
 
-  var fleet = Fleet(district, choices), frontier = Frontier()
-  var positions = List.filled(choices.size, 0)
+  var fleet = Fleet(district, choices.by_school), frontier = Frontier()
+  var positions = List.filled(choices.units.size, 0)
   loop {
     need = fleet.need()
     frontier.add(fleet.starts, need.buses, district.change(fleet.starts))
 
     // Count upward, as an odometer does.
-    for school in 0..=choices.size {
-      if school == choices.size { return frontier }
-      positions[school] = (positions[school] + 1) % choices[school].size
-      fleet.move(school, choices[school][positions[school]])
-      if positions[school] > 0 { break }
+    for at in 0..=positions.size {
+      unit = choices.units.get(at) else return frontier
+      positions[at] = (positions[at] + 1) % choices.of(unit).size
+      fleet.move_together(unit, choices.of(unit)[positions[at]])
+      if positions[at] > 0 { break }
     }
   }
 }
 
 // Each round's walks set out from the best trades so far, and run side by side.
-fn anneal(district: District, choices: [List<Int>], aims: Aims, budget: Budget) -> Frontier {
+fn anneal(district: District, choices: Choices, aims: Aims, budget: Budget) -> Frontier {
   claim not result.trades.is_empty()
 
-  var fleet = Fleet(district, choices), frontier = Frontier()
-  for index, school in district.schools {
-    fleet.move(index, choices[index][annealing.nearest(choices[index], school.start_today)])
-  }
-
+  var fleet = Fleet(district, choices.by_school), frontier = Frontier()
+  fleet.move_all(choices.gentlest(district))
   need = fleet.need()
   frontier.add(fleet.starts, need.buses, district.change(fleet.starts))
   for round in 0..budget.rounds {
@@ -124,7 +122,7 @@ fn anneal(district: District, choices: [List<Int>], aims: Aims, budget: Budget) 
 // The first has today's starts, and the others have two or more that are evenly spaced.
 fn try_tiers(
   district: District,
-  choices: [List<Int>],
+  choices: Choices,
   fleet: Fleet,
   budget: Budget,
   edit frontier: Frontier,
@@ -132,10 +130,19 @@ fn try_tiers(
   claim if not (old frontier).trades.is_empty() { not frontier.trades.is_empty() }
 
   found = parallel.filled_by(walks_per_round, index => {
-    tiers = if index == 0 { district.starts_today() } else { even_tiers(choices, index + 1) }
-    narrowed = choices.map(starts => nearest_to_tiers(starts, tiers))
+    tiers = if index == 0 {
+      district.starts_today()
+    } else {
+      even_tiers(choices.by_school, index + 1)
+    }
+
+    narrowed = Choices {
+      ..choices,
+      by_school: choices.by_school.map(starts => nearest_to_tiers(starts, tiers)),
+    }
+
     var rng = random.new(index), own_fleet = copy fleet
-    own_fleet.move_all(narrowed.map(starts => starts[0]))
+    own_fleet.move_all(narrowed.by_school.map(starts => starts[0]))
     walk = Walk {
       ..toward_fewer_buses(district, 0, budget, edit rng),
       steps: budget.steps_per_tier_walk,
@@ -168,7 +175,7 @@ fn nearest_to_tiers(starts: [Int], tiers: [Int]) -> List<Int> {
 // Packing finds tight tiers however they're spaced. Each try allows more for driving than the last.
 fn packed_trades(
   district: District,
-  choices: [List<Int>],
+  choices: Choices,
   fleet: Fleet,
   budget: Budget,
 ) -> List<Trade> {
@@ -223,10 +230,10 @@ fn toward_less_change(
   }
 }
 
-// Goes on until no offer has a school that could be nearer to today's start without another bus.
+// Goes on until no offer has a unit that could be nearer to today's start without another bus.
 fn settle_offers(
   district: District,
-  choices: [List<Int>],
+  choices: Choices,
   fleet: Fleet,
   aims: Aims,
   edit frontier: Frontier,
@@ -240,19 +247,19 @@ fn settle_offers(
   }
 }
 
-// Moves each school in turn as near to today's start as it can go without another bus.
-fn settle(district: District, choices: [List<Int>], fleet: Fleet, trade: Trade) -> Trade {
+// Moves each unit in turn as near to today's start as it can go without another bus.
+fn settle(district: District, choices: Choices, fleet: Fleet, trade: Trade) -> Trade {
   var own_fleet = copy fleet
   own_fleet.move_all(trade.starts)
-  for index, school in district.schools {
-    var best = trade.starts[index]
-    for start in choices[index] {
-      if school.change(start) >= school.change(best) { continue }
-      own_fleet.move(index, start)
+  for unit in choices.units {
+    var best = trade.starts[unit[0]]
+    for start in choices.of(unit) {
+      if district.change_at(unit, start) >= district.change_at(unit, best) { continue }
+      own_fleet.move_together(unit, start)
       if own_fleet.need().buses <= trade.buses { best = start }
     }
 
-    own_fleet.move(index, best)
+    own_fleet.move_together(unit, best)
   }
 
   buses = own_fleet.need().buses

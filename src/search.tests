@@ -1,12 +1,10 @@
-import ./bell_times
 import ./district { Period, Route, School }
 import ./input
 import ./model
-import ./samples { awkward_district, example, policy }
+import ./obstacle
+import ./samples { awkward_district, example, grouped_district, policy }
 
-fn choices_for(district: District, step: Int) -> List<List<Int>> {
-  List.filled_by(district.schools.size, school => bell_times.choices(district, [school], 0, step))
-}
+fn choices_for(district: District, step: Int) -> Choices { Choices(district, 0, step) }
 
 fn outcomes(frontier: Frontier) -> List<(Int, Int)> {
   frontier.trades.map(trade => (Int(trade.buses), trade.change))
@@ -16,7 +14,8 @@ test "trying everything finds the model's trades" {
   for seed in 0..300 {
     district = awkward_district(seed)
     choices = choices_for(district, 15)
-    expect outcomes(try_everything(district, choices)) == model.best_trades(district, choices)
+    expect outcomes(try_everything(district, choices))
+      == model.best_trades(district, model.combinations(choices.by_school))
   }
 }
 
@@ -32,7 +31,21 @@ test "annealing finds the model's trades in tiny districts" {
     district = awkward_district(seed)
     choices = choices_for(district, 15)
     frontier = anneal(district, choices, aims, budget_of(3, 200))
-    expect outcomes(frontier) == model.best_trades(district, choices)
+    expect outcomes(frontier) == model.best_trades(district, model.combinations(choices.by_school))
+  }
+}
+
+test "both ways of searching keep groups together, and find the model's trades" {
+  for seed in 0..200 {
+    district = grouped_district(seed)
+    obstacle.check(district, 0) catch _ { continue }
+    choices = choices_for(district, 15)
+    plans = model.every_plan(district, 0, 15)
+    budget = Budget { ..budget_of(3, 200), steps_per_packing: 50 }
+    for frontier in [try_everything(district, choices), anneal(district, choices, aims, budget)] {
+      expect (seed, outcomes(frontier)) == (seed, model.best_trades(district, plans))
+      expect frontier.trades.all(trade => plans.has(trade.starts))
+    }
   }
 }
 
@@ -48,11 +61,11 @@ test "annealing offers the same trades as trying everything, in the example" {
 test "even after a hasty search, no offer moves a school further than it has to" {
   district = input.parse(example(), policy)
   choices = choices_for(district, 5)
-  var fleet = Fleet(district, choices)
+  var fleet = Fleet(district, choices.by_school)
   for offer in anneal(district, choices, aims, budget_of(1, 20)).spread(5, 0) {
     for index, school in district.schools {
       fleet.move_all(offer.starts)
-      for start in choices[index] {
+      for start in choices.by_school[index] {
         fleet.move(index, start)
         is_nearer = school.change(start) < school.change(offer.starts[index])
         expect not is_nearer or fleet.need().buses > offer.buses
@@ -111,7 +124,9 @@ test "annealing finds the fewest buses in districts that are built from tiers" {
     district = uniform_district(route_counts, gap, latest_start)
     var choices = choices_for(district, if rng.chance(0.5) { 5 } else { 1 })
     not_before = if is_cut_short { latest_start - 20 } else { 0 }
-    for edit starts in choices[choices.size - 3..] { starts.retain(start => start >= not_before) }
+    for edit starts in choices.by_school[route_counts.size - 3..] {
+      starts.retain(start => start >= not_before)
+    }
 
     frontier = anneal(district, choices, aims, Budget { ..budget_of(1, 4000), steps_per_walk: 100 })
     expect (seed, frontier.trades.last()?.buses) == (seed, 12)
@@ -160,14 +175,9 @@ test "late high schools cost no buses where a plan has them last, however its ti
   var rng = random.new(each(0..24))
   route_minutes = List.filled_by(3 + rng.below(3), _ => 15 + 5 * rng.below(8))
   district = district_of_tiers(route_minutes, u16(5 + 5 * rng.below(2)), edit rng)
-  choices = List.filled_by(district.schools.size, index => {
-    school = district.schools[index]
-    not_before = if school.level is :high { school.latest_start - 10 } else { 0 }
-    bell_times.choices(district, [index], not_before, 5)
-  })
-
+  choices = Choices(district, district.schools[0].latest_start - 10, 5)
   budget = Budget {
-    ..budget_for(district, 1),
+    ..budget_for(district, choices, 1),
     rounds: 1,
     steps_per_walk: 100,
     steps_per_tier_walk: 100,

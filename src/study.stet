@@ -1,7 +1,7 @@
 // Answers the office's question about a district, with plans that have been checked.
-import ./bell_times
 import ./bottleneck { are_apart, is_fewest }
 import ./chains
+import ./choices { Choices }
 import ./clock { Minutes }
 import ./district { District, Length, student_minutes }
 import ./frontier { OfferCount, Trade, has_as_good }
@@ -236,11 +236,9 @@ fn is_late_enough(district: District, high_school_start: Minutes, trade: Trade) 
   true
 }
 
-fn choices_for(district: District, high_school_start: Minutes, step: Length) -> List<List<Int>> {
+fn choices_for(district: District, high_school_start: Minutes, step: Length) -> Choices {
   obstacle.check(district, high_school_start)
-  List.filled_by(district.schools.size, school => {
-    bell_times.choices(district, [school], high_school_start, step)
-  })
+  Choices(district, high_school_start, step)
 }
 
 fn make_scenario(

@@ -31,7 +31,8 @@ test "offers the model's trades" {
     district = awkward_district(seed)
     study = run(district, question)
     expect study.buses_today == model.fewest_buses(district, district.starts_today())
-    expect outcomes(study.any_start) == model.best_trades(district, allowed_starts(district, 0))
+    expect outcomes(study.any_start)
+      == model.best_trades(district, model.combinations(allowed_starts(district, 0)))
   }
 }
 
@@ -47,7 +48,7 @@ test "offers the model's trades for later high school mornings, or says why ther
     allowed = allowed_starts(district, question.high_school_start)
     match run(district, question).later {
       :planned(scenario) => {
-        expect outcomes(scenario) == model.best_trades(district, allowed)
+        expect outcomes(scenario) == model.best_trades(district, model.combinations(allowed))
         outcomes_seen.add("planned")
       }
       :blocked(reason) => {
