@@ -8,6 +8,7 @@ pub type Period = morning | afternoon
 
 pub type Students = Int where 1 <= it <= u32.max_value()
 pub type Length = Int where 1 <= it <= clock.minutes_per_day
+pub type TierCount = Int where it >= 1
 
 // Schools whose group has the same name share a first bell. An exempt school is one that the
 // district only buses, so it's in no group and no tier.
@@ -33,6 +34,9 @@ pub data Policy {
   arrive_early: Minutes,
   // The travel time from a morning route to an afternoon route, where none is listed.
   midday_travel: Minutes,
+  // The most tiers that a plan may have. A tier is all the schools that share a first bell, apart
+  // from exempt ones.
+  tier_limit: TierCount? = none,
 }
 
 // `travel[from][to]` is the listed minutes from the end of one route to the beginning of another.
@@ -123,6 +127,23 @@ pub fn District.leaders(self) -> List<Size> {
   }
 
   leaders
+}
+
+pub spec fn is_in_a_tier(district: District, school: Int) -> Bool {
+  district.schools.get(school) is some(found) and found.group is not :exempt
+}
+
+// Returns the times of the tiers that these starts make, in no particular order.
+pub fn District.tier_times(self, starts: [Int]) -> List<Int> {
+  require starts.size == @schools.size
+  claim every school, start in starts { not is_in_a_tier(self, school) or result.has(start) }
+
+  var times = List<Int>()
+  for school, start in starts {
+    if @schools[school].group is not :exempt { times.push_unique(start) }
+  }
+
+  times
 }
 
 pub fn District.starts_today(self) -> List<Int> { @schools.map(school => school.start_today) }

@@ -136,7 +136,7 @@ pub fn best_trades(district: District, plans: [List<Int>]) -> List<(Int, Int)> {
 }
 
 // The schools that share a first bell with this one because they have to.
-fn bell_mates(district: District, school: Size) -> List<Size> {
+pub fn bell_mates(district: District, school: Size) -> List<Size> {
   group = district.schools[school].group
   List<Size>.filled_by(district.schools.size, other => other).filter(other => {
     other == school or (group is :named(_) and district.schools[other].group == group)

@@ -4,13 +4,14 @@ part proofs/obstacle
 
 import ./bell_times { Window, may_start }
 import ./clock { Minutes }
-import ./district { District, are_tied }
+import ./district { District, are_tied, is_in_a_tier }
 import ./plan { Plan, keeps_the_rules }
 
 // Each case has positions of schools, and a group's first school stands for it.
 pub type Obstacle =
   | no_start(List<Size>)         // These schools can't start at any time.
   | no_common_start(List<Size>)  // No start suits all the schools of any of these groups.
+  | too_few_tiers(List<Size>)    // Each of these needs a tier of its own, and no more are needed.
 
 pub spec fn can_start(district: District, high_school_start: Int, school: Int) -> Bool {
   any start: Int { may_start(district, high_school_start, school, start) }
@@ -41,8 +42,29 @@ spec fn groups_can_start(district: District, high_school_start: Int) -> Bool {
   every school in 0..district.schools.size { has_common_start(district, high_school_start, school) }
 }
 
+// Every group, and every other school that isn't exempt, could start at one of these times.
+spec fn would_do(district: District, high_school_start: Int, times: [Int]) -> Bool {
+  every school in 0..district.schools.size {
+    not is_in_a_tier(district, school)
+      or any time in times { suits(district, high_school_start, school, time) }
+  }
+}
+
+spec fn fits_in(district: District, high_school_start: Int, tiers: Int) -> Bool {
+  any times: List<Int> {
+    times.size <= tiers and would_do(district, high_school_start, times)
+  }
+}
+
+spec fn has_tiers_enough(district: District, high_school_start: Int) -> Bool {
+  limit = district.policy.tier_limit else return true
+  fits_in(district, high_school_start, limit)
+}
+
 pub spec fn is_clear(district: District, high_school_start: Int) -> Bool {
-  schools_can_start(district, high_school_start) and groups_can_start(district, high_school_start)
+  schools_can_start(district, high_school_start)
+    and groups_can_start(district, high_school_start)
+    and has_tiers_enough(district, high_school_start)
 }
 
 // It names some schools, which are just those that have no start.
@@ -61,12 +83,33 @@ spec fn names_the_divided(district: District, high_school_start: Int, divided: [
   }
 }
 
+spec fn can_start_together(district: District, high_school_start: Int, a: Int, b: Int) -> Bool {
+  any start: Int {
+    suits(district, high_school_start, a, start) and suits(district, high_school_start, b, start)
+  }
+}
+
+// Each is a group or an ungrouped school, and no two have an allowed start in common.
+spec fn need_own_tiers(district: District, high_school_start: Int, apart: [Size]) -> Bool {
+  every later, school in apart {
+    leads(district, school) and is_in_a_tier(district, school) and every earlier in 0..later {
+      not can_start_together(district, high_school_start, apart[earlier], school)
+    }
+  }
+}
+
 // What the obstacle says is true, and no earlier kind applies.
 pub spec fn is_true(district: District, high_school_start: Int, obstacle: Obstacle) -> Bool {
   match obstacle {
     :no_start(stuck) => names_the_stuck(district, high_school_start, stuck)
     :no_common_start(divided) => schools_can_start(district, high_school_start)
       and names_the_divided(district, high_school_start, divided)
+    :too_few_tiers(apart) => schools_can_start(district, high_school_start)
+      and groups_can_start(district, high_school_start)
+      and need_own_tiers(district, high_school_start, apart)
+      and fits_in(district, high_school_start, apart.size)
+      and district.policy.tier_limit is some(limit)
+      and apart.size > limit
   }
 }
 
@@ -87,6 +130,9 @@ pub fn check(district: District, high_school_start: Minutes) {
 
   check_schools(district, high_school_start)
   check_groups(district, high_school_start)
+  limit = district.policy.tier_limit else return
+  apart = most_that_are_apart(district, high_school_start)
+  if apart.size > limit { fail Obstacle.too_few_tiers(apart) }
 }
 
 fn check_schools(district: District, high_school_start: Minutes) {
@@ -112,6 +158,29 @@ fn check_groups(district: District, high_school_start: Minutes) {
   }
 
   if not divided.is_empty() { fail Obstacle.no_common_start(divided) }
+}
+
+// Goes through the day, and opens a tier only at the last minute that suits some group or school
+// which no tier suits so far. Returns those that opened one.
+fn most_that_are_apart(district: District, high_school_start: Minutes) -> List<Size> {
+  proved require groups_can_start(district, high_school_start)
+  claim need_own_tiers(district, high_school_start, result)
+  claim fits_in(district, high_school_start, result.size)
+
+  leaders = district.leaders().filter(school => district.schools[school].group is not :exempt)
+  windows = List.filled_by(district.schools.size, school => {
+    group_window(district, school, high_school_start)
+  })
+
+  var apart = List<Size>(), latest_tier = -1
+  for school in leaders.sorted_by(school => windows[school].last) {
+    if windows[school].first > latest_tier {
+      apart.push(school)
+      latest_tier = windows[school].last
+    }
+  }
+
+  apart
 }
 
 fn group_window(district: District, school: Size, high_school_start: Minutes) -> Window {

@@ -1,7 +1,7 @@
 // A plan, and the rules that every plan keeps. Only this module can make one, so nothing that the
 // search gets wrong can be offered to a district.
 import ./clock { Minutes }
-import ./district { District, are_tied }
+import ./district { District, are_tied, is_in_a_tier }
 
 // A school's first and last bell.
 pub data Bells { start: Int, end: Int }
@@ -15,7 +15,13 @@ pub type Plan { pub readonly bells: List<Bells>, pub readonly buses: List<List<T
 
 pub spec fn first_bells(bells: [Bells]) -> [Int] { bells.map(day => day.start) }
 
-pub type BrokenRule = start_time | split_group | route_coverage | early_pickup | connection
+pub type BrokenRule =
+  | start_time
+  | split_group
+  | too_many_tiers
+  | route_coverage
+  | early_pickup
+  | connection
 
 pub spec fn has_full_days(district: District, bells: [Bells]) -> Bool {
   bells.size == district.schools.size and every index, school in district.schools {
@@ -36,6 +42,16 @@ spec fn keeps_groups(district: District, bells: [Bells]) -> Bool {
       not are_tied(district, school, other) or bells[school].start == bells[other].start
     }
   }
+}
+
+// Each school that isn't exempt starts at one of these times.
+pub spec fn starts_among(district: District, bells: [Bells], times: [Int]) -> Bool {
+  every school, day in bells { not is_in_a_tier(district, school) or times.has(day.start) }
+}
+
+spec fn keeps_tier_limit(district: District, bells: [Bells]) -> Bool {
+  limit = district.policy.tier_limit else return true
+  any times: List<Int> { times.size <= limit and starts_among(district, bells, times) }
 }
 
 pub spec fn runs_each_route_once(district: District, buses: [List<Trip>]) -> Bool {
@@ -78,6 +94,7 @@ pub spec fn is_schedule(district: District, bells: [Bells], buses: [List<Trip>])
 pub spec fn keeps_the_rules(district: District, high_school_start: Int, plan: Plan) -> Bool {
   keeps_school_days(district, high_school_start, plan.bells)
     and keeps_groups(district, plan.bells)
+    and keeps_tier_limit(district, plan.bells)
     and is_schedule(district, plan.bells, plan.buses)
     and every bus in plan.buses {
       every trip in bus { trip.begins >= district.policy.earliest_pickup }
@@ -119,6 +136,7 @@ pub fn Plan.new(
   bells = bells_at(district, starts)
   check_starts(district, high_school_start, bells)
   check_groups(district, bells)
+  check_tiers(district, bells)
   buses = schedule(district, bells, chains)
   if buses.any(bus => bus.any(trip => trip.begins < district.policy.earliest_pickup)) {
     fail BrokenRule.early_pickup
@@ -170,6 +188,15 @@ fn check_groups(district: District, bells: [Bells]) {
       if bells[other].start != day.start { fail BrokenRule.split_group }
     }
   }
+}
+
+fn check_tiers(district: District, bells: [Bells]) {
+  proved require has_full_days(district, bells)
+  claim if succeeds { keeps_tier_limit(district, bells) }
+
+  limit = district.policy.tier_limit else return
+  times = district.tier_times(bells.map(day => day.start))
+  if times.size > limit { fail BrokenRule.too_many_tiers }
 }
 
 fn check_coverage(district: District, buses: [List<Trip>]) {

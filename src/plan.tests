@@ -52,3 +52,17 @@ test "a group can't be split" {
   apart = input.parse(two_schools_with("tier_group", first, second), policy)
   expect Plan.new(apart, 0, [480, 481], bus_for_each_route()).buses.size == 6
 }
+
+test "a plan can't have a tier too many, and an exempt school is in none" {
+  var district = town()
+  district.policy.tier_limit = 1
+  expect Plan.new(district, 0, [480, 481], bus_for_each_route()) fails :too_many_tiers
+  expect Plan.new(district, 0, [481, 481], bus_for_each_route()).buses.size == 6
+  if each(true, false) {
+    district.policy.tier_limit = 2
+  } else {
+    district.schools[1].group = :exempt
+  }
+
+  expect Plan.new(district, 0, [480, 481], bus_for_each_route()).buses.size == 6
+}

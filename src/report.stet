@@ -31,7 +31,15 @@ pub fn no_plans(district: District, reason: Obstacle) -> List<Text> {
       :named(name) = district.schools[index].group else panic("a lone school has a start")
       "Group {name} has no start that suits all its schools."
     })
+    :too_few_tiers(apart) => {
+      names = apart.sorted().map(index => unit_name(district.schools[index])).join(", ")
+      ["It takes {apart.size} tiers, since no two of these can start together: {names}."]
+    }
   }
+}
+
+fn unit_name(first: School) -> Text {
+  if first.group is :named(name) { "group {name}" } else { first.name }
 }
 
 fn no_start(district: District, index: Size) -> Text {
