@@ -133,6 +133,22 @@ pub spec fn is_in_a_tier(district: District, school: Int) -> Bool {
   district.schools.get(school) is some(found) and found.group is not :exempt
 }
 
+pub fn District.tiered_schools(self) -> List<Size> {
+  List<Size>
+    .filled_by(@schools.size, school => school)
+    .filter(school => @schools[school].group is not :exempt)
+}
+
+// Returns the schools of the tier that these starts make at this time.
+pub fn District.tier_at(self, starts: [Int], time: Int) -> List<Size> {
+  var schools = List<Size>()
+  for school, start in starts {
+    if start == time and @schools[school].group is not :exempt { schools.push(school) }
+  }
+
+  schools
+}
+
 // Returns the times of the tiers that these starts make, in no particular order.
 pub fn District.tier_times(self, starts: [Int]) -> List<Int> {
   require starts.size == @schools.size

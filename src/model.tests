@@ -171,9 +171,32 @@ fn shared_times(district: District, allowed: [List<Int>], schools: [Size], step:
 pub fn every_plan(district: District, high_school_start: Int, step: Int) -> List<List<Int>> {
   schools = List<Size>.filled_by(district.schools.size, school => school)
   allowed = schools.map(school => allowed_starts(district, high_school_start, school))
-  choices =
-    schools.map(school => shared_times(district, allowed, bell_mates(district, school), step))
-  combinations(choices).filter(starts => schools.all(school => {
-    bell_mates(district, school).all(other => starts[other] == starts[school])
-  }))
+  tiered = schools.filter(school => district.schools[school].group != :exempt)
+  limit = district.policy.tier_limit
+  var choices = schools.map(school => {
+    shared_times(district, allowed, bell_mates(district, school), step)
+  })
+
+  // A school may have any time that some set of schools could share with it.
+  if limit is not none {
+    for set in combinations(tiered.map(_ => [0, 1]))[1..] {
+      members = tiered.filter(school => set[tiered.find(school) else panic("it's there")] == 1)
+      for time in shared_times(district, allowed, members, step) {
+        for school in members { choices[school].push_unique(time) }
+      }
+    }
+  }
+
+  combinations(choices).filter(starts => {
+    keeps_groups = schools.all(school => {
+      bell_mates(district, school).all(other => starts[other] == starts[school])
+    })
+
+    most = limit else return keeps_groups
+    times = Set.of(tiered.map(school => starts[school]))
+    keeps_groups and times.size <= most and times.all(time => {
+      members = tiered.filter(school => starts[school] == time)
+      shared_times(district, allowed, members, step).has(time)
+    })
+  })
 }

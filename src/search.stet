@@ -4,6 +4,7 @@ import random
 import ./annealing { Walk }
 import ./choices { Choices }
 import ./clock
+import ./combinations
 import ./district { District }
 import ./fleet { Fleet }
 import ./frontier { Frontier, OfferCount, Trade }
@@ -31,7 +32,7 @@ const combinations_worth_trying = 250_000
 pub fn find_trades(district: District, choices: Choices, aims: Aims) -> Found {
   claim not result.frontier.trades.is_empty()
 
-  if has_few_combinations(choices, combinations_worth_trying * aims.effort) {
+  if combinations.are_few(district, choices, combinations_worth_trying * aims.effort) {
     return Found { frontier: try_everything(district, choices), is_complete: true }
   }
 
@@ -39,16 +40,6 @@ pub fn find_trades(district: District, choices: Choices, aims: Aims) -> Found {
     frontier: anneal(district, choices, aims, budget_for(district, choices, aims.effort)),
     is_complete: false,
   }
-}
-
-fn has_few_combinations(choices: Choices, limit: Int) -> Bool {
-  var combinations = 1
-  for unit in choices.units {
-    combinations *= choices.of(unit).size
-    if combinations > limit { return false }
-  }
-
-  true
 }
 
 // A small district gets many short walks. A large one, whose steps are slow, gets a few long ones.
@@ -66,19 +57,13 @@ fn try_everything(district: District, choices: Choices) -> Frontier {
   claim not result.trades.is_empty()
 
   var fleet = Fleet(district, choices.by_school), frontier = Frontier()
-  var positions = List.filled(choices.units.size, 0)
-  loop {
-    need = fleet.need()
-    frontier.add(fleet.starts, need.buses, district.change(fleet.starts))
+  combinations.visit_all(district, choices, starts => {
+    fleet.move_all(starts)
+    frontier.add(starts, fleet.need().buses, district.change(starts))
+  })
 
-    // Count upward, as an odometer does.
-    for at in 0..=positions.size {
-      unit = choices.units.get(at) else return frontier
-      positions[at] = (positions[at] + 1) % choices.of(unit).size
-      fleet.move_together(unit, choices.of(unit)[positions[at]])
-      if positions[at] > 0 { break }
-    }
-  }
+  if frontier.trades.is_empty() { panic("a district that's clear of obstacles has a plan") }
+  frontier
 }
 
 // Each round's walks set out from the best trades so far, and run side by side.

@@ -19,6 +19,16 @@ test "trying everything finds the model's trades" {
   }
 }
 
+test "trying everything finds the model's trades within a limit on tiers" {
+  for seed in 0..200 {
+    var district = grouped_district(seed)
+    district.policy.tier_limit = 1 + seed % 3
+    obstacle.check(district, 0) catch _ { continue }
+    expect outcomes(try_everything(district, choices_for(district, 15)))
+      == model.best_trades(district, model.every_plan(district, 0, 15))
+  }
+}
+
 const aims = Aims { offers: 5, drivers: 0, effort: 1 }
 
 // It leaves packing out, which would hide a fault in the walks.

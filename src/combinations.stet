@@ -1,0 +1,76 @@
+// Goes through every combination of start times.
+import ./choices { Choices }
+import ./district { District }
+
+// A limit on tiers lets a school share other schools' odd starts, which can make more combinations
+// to look through, though few of them are plans. A small district is given this many times as long.
+const allowance_for_tiers = 20
+
+pub fn are_few(district: District, choices: Choices, limit: Int) -> Bool {
+  tiers = choices.tiers
+    else return has_small_product(choices.units.map(unit => choices.of(unit).size), limit)
+
+  own_counts = choices.units.map(unit => tiers.times_for(district, unit).size)
+  is_small = has_small_product(own_counts, limit)
+  var counter = Counter(choices, if is_small { limit * allowance_for_tiers } else { limit })
+  counter.run(district, choices, choices.units.size, _ => {})
+}
+
+fn has_small_product(counts: [Int], limit: Int) -> Bool {
+  var product = 1
+  for count in counts {
+    product *= count
+    if product > limit { return false }
+  }
+
+  true
+}
+
+// Passes on each school's start in every plan that the choices allow.
+pub fn visit_all(district: District, choices: Choices, visit: fn([Int])) {
+  var counter = Counter(choices, Int.max_value())
+  _ = counter.run(district, choices, choices.units.size, starts => {
+    if choices.allow(district, starts) { visit(starts) }
+  })
+}
+
+// `times` has the tiers of the units that have been given a start. Each combination takes a try,
+// and so does each dead end.
+type Counter { starts: List<Int>, times: List<Int> = [], tries_left: Int }
+
+fn Counter.new(choices: Choices, tries: Int) -> Counter {
+  Counter { starts: List.filled(choices.by_school.size, 0), tries_left: tries }
+}
+
+// Gives the first `count` units their starts in every way that stays within the limit on tiers. The
+// first unit's changes most often, as on an odometer. Returns false if the tries run out.
+fn Counter.run(
+  edit self,
+  district: District,
+  choices: Choices,
+  count: Size,
+  visit: fn([Int]),
+) -> Bool {
+  unit = choices.units.get(count - 1) else {
+    visit(@starts)
+    return @take_a_try()
+  }
+
+  var is_dead_end = true
+  for start in choices.of(unit) {
+    opens_a_tier = choices.is_tiered(district, unit) and not @times.has(start)
+    if opens_a_tier and choices.tiers?.limit == @times.size { continue }
+    is_dead_end = false
+    for school in unit { @starts[school] = start }
+    if opens_a_tier { @times.push(start) }
+    if not @run(district, choices, count - 1, visit) { return false }
+    if opens_a_tier { _ = @times.pop() }
+  }
+
+  not is_dead_end or @take_a_try()
+}
+
+fn Counter.take_a_try(edit self) -> Bool {
+  @tries_left -= 1
+  @tries_left >= 0
+}
