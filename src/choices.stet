@@ -37,15 +37,3 @@ pub fn Choices.allow(self, district: District, starts: [Int]) -> Bool {
 }
 
 pub fn Choices.of(self, unit: [Size]) -> [Int] { @by_school[unit[0]] }
-
-// Returns the starts that ask the least of families.
-pub fn Choices.gentlest(self, district: District) -> List<Int> {
-  var starts = List.filled(@by_school.size, 0)
-  for unit in @units {
-    best = @of(unit).min_by(start => district.change_at(unit, start))
-      else panic("every unit has a start")
-    for school in unit { starts[school] = best }
-  }
-
-  starts
-}

@@ -8,6 +8,7 @@ import ./combinations
 import ./district { District }
 import ./fleet { Fleet }
 import ./frontier { Frontier, OfferCount, Trade }
+import ./least_change
 import ./packing
 
 pub type Effort = Int where 1 <= it <= 1000
@@ -71,7 +72,7 @@ fn anneal(district: District, choices: Choices, aims: Aims, budget: Budget) -> F
   claim not result.trades.is_empty()
 
   var fleet = Fleet(district, choices.by_school), frontier = Frontier()
-  fleet.move_all(choices.gentlest(district))
+  fleet.move_all(least_change.find(district, choices))
   need = fleet.need()
   frontier.add(fleet.starts, need.buses, district.change(fleet.starts))
   for round in 0..budget.rounds {

@@ -58,3 +58,20 @@ pub fn Tiers.allow(self, district: District, starts: [Int]) -> Bool {
   times = district.tier_times(starts)
   times.size <= @limit and times.all(time => @may_keep(district, starts, time))
 }
+
+// Moves each tier to the nearest time that it may have. Returns false if there are too many tiers,
+// or no time suits all of one's schools.
+pub fn Tiers.align(self, district: District, edit starts: [Int]) -> Bool {
+  times = district.tier_times(starts)
+  if times.size > @limit { return false }
+  for time in times {
+    if @may_keep(district, starts, time) { continue }
+    schools = district.tier_at(starts, time)
+    nearest = @times_for(district, schools).min_by(other => (other - time).abs()) else return false
+
+    // If another tier has that time, the two together may have it too.
+    for school in schools { starts[school] = nearest }
+  }
+
+  true
+}
