@@ -4,6 +4,7 @@ import ./choices { Choices }
 import ./district { District }
 import ./fleet { Fleet, Need }
 import ./frontier { Frontier }
+import ./tier_steps
 
 // A walk looks for the least change that needs no more than `buses`. It may go over that, at a
 // price for each bus. The price and the starting temperature are in student-minutes.
@@ -31,6 +32,7 @@ pub fn Walk.run(
   var change = district.change(fleet.starts), penalty = @penalty(fleet.need())
   for step in 0..@steps {
     propose(district, choices, fleet.starts, edit rng, edit moves)
+    if moves.is_empty() { continue }
     added_change = moves.sum(move => {
       school = district.schools[move.school]
       school.change(move.start) - school.change(fleet.starts[move.school])
@@ -64,8 +66,32 @@ fn apply(edit fleet: Fleet, edit moves: [Move]) {
   }
 }
 
-// Replaces `moves` with a random step, in which no school moves twice.
+// Replaces `moves` with a random step to starts that the choices allow, in which no school moves
+// twice. It may have no moves.
 pub fn propose(
+  district: District,
+  choices: Choices,
+  starts: [Int],
+  edit rng: random.Rng,
+  edit moves: List<Move>,
+) {
+  moves.clear()
+  tiers = choices.tiers else return propose_freely(district, choices, starts, edit rng, edit moves)
+  var next = copy starts
+  if not tier_steps.take_one(district, choices, tiers, edit next, edit rng) {
+    propose_freely(district, choices, starts, edit rng, edit moves)
+    for move in moves { next[move.school] = move.start }
+    moves.clear()
+  }
+
+  if not tiers.align(district, edit next) { return }
+  for school, start in next {
+    if start != starts[school] { moves.push(Move { school, start }) }
+  }
+}
+
+// Moves units without regard to tiers.
+fn propose_freely(
   district: District,
   choices: Choices,
   starts: [Int],
@@ -77,7 +103,6 @@ pub fn propose(
   own = choices.of(unit)
   (start, other_start) = (starts[unit[0]], starts[other[0]])
   direction = if rng.chance(0.5) { 1 } else { -1 }
-  moves.clear()
   match rng.below(20) {
     0..=3 => move_to(unit, own[rng.below(own.size)], edit moves)
     4 => move_near(choices, unit, district.schools[unit[0]].start_today, edit moves)
@@ -114,8 +139,11 @@ fn move_near(choices: Choices, unit: [Size], time: Int, edit moves: List<Move>) 
   move_to(unit, own[nearest(own, time)], edit moves)
 }
 
-// Moves a unit some places along its choices, stopping at either end.
 fn nudge(choices: Choices, starts: [Int], unit: [Size], places: Int, edit moves: List<Move>) {
-  own = choices.of(unit)
-  move_to(unit, own[(nearest(own, starts[unit[0]]) + places).clamp(0, own.size - 1)], edit moves)
+  move_to(unit, nudged(choices.of(unit), starts[unit[0]], places), edit moves)
+}
+
+// Returns the start that's some places along from this one, stopping at either end.
+pub fn nudged(starts: [Int], start: Int, places: Int) -> Int {
+  starts[(nearest(starts, start) + places).clamp(0, starts.size - 1)]
 }

@@ -1,5 +1,7 @@
+import ./least_change
 import ./model
-import ./samples { awkward_district }
+import ./obstacle
+import ./samples { awkward_district, grouped_district }
 
 test "a walk keeps to the choices, and reports true figures" {
   for seed in 0..200 {
@@ -13,6 +15,23 @@ test "a walk keeps to the choices, and reports true figures" {
       for school, start in trade.starts { expect choices.by_school[school].has(start) }
       expect trade.buses == model.fewest_buses(district, trade.starts)
       expect trade.change == district.change(trade.starts)
+    }
+  }
+}
+
+test "every step keeps to the groups, the limit on tiers and the times that a tier may have" {
+  for seed in 0..200 {
+    var district = grouped_district(seed)
+    district.policy.tier_limit = 1 + seed % 4
+    obstacle.check(district, 0) catch _ { continue }
+    choices = Choices(district, 0, 15)
+    plans = Set.of(model.every_plan(district, 0, 15))
+    var rng = random.new(seed), moves = List<Move>(), starts = least_change.find(district, choices)
+    for _ in 0..200 {
+      propose(district, choices, starts, edit rng, edit moves)
+      expect Set.of(moves.map(move => move.school)).size == moves.size
+      for move in moves { starts[move.school] = move.start }
+      expect plans.has(starts)
     }
   }
 }

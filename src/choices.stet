@@ -23,7 +23,15 @@ pub fn Choices.new(district: District, high_school_start: Minutes, step: Length)
     }
   }
 
-  Choices { units: district.leaders().map(school => district.tied_to(school)), by_school, tiers }
+  // Trying every combination moves the first units most often, so those should take the fewest
+  // schools with them.
+  var units = district.leaders().map(school => district.tied_to(school))
+  units.sort_by(unit => unit.size)
+  if tiers is not none {
+    units.sort_by(unit => district.schools[unit[0]].group is not :exempt)
+  }
+
+  Choices { units, by_school, tiers }
 }
 
 // Says whether the unit counts toward a limit on tiers.

@@ -44,10 +44,6 @@ pub fn Fleet.move(edit self, school: Size, start: Int) {
   }
 }
 
-pub fn Fleet.move_together(edit self, schools: [Size], start: Int) {
-  for school in schools { @move(school, start) }
-}
-
 pub fn Fleet.move_all(edit self, starts: [Int]) {
   for school, start in starts { @move(school, start) }
 }

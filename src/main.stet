@@ -3,7 +3,7 @@ import cli
 import io
 import system
 import ./clock { Minutes, TimeOfDay }
-import ./district { District, Length, Policy }
+import ./district { District, Length, Policy, TierCount }
 import ./frontier { OfferCount }
 import ./input
 import ./report
@@ -20,6 +20,7 @@ data Options {
   show: Text?,  // print one plan bus by bus, as in B2
   csv: Bool,  // print every plan, or the one to show, as CSV
   drivers: Size?,  // include the plan with the least change that needs at most N buses
+  tiers: TierCount?,  // each plan has at most N different first bells, not counting exempt schools
   plans: OfferCount = 5,  // how many plans to offer
   step: Length = 5,  // new start times are multiples of this
   arrive_early: Minutes = 10,  // how long before the first bell buses reach school
@@ -42,6 +43,7 @@ fn Options.policy(self) -> Policy {
     earliest_pickup: @earliest_pickup.minutes,
     arrive_early: @arrive_early,
     midday_travel: @midday_travel,
+    tier_limit: @tiers,
   }
 }
 

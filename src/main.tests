@@ -622,3 +622,23 @@ test "keeps a group on one bell" with scenarios {
     }
   })
 }
+
+test "the limit on tiers is a whole number, and at least 1" with scenarios {
+  with_town(() => {
+    run = run_town("--tiers {each("0", "-1", "two")}")
+    expect run.exit_code == 2 and run.stdout == "" and run.stderr.contains("--tiers")
+  })
+}
+
+// Oak's long route keeps it from starting before 7:50.
+test "says how many tiers it takes, if that's more than were asked for" with scenarios {
+  with_town(() => {
+    write_town(
+      "Oak,elementary,100,8:00,6:30,7:30,8:15\nElm,elementary,300,7:30,6:30,7:30,7:45",
+      "elm-am,Elm,morning,20\noak-am,Oak,morning,40",
+    )
+    expect run_command("town --earliest-pickup 7:00 --tiers 1")
+      == refusal(1, "It takes 2 tiers, since no two of these can start together: Oak, Elm.")
+    expect run_command("town --earliest-pickup 6:55 --tiers 1").exit_code == 0
+  })
+}

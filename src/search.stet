@@ -46,9 +46,17 @@ pub fn find_trades(district: District, choices: Choices, aims: Aims) -> Found {
 // A small district gets many short walks. A large one, whose steps are slow, gets a few long ones.
 fn budget_for(district: District, choices: Choices, effort: Effort) -> Budget {
   units = choices.units.size
+
+  // A step from one tier to another is a long one, and takes far longer to count the buses for.
+  steps_per_walk = if choices.tiers is none {
+    min(500 * units, 25_000)
+  } else {
+    min(200 * units, 5000)
+  }
+
   Budget {
     rounds: (150_000 / (district.schools.size * district.routes.size)).clamp(3, 60),
-    steps_per_walk: min(500 * units, 25_000) * effort,
+    steps_per_walk: steps_per_walk * effort,
     steps_per_tier_walk: min(500 * units, 6000) * effort,
     steps_per_packing: 2000 * units * effort,
   }
@@ -93,7 +101,8 @@ fn anneal(district: District, choices: Choices, aims: Aims, budget: Budget) -> F
 
     for each in found { frontier.add_all(each.trades) }
     if round == 0 {
-      try_tiers(district, choices, fleet, budget, edit frontier)
+      // With a limit on tiers, every walk keeps to a few times already.
+      if choices.tiers is none { try_tiers(district, choices, fleet, budget, edit frontier) }
       frontier.add_all(packed_trades(district, choices, fleet, budget))
     }
 
@@ -216,7 +225,8 @@ fn toward_less_change(
   }
 }
 
-// Goes on until no offer has a unit that could be nearer to today's start without another bus.
+// Goes on until no offer has a unit or a tier that could be nearer to today's start without another
+// bus.
 fn settle_offers(
   district: District,
   choices: Choices,
@@ -233,21 +243,43 @@ fn settle_offers(
   }
 }
 
-// Moves each unit in turn as near to today's start as it can go without another bus.
+// Moves each unit in turn as near to today's start as it can go without another bus, and then each
+// tier.
 fn settle(district: District, choices: Choices, fleet: Fleet, trade: Trade) -> Trade {
-  var own_fleet = copy fleet
-  own_fleet.move_all(trade.starts)
+  var own_fleet = copy fleet, best = copy trade
   for unit in choices.units {
-    var best = trade.starts[unit[0]]
-    for start in choices.of(unit) {
-      if district.change_at(unit, start) >= district.change_at(unit, best) { continue }
-      own_fleet.move_together(unit, start)
-      if own_fleet.need().buses <= trade.buses { best = start }
-    }
-
-    own_fleet.move_together(unit, best)
+    try_starts(district, choices, unit, choices.of(unit), trade.buses, edit own_fleet, edit best)
   }
 
-  buses = own_fleet.need().buses
-  Trade { starts: own_fleet.starts, buses, change: district.change(own_fleet.starts) }
+  tiers = choices.tiers else return best
+  for time in district.tier_times(best.starts) {
+    tier = district.tier_at(best.starts, time)
+    times = tiers.times_for(district, tier)
+    try_starts(district, choices, tier, times, trade.buses, edit own_fleet, edit best)
+  }
+
+  best
+}
+
+// Moves these schools to whichever of the times leaves the least change, within this many buses.
+fn try_starts(
+  district: District,
+  choices: Choices,
+  schools: [Size],
+  times: [Int],
+  most_buses: Size,
+  edit fleet: Fleet,
+  edit best: Trade,
+) {
+  before = copy best.starts
+  for time in times {
+    var starts = copy before
+    for school in schools { starts[school] = time }
+    if choices.tiers is some(tiers) and not tiers.align(district, edit starts) { continue }
+    change = district.change(starts)
+    if change >= best.change { continue }
+    fleet.move_all(starts)
+    buses = fleet.need().buses
+    if buses <= most_buses { best = Trade { starts, buses, change } }
+  }
 }

@@ -59,9 +59,23 @@ test "both ways of searching keep groups together, and find the model's trades" 
   }
 }
 
+test "annealing finds the model's trades within a limit on tiers" {
+  for seed in 0..200 {
+    var district = grouped_district(seed)
+    district.policy.tier_limit = 1 + seed % 3
+    obstacle.check(district, 0) catch _ { continue }
+    plans = model.every_plan(district, 0, 15)
+    budget = Budget { ..budget_of(3, 200), steps_per_packing: 50 }
+    frontier = anneal(district, choices_for(district, 15), aims, budget)
+    expect (seed, outcomes(frontier)) == (seed, model.best_trades(district, plans))
+    expect frontier.trades.all(trade => plans.has(trade.starts))
+  }
+}
+
 test "annealing offers the same trades as trying everything, in the example" {
   set_time_limit(120s)
-  district = input.parse(example(), policy)
+  var district = input.parse(example(), policy)
+  district.policy.tier_limit = if each(false, true) { 3 } else { none }
   choices = choices_for(district, 20)
   annealed = anneal(district, choices, aims, budget_of(6, 1000))
   expect annealed.spread(5, 0).map(trade => (trade.buses, trade.change))
@@ -193,5 +207,17 @@ test "late high schools cost no buses where a plan has them last, however its ti
     steps_per_tier_walk: 100,
   }
 
+  expect anneal(district, choices, aims, budget).best_within(8) is not none
+}
+
+test "finds a tight plan within as many tiers as it has, or more" {
+  set_time_limit(120s)
+  seed = each(0..12)
+  var rng = random.new(seed)
+  route_minutes = List.filled_by(3 + rng.below(3), _ => 15 + 5 * rng.below(8))
+  var district = district_of_tiers(route_minutes, u16(5 + 5 * rng.below(2)), edit rng)
+  district.policy.tier_limit = route_minutes.size + if seed % 4 == 0 { 10 } else { 0 }
+  choices = Choices(district, district.schools[0].latest_start - 10, 5)
+  budget = Budget { ..budget_for(district, choices, 1), rounds: 1, steps_per_walk: 100 }
   expect anneal(district, choices, aims, budget).best_within(8) is not none
 }
