@@ -69,6 +69,11 @@ fn today(district: District, study: Study) -> Text {
   schools = district.schools.size.with_noun("school", "schools")
   routes = district.routes.size.with_noun("route", "routes")
   var text = "With {schools} and {routes}, today's bell times need {buses(study.buses_today)}.\n"
+  if district.policy.tier_limit is some(limit) {
+    tiers = district.tier_times(district.starts_today()).size.with_noun("tier", "tiers")
+    text += "Today's bell times have {tiers}. Each plan has at most {limit}.\n"
+  }
+
   for index, school in district.schools {
     if objection_to_today(district, index) is some(reason) {
       text += "{school.name} moves in every plan: {clock.show(school.start_today)} {reason}.\n"
@@ -215,11 +220,15 @@ fn scenario(district: District, scenario: Scenario, study: Study) -> Text {
   ]
 
   for offer in scenario.offers { rows.push(summary_row(district, offer, study.buses_today)) }
-  parts = [
+  var parts: List<Text> = [
     table_of(rows),
     verdict(scenario, study.drivers),
     table_of(start_rows(district, scenario.offers)),
   ]
+
+  if district.policy.tier_limit is not none {
+    parts.push(scenario.offers.map(offer => tiers_line(district, offer)).join(""))
+  }
 
   parts.join("\n")
 }
@@ -288,6 +297,15 @@ fn start_rows(district: District, offers: [Offer]) -> List<List<Text>> {
 
 fn start_cell(school: School, start: Int) -> Text {
   if start == school.start_today { "same" } else { clock.show(start) }
+}
+
+fn tiers_line(district: District, offer: Offer) -> Text {
+  starts = offer.plan.bells.map(day => day.start)
+  tiers = district.tier_times(starts).sorted().map(time => {
+    "{clock.show(time)} ({district.tier_at(starts, time).size.with_noun("school", "schools")})"
+  })
+
+  "{offer.label}'s tiers: {if tiers.is_empty() { "none" } else { tiers.join(", ") }}\n"
 }
 
 fn peaks(district: District, offers: [Offer]) -> Text {
