@@ -1,5 +1,5 @@
 #!/bin/sh
-# Checks the plans for a district the size of a large city's, which takes about a minute. Set
+# Checks the plans for a district the size of a large city's, which takes about two minutes. Set
 # PROGRAM to the full path of the built program.
 set -eu
 
@@ -8,3 +8,4 @@ folder=$(mktemp -d)
 trap 'rm -r "$folder"' EXIT
 cd "$folder"
 python3 "$project/test/plans.py" 130 11
+python3 "$project/test/plans.py" 130 11 3

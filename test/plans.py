@@ -1,6 +1,6 @@
 #!/usr/bin/env python3
 # Runs the built program on a made-up district, and checks every plan that it prints against the
-# input files, sharing no code with it: plans.py [SCHOOLS ROUTES_PER_SCHOOL]
+# input files, sharing no code with it: plans.py [SCHOOLS ROUTES_PER_SCHOOL [TIERS]]
 import csv
 import os
 import subprocess
@@ -21,7 +21,8 @@ def read(name):
         return list(csv.DictReader(file))
 
 
-make_district("district", *map(int, sys.argv[1:] or [30, 7]))
+make_district("district", *map(int, sys.argv[1:3] or [30, 7]))
+tiers = int(sys.argv[3]) if sys.argv[3:] else None
 schools = {row["school"]: row for row in read("schools")}
 routes = {row["route"]: row for row in read("routes")}
 travel = {(row["from"], row["to"]): int(row["minutes"]) for row in read("travel")}
@@ -76,6 +77,7 @@ def check_plan(label, trips):
 
     starts = {(trip["school"], minutes(trip["first_bell"])) for trip in trips}
     assert len(starts) == len(schools)
+    assert tiers is None or len({start for _, start in starts}) <= tiers
     change = sum(
         int(schools[name]["students"]) * abs(start - minutes(schools[name]["start"]))
         for name, start in starts
@@ -85,6 +87,7 @@ def check_plan(label, trips):
 
 began = time.monotonic()
 command = [os.environ["PROGRAM"], "district", "--earliest-pickup", "6:45", "--csv"]
+command += ["--tiers", str(tiers)] if tiers else []
 output = subprocess.run(command, check=True, capture_output=True, text=True).stdout
 print(f"{len(schools)} schools and {len(routes)} routes took {time.monotonic() - began:.0f} s")
 

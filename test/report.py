@@ -8,6 +8,7 @@ import random
 import re
 import subprocess
 from collections import Counter, defaultdict
+from itertools import combinations
 from types import SimpleNamespace as Record
 
 from make_district import write
@@ -30,10 +31,14 @@ def buses(count):
     return "1 bus" if count == 1 else f"{count} buses"
 
 
+def counted(count, noun):
+    return f"{count} {noun}" + ("" if count == 1 else "s")
+
+
 # Days may be so short that the rushes overlap, and travel rows may be missing or disagree.
-def make_case(rng):
+def make_case(rng, school_counts=(1, 2, 3, 3)):
     schools, routes = {}, {}
-    for number in range(rng.choice([1, 2, 3, 3])):
+    for number in range(rng.choice(school_counts)):
         earliest = rng.randint(420, 480)
         schools[f"S{number}"] = Record(
             level=rng.choice(["high", "high", "middle", "elementary"]),
@@ -42,6 +47,7 @@ def make_case(rng):
             day=rng.choice([60, 150, 380, 400, 420]),
             earliest=earliest,
             latest=earliest + rng.choice([rng.randint(0, 60), rng.randint(80, 120), 120]),
+            group="",
         )
     for number in range(rng.randint(1, 14)):
         routes[f"R{number}"] = Record(
@@ -64,15 +70,25 @@ def make_case(rng):
         step=rng.choice([4, 5, 15]),
         early=rng.randint(0, 20),
         midday=rng.choice([15, 60, 200]),
+        tiers=None,
     )
+
+
+def make_tiered_case(rng):
+    case = make_case(rng, [2, 3, 4, 5])
+    case.tiers = rng.choice([None, 1, 1, 2, 3])
+    case.pickup -= 20
+    for school in case.schools.values():
+        school.group = rng.choice(["", "", "", "a", "a", "S0", "exempt"])
+    return case
 
 
 def save(case):
     rows = [
-        (name, s.level, s.students, *map(clock, [s.today, s.day, s.earliest, s.latest]))
+        (name, s.level, s.students, *map(clock, [s.today, s.day, s.earliest, s.latest]), s.group)
         for name, s in case.schools.items()
     ]
-    header = "school,level,students,start,day_length,earliest_start,latest_start"
+    header = "school,level,students,start,day_length,earliest_start,latest_start,tier_group"
     write(".", "schools.csv", header, rows)
     rows = [(name, r.school, r.period, r.minutes) for name, r in case.routes.items()]
     write(".", "routes.csv", "route,school,period,minutes", rows)
@@ -85,6 +101,7 @@ def run(case, *more):
         f"--drivers {case.drivers} --plans {case.plans} --step {case.step} "
         f"--arrive-early {case.early} --midday-travel {case.midday}"
     )
+    options += f" --tiers {case.tiers}" if case.tiers else ""
     command = [os.environ["PROGRAM"], ".", *options.split(), *more]
     return subprocess.run(command, capture_output=True, text=True)
 
@@ -102,6 +119,79 @@ def allowed_starts(case, name, letter):
         if all(start + offset >= case.pickup for offset in offsets)
         and (letter == "A" or school.level != "high" or start >= case.later)
     ]
+
+
+def common_starts(case, names, letter):
+    return sorted(set.intersection(*(set(allowed_starts(case, name, letter)) for name in names)))
+
+
+# The schools of each group and each ungrouped school, by the name that a reason gives them.
+def units(case):
+    found = defaultdict(list)
+    for name, school in case.schools.items():
+        if school.group != "exempt":
+            found[f"group {school.group}" if school.group else name].append(name)
+    return found
+
+
+def tiers_of(case, starts):
+    tiers = defaultdict(list)
+    for name, start in starts.items():
+        if case.schools[name].group != "exempt":
+            tiers[start].append(name)
+    return tiers
+
+
+# Returns each way to word why groups or tiers leave no plan, which is empty if they leave one.
+def true_reasons(case, letter):
+    common = {unit: set(common_starts(case, names, letter)) for unit, names in units(case).items()}
+    if divided := [unit.removeprefix("group ") for unit, starts in common.items() if not starts]:
+        return [[f"Group {name} has no start that suits all its schools." for name in divided]]
+
+    lasts = {max(starts) for starts in common.values()}
+    needed = min(
+        count
+        for count in range(len(lasts) + 1)
+        for times in combinations(lasts, count)
+        if all(starts.intersection(times) for starts in common.values())
+    )
+    if case.tiers is None or needed <= case.tiers:
+        return []
+    reasons = [
+        [f"It takes {needed} tiers, since no two of these can start together: {', '.join(apart)}."]
+        for apart in combinations(common, needed)
+        if not any(common[a] & common[b] for a, b in combinations(apart, 2))
+    ]
+    assert reasons
+    return reasons
+
+
+# A B plan counts as an A plan too, so an A plan may have either letter's first minute.
+def check_times(case, label, starts):
+    tiers = tiers_of(case, starts)
+    assert case.tiers is None or len(tiers) <= case.tiers
+    assert all(len({starts[name] for name in names}) == 1 for names in units(case).values())
+    exempt = [[name] for name, school in case.schools.items() if school.group == "exempt"]
+    for names in [*(tiers if case.tiers else units(case)).values(), *exempt]:
+        todays = [case.schools[name].today for name in names]
+        times = []
+        for letter in {label[0], "B"}:
+            common = common_starts(case, names, letter)
+            times += [t for t in common if t % case.step == 0 or t in todays] or common[:1]
+        assert starts[names[0]] in times
+
+
+def check_tier_lines(case, report, starts):
+    expected = []
+    if case.tiers:
+        today = counted(len(tiers_of(case, {n: s.today for n, s in case.schools.items()})), "tier")
+        expected.append(f"Today's bell times have {today}. Each plan has at most {case.tiers}.")
+        assert report.splitlines()[1] == expected[0]
+        for label in starts:
+            tiers = sorted(tiers_of(case, starts[label]).items())
+            cells = [f"{clock(time)} ({counted(len(names), 'school')})" for time, names in tiers]
+            expected.append(f"{label}'s tiers: {', '.join(cells) or 'none'}")
+    assert re.findall(r"(?m)^(?:Today's bell times have|\w+'s tiers).*", report) == expected
 
 
 def listed_times(case, first, second):
@@ -191,8 +281,7 @@ def check_plan(case, label, rows, starts):
     ]
     for name, start in starts.items():
         assert start in allowed_starts(case, name, label[0])
-        firsts = [allowed_starts(case, name, letter)[:1] for letter in "AB"]
-        assert start % case.step == 0 or start == case.schools[name].today or [start] in firsts
+    check_times(case, label, starts)
     assert sorted(trip["route"] for trip in trips) == sorted(case.routes)
     last_trips = {}
     for trip in trips:
@@ -277,7 +366,12 @@ def check_report(case, report, table, seen):
     has_high_school = any(school.level == "high" for school in case.schools.values())
     blocking = [name for name in case.schools if not allowed_starts(case, name, "B")]
     assert 1 <= len(any_start) <= case.plans and len(later) <= case.plans
-    assert bool(later) == (has_high_school and not blocking)
+    reasons = true_reasons(case, "B") if has_high_school and not blocking else []
+    assert bool(later) == (has_high_school and not blocking and not reasons)
+    given = re.search(r"(?s)\nThere are no B plans\.\n(.*?)\n\n", report)
+    assert given[1].splitlines() in reasons if reasons else not given
+    seen["no B plans for a group or a tier"] += bool(reasons)
+    check_tier_lines(case, report, starts)
     assert re.findall(r"no B plans while (\w+)'s", report) == blocking
     assert re.findall(r"(\w+) moves in every plan", report) == [
         name for name, s in case.schools.items() if s.today not in allowed_starts(case, name, "A")
@@ -310,16 +404,20 @@ def check_report(case, report, table, seen):
 
 
 seen = Counter()
-for seed in range(500):
-    case = make_case(random.Random(seed))
+for seed in range(900):
+    case = (make_case if seed < 500 else make_tiered_case)(random.Random(seed))
     save(case)
     report, table = run(case), run(case, "--csv")
     stuck = [name for name in case.schools if not allowed_starts(case, name, "A")]
     try:
-        assert report.returncode == table.returncode == (1 if stuck else 0)
+        reasons = [] if stuck else true_reasons(case, "A")
+        assert report.returncode == table.returncode == (1 if stuck or reasons else 0)
         assert re.findall(r"(\w+) can't start", report.stderr) == stuck
         seen["no plan"] += bool(stuck)
-        if not stuck:
+        if reasons:
+            assert report.stderr.replace("bells: ", "").splitlines() in reasons
+            seen["divided group" if reasons[0][0].startswith("Group") else "too few tiers"] += 1
+        elif not stuck:
             check_report(case, report.stdout, table.stdout, seen)
             check_warnings(case, [report, table, run(case, "--show", "A1")], seen)
     except Exception:
@@ -327,4 +425,4 @@ for seed in range(500):
         raise
 
 print(dict(seen))
-assert len(seen) == 7 and min(seen.values()) >= 10, "the districts have stopped being awkward"
+assert len(seen) == 10 and min(seen.values()) >= 10, "the districts have stopped being awkward"
