@@ -119,8 +119,16 @@ pub fn District.tied_to(self, school: Size) -> List<Size> {
   tied
 }
 
+// It's the first school of its group, or is in none.
+pub spec fn leads(district: District, school: Int) -> Bool {
+  0 <= school < district.schools.size
+    and every earlier in 0..school { not are_tied(district, school, earlier) }
+}
+
 // Returns the first school of each group, and each school that's in none, in order.
 pub fn District.leaders(self) -> List<Size> {
+  claim every school: Size { result.has(school) == leads(self, school) }
+
   var leaders = List<Size>()
   for school in 0..@schools.size {
     if @tied_to(school).all(other => other >= school) { leaders.push(school) }

@@ -4,8 +4,8 @@ part proofs/obstacle
 
 import ./bell_times { Window, may_start }
 import ./clock { Minutes }
-import ./district { District, are_tied, is_in_a_tier }
-import ./plan { Plan, keeps_the_rules }
+import ./district { District, are_tied, is_in_a_tier, leads }
+import ./plan { Plan, keeps_the_rules, starts_among }
 
 // Each case has positions of schools, and a group's first school stands for it.
 pub type Obstacle =
@@ -26,12 +26,6 @@ spec fn suits(district: District, high_school_start: Int, school: Int, start: In
 
 spec fn has_common_start(district: District, high_school_start: Int, school: Int) -> Bool {
   any start: Int { suits(district, high_school_start, school, start) }
-}
-
-// It's the first school of its group, or is in none.
-spec fn leads(district: District, school: Int) -> Bool {
-  0 <= school < district.schools.size
-    and every earlier in 0..school { not are_tied(district, school, earlier) }
 }
 
 spec fn schools_can_start(district: District, high_school_start: Int) -> Bool {
@@ -128,10 +122,12 @@ pub fn check(district: District, high_school_start: Minutes) {
   claim if fails Obstacle(obstacle) { is_true(district, high_school_start, obstacle) }
   claim if fails { has_no_plan(district, high_school_start) }
 
+  proof obstacles_leave_no_plan(district, high_school_start)
   check_schools(district, high_school_start)
   check_groups(district, high_school_start)
   limit = district.policy.tier_limit else return
   apart = most_that_are_apart(district, high_school_start)
+  proof fewer_will_not_do(district, high_school_start, apart, limit)
   if apart.size > limit { fail Obstacle.too_few_tiers(apart) }
 }
 
@@ -141,10 +137,18 @@ fn check_schools(district: District, high_school_start: Minutes) {
 
   var stuck = List<Size>()
   for school in 0..district.schools.size {
-    if bell_times.window(district, [school], high_school_start).is_empty() { stuck.push(school) }
+    if not has_a_start(district, school, high_school_start) { stuck.push(school) }
   }
 
   if not stuck.is_empty() { fail Obstacle.no_start(stuck) }
+}
+
+fn has_a_start(district: District, school: Size, high_school_start: Minutes) -> Bool {
+  claim result == can_start(district, high_school_start, school)
+
+  window = bell_times.window(district, [school], high_school_start)
+  prove window.is_empty() or may_start(district, high_school_start, school, window.first)
+  not window.is_empty()
 }
 
 fn check_groups(district: District, high_school_start: Minutes) {
@@ -152,35 +156,59 @@ fn check_groups(district: District, high_school_start: Minutes) {
   claim succeeds == groups_can_start(district, high_school_start)
   claim if fails Obstacle(obstacle) { is_true(district, high_school_start, obstacle) }
 
-  var divided = List<Size>()
-  for school in district.leaders() {
-    if group_window(district, school, high_school_start).is_empty() { divided.push(school) }
-  }
-
+  divided = district.leaders()
+    .filter(school => group_window(district, school, high_school_start).is_empty())
+  proof leaders_speak_for_groups(district, high_school_start)
   if not divided.is_empty() { fail Obstacle.no_common_start(divided) }
 }
 
-// Goes through the day, and opens a tier only at the last minute that suits some group or school
-// which no tier suits so far. Returns those that opened one.
+// Returns as many groups and ungrouped schools as it takes tiers, no two of which can share one.
 fn most_that_are_apart(district: District, high_school_start: Minutes) -> List<Size> {
   proved require groups_can_start(district, high_school_start)
   claim need_own_tiers(district, high_school_start, result)
   claim fits_in(district, high_school_start, result.size)
 
-  leaders = district.leaders().filter(school => district.schools[school].group is not :exempt)
   windows = List.filled_by(district.schools.size, school => {
     group_window(district, school, high_school_start)
   })
 
-  var apart = List<Size>(), latest_tier = -1
-  for school in leaders.sorted_by(school => windows[school].last) {
-    if windows[school].first > latest_tier {
-      apart.push(school)
-      latest_tier = windows[school].last
-    }
+  leaders = district.leaders().filter(school => district.schools[school].group is not :exempt)
+  apart = open_tiers(windows, leaders.sorted_by(school => windows[school].last))
+  proof last_minutes_would_do(district, high_school_start, windows, apart)
+  apart
+}
+
+// One of these schools' windows ends within this window.
+spec fn one_ends_in(windows: [Window], schools: [Size], window: Window) -> Bool {
+  any school in schools {
+    school < windows.size and window.first <= windows[school].last <= window.last
+  }
+}
+
+// Goes through the schools in order of their windows' ends. If no tier so far suits one, it opens a
+// tier at its last minute. Returns those that did.
+fn open_tiers(windows: [Window], schools: [Size]) -> List<Size> {
+  proved require every later, school in schools {
+    school < windows.size
+      and not windows[school].is_empty()
+      and every earlier in 0..later { windows[schools[earlier]].last <= windows[school].last }
   }
 
-  apart
+  claim every school in schools { one_ends_in(windows, result, windows[school]) }
+  claim every later, school in result {
+    schools.has(school)
+      and every earlier in 0..later { windows[result[earlier]].last < windows[school].first }
+  }
+
+  var openers = List<Size>()
+  for at, school in schools {
+    invariant every opener in openers { schools[..at].has(opener) }
+    invariant every done in schools[..at] { one_ends_in(windows, openers, windows[done]) }
+
+    if openers.all(opener => windows[opener].last < windows[school].first) { openers.push(school) }
+  }
+
+  openers
 }
 
 fn group_window(district: District, school: Size, high_school_start: Minutes) -> Window {
@@ -189,5 +217,9 @@ fn group_window(district: District, school: Size, high_school_start: Minutes) ->
     (result.first <= start <= result.last) == suits(district, high_school_start, school, start)
   }
 
-  bell_times.window(district, district.tied_to(school), high_school_start)
+  claim result.is_empty() == not has_common_start(district, high_school_start, school)
+
+  window = bell_times.window(district, district.tied_to(school), high_school_start)
+  prove window.is_empty() or suits(district, high_school_start, school, window.first)
+  window
 }
