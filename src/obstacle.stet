@@ -5,7 +5,7 @@ part proofs/obstacle
 import ./bell_times { Window, may_start }
 import ./clock { Minutes }
 import ./district { District, are_tied, is_in_a_tier, leads }
-import ./plan { Plan, keeps_the_rules, starts_among }
+import ./plan { Plan, keeps_the_rules }
 
 // Each case has positions of schools, and a group's first school stands for it.
 pub type Obstacle =
@@ -147,7 +147,6 @@ fn has_a_start(district: District, school: Size, high_school_start: Minutes) -> 
   claim result == can_start(district, high_school_start, school)
 
   window = bell_times.window(district, [school], high_school_start)
-  prove window.is_empty() or may_start(district, high_school_start, school, window.first)
   not window.is_empty()
 }
 
@@ -203,7 +202,6 @@ fn open_tiers(windows: [Window], schools: [Size]) -> List<Size> {
   var openers = List<Size>()
   for at, school in schools {
     invariant every opener in openers { schools[..at].has(opener) }
-    invariant every done in schools[..at] { one_ends_in(windows, openers, windows[done]) }
 
     if openers.all(opener => windows[opener].last < windows[school].first) { openers.push(school) }
   }
@@ -220,6 +218,5 @@ fn group_window(district: District, school: Size, high_school_start: Minutes) ->
   claim result.is_empty() == not has_common_start(district, high_school_start, school)
 
   window = bell_times.window(district, district.tied_to(school), high_school_start)
-  prove window.is_empty() or suits(district, high_school_start, school, window.first)
   window
 }

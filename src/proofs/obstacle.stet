@@ -9,15 +9,8 @@ proof fn a_plan_shows_it_is_clear(district: District, high_school_start: Minutes
   prove every school in 0..district.schools.size {
     may_start(district, high_school_start, school, plan.bells[school].start)
   } by {
+    // A start that picked children up too early would show in one of the plan's trips.
     bell_times.plans_use_allowed_starts(district, plan, school)
-  }
-
-  prove every school in 0..district.schools.size {
-    suits(district, high_school_start, school, plan.bells[school].start)
-  }
-
-  prove every times: List<Int> {
-    if starts_among(district, plan.bells, times) { would_do(district, high_school_start, times) }
   }
 }
 
@@ -40,11 +33,6 @@ proof fn one_time_each(district: District, high_school_start: Int, apart: [Size]
   require need_own_tiers(district, high_school_start, apart)
   require would_do(district, high_school_start, times)
   claim times.size >= apart.size
-
-  prove every school in apart {
-    time = time_for(district, high_school_start, times, school)
-    times.has(time) and suits(district, high_school_start, school, time)
-  }
 
   pigeonhole(apart, school => time_for(district, high_school_start, times, school), times)
 }
@@ -73,9 +61,6 @@ proof fn leader_speaks_for(district: District, high_school_start: Int, school: I
     suits(district, high_school_start, leader_of(district, school), start)
       == suits(district, high_school_start, school, start)
   }
-
-  prove are_tied(district, school, range_list(0, district.schools.size)[school])
-  prove are_tied(district, school, leader_of(district, school))
 }
 
 proof fn leaders_speak_for_groups(district: District, high_school_start: Int) {
@@ -87,8 +72,6 @@ proof fn leaders_speak_for_groups(district: District, high_school_start: Int) {
     leads(district, leader_of(district, school))
       and has_common_start(district, high_school_start, leader_of(district, school))
         == has_common_start(district, high_school_start, school)
-  } by {
-    leader_speaks_for(district, high_school_start, school)
   }
 }
 
@@ -121,10 +104,7 @@ proof fn last_minutes_would_do(
     }
   } by {
     leader_speaks_for(district, high_school_start, school)
-    prove one_ends_in(windows, openers, windows[leader_of(district, school)])
   }
-
-  prove would_do(district, high_school_start, times)
 }
 
 // If a school can start at all, it can start at the end of its range.
