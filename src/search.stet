@@ -51,7 +51,7 @@ fn budget_for(district: District, choices: Choices, effort: Effort) -> Budget {
   steps_per_walk = if choices.tiers is none {
     min(500 * units, 25_000)
   } else {
-    min(200 * units, 5000)
+    min(200 * units, 7000)
   }
 
   Budget {
