@@ -34,14 +34,25 @@ The average move is over all the district's students, and is what each plan trie
 
 The first finds the least change that 8 drivers can manage, the second prints one plan bus by bus, and the third writes every plan for a spreadsheet, with a row for each route and for each school that has none. The same files and options always give the same plans, so keep the other options as they were when you ask for a plan by its label. `--help` lists them all.
 
-It exits with 1 if some school has no possible start, 2 for a mistake in the files or options, and 3 if it can't write its output.
+It exits with 1 if no plan is possible, 2 for a mistake in the files or options, and 3 if it can't write its output.
+
+## Tiers and groups
+    tmp/bells example --earliest-pickup 6:30 --tiers 3
+
+A tier is all the schools that share a first bell, with or without routes. With `--tiers N`, every plan has at most N, and the program chooses their times and their schools for each plan afresh. The report lists them:
+
+    A5's tiers: 7:20 (2 schools), 8:35 (2 schools), 9:15 (2 schools)
+
+To keep schools on one bell, with or without `--tiers`, give them the same name in a column of schools.csv called `tier_group`. A blank cell ties a school to no other. Write `exempt` for a school that the district only buses, which is then in no group and no tier.
+
+A tier's or a group's time is a multiple of `--step`, or today's start of one of its schools. If no such time suits them all, it's the first minute that does. If there's no plan, you're told which schools have no start, or else which groups have none in common, or else how many tiers it takes and why.
 
 ## The district's files
 The folder has three CSV files in UTF-8. Other columns are ignored. Times may be written as 7:30, 14:05 or 2:05 PM.
 
 | File | Columns |
 |-|-|
-| schools.csv | `school`; `level` (elementary, middle, high or other); `students`; today's `start`; `day_length`, as in 6:30; `earliest_start` and `latest_start` |
+| schools.csv | `school`; `level` (elementary, middle, high or other); `students`; today's `start`; `day_length`, as in 6:30; `earliest_start` and `latest_start`; optionally `tier_group` |
 | routes.csv | `route`; `school`; `period` (morning or afternoon); `minutes`, including loading and unloading |
 | travel.csv | `from`, `to` and `minutes`: the drive from the end of one route to the beginning of another |
 
@@ -55,6 +66,8 @@ New start times are multiples of 5 minutes (`--step`). If there are few enough c
 
 On four cores, 25 schools with 360 routes took 7 seconds, and 130 schools with 2,900 routes took a minute and 120 MB. There, `--effort 4` brought the smallest fleet from 491 buses to 482, and the cost of later mornings went from 5 buses to 10.
 
+Both take about as long with `--tiers 3`. The 25 schools then need 63 buses in place of 61, and the 130 need 525. If a city's schools are all in four or five groups, it may try every combination, which took two and a half minutes.
+
 ## What's proved, checked and tested
 The proofs begin once the files' rows and the options have been read, and end before the answer is printed.
 
@@ -63,6 +76,7 @@ The proofs begin once the files' rows and the options have been read, and end be
 - each school keeps its full day, with no child on a bus during it, and starts within its allowed range
 - no child is picked up before the earliest permitted time
 - in a B plan, no high school starts before the time that was asked about
+- the schools of each group share a first bell, and there are no more tiers than were asked for
 - no way of chaining the routes could run its bell times with fewer buses, and the same goes for today's count
 - no bus could run two routes of the same peak, even with others in between
 - its figure for change is what its own bells add up to: each school's students, times how far its start moves
@@ -72,16 +86,18 @@ The proofs begin once the files' rows and the options have been read, and end be
 - The travel time from one route to another is the longest of all the rows that cover them. If no row does, it's the midday time from a morning route to an afternoon one, and otherwise there's none.
 - A trip with no time counts as missing whenever some allowed bell times, or today's, would put its two routes in that order.
 - A pair of routes counts toward the midday warning just when its time is assumed, and some starts in the schools' ranges, or today's, would put the two in order with less than that time between them. There's no warning only if no pair counts, and then the assumption keeps no bus from any trip.
-- A district whose schools all have an allowed start gets at least one A plan. Any other is told just which schools have none, and no plan could keep the rules there.
-- There's at least one B plan too, unless there's no high school, or a high school's range ends before the time that was asked about. Then just those schools are named, and no B plan could keep the rules.
+- A district gets at least one A plan, unless no starts at any minute could keep the rules. The same goes for B plans, if it has a high school.
+- The reason for having no plan is true, and is the first kind that applies. It names just the schools that have no start, or just the groups that have none in common. Or it gives the fewest tiers that would do, which is more than were asked for, and that many groups or ungrouped schools, no two of which can start together.
+- A school that has a start in the A plans and none in the B plans is a high school whose range ends before the time that was asked about.
 - The A plans never do worse than the B plans, at the fewest buses or within the number of drivers. So neither difference in the cost table is negative.
-- The list of starts that's worked out for a school has only allowed ones. It has every allowed multiple of `--step`, and today's start if that's allowed.
+- Without `--tiers`, the list of starts that's worked out for a school or a group has only ones that are allowed for all of it. It has every such multiple of `--step`, and every such start that one of its schools has today.
 - A trade leaves the list of the best ones only for another that's as good in both buses and change. The plans on offer include the one on that list with the least change, the one with the fewest buses, and the one with the least change that there are drivers for.
 
 **Only tested.**
 - That a run does finish, and isn't stopped by a check or another fault.
 - The quality of the answers: that the search finds the best trades, that a plan has the least driving between routes, that a peak has as many routes as it could, and how many buses the morning and the afternoon each need. Those are compared with brute force on hundreds of tiny districts. The search is also tried on districts of up to 20 schools that are built around a plan with tight tiers, evenly spaced or not.
+- Which times a tier may have, and that trying every combination misses none of them. Those are compared with brute force too.
 - Reading the files and options, which includes finding the route or school that a name stands for.
-- Printing, and the figures that are worked out for it, such as the average move, the size of each cost, and the count and example in each warning. That includes that the warnings are printed, and that each plan in the CSV has every school.
+- Printing, and the figures that are worked out for it, such as the average move, the size of each cost, the lists of tiers, the order of the names in a reason, and the count and example in each warning. That includes that the warnings are printed, and that each plan in the CSV has every school.
 
-Two scripts check the built program against its input files, and share no code with it. test/report.py works out the report's tables again for 500 small, awkward districts with varied options. test/plans.py checks the plans for 30 schools, and slow/city.sh has it do so for 130. test/later_mornings.py checks that later mornings cost no buses in two districts where they needn't.
+Two scripts check the built program against its input files, and share no code with it. test/report.py works out the report's tables again for 900 small, awkward districts with varied options, 400 of them drawn with groups and tiers. test/plans.py checks the plans for 30 schools, and slow/city.sh has it do so for 130, with and without tiers. test/three_tiers.sh checks that the 25 schools come within two buses of 63. test/later_mornings.py checks that later mornings cost no buses in two districts where they needn't.
