@@ -1,7 +1,8 @@
+import ./input
 import ./least_change
 import ./model
 import ./obstacle
-import ./samples { awkward_district, grouped_district }
+import ./samples { awkward_district, example, grouped_district, policy }
 
 test "a walk keeps to the choices, and reports true figures" {
   for seed in 0..200 {
@@ -34,4 +35,20 @@ test "every step keeps to the groups, the limit on tiers and the times that a ti
       expect plans.has(starts)
     }
   }
+}
+
+test "an exempt school gets its share of the steps between tiers" {
+  var district = input.parse(example(), policy)
+  district.policy.tier_limit = 2
+  district.schools[1].group = :exempt
+  choices = Choices(district, 0, 5)
+  starts = least_change.find(district, choices)
+  var rng = random.new(0), moves = List<Move>(), count = 0
+  for _ in 0..600 {
+    propose(district, choices, starts, edit rng, edit moves)
+    count += moves.count(move => move.school == 1)
+  }
+
+  // It's one of six schools.
+  expect count >= 70
 }

@@ -7,7 +7,7 @@ import ./district { District }
 import ./tiers { Tiers }
 
 // Changes `starts` at random. Returns false, and leaves them, if it's the turn of a step that takes
-// no notice of tiers. Those move exempt schools, and open a tier if there's one to spare.
+// no notice of tiers. Those can open a tier, if there's one to spare.
 pub fn take_one(
   district: District,
   choices: Choices,
@@ -18,8 +18,14 @@ pub fn take_one(
   unit = choices.units[rng.below(choices.units.size)]
   other = choices.units[rng.below(choices.units.size)]
   times = district.tier_times(starts)
-  if not choices.is_tiered(district, unit) { return false }
   if times.size < tiers.limit and rng.chance(0.5) { return false }
+
+  if not choices.is_tiered(district, unit) {
+    own = choices.of(unit)
+    nearby = annealing.nudged(own, starts[unit[0]], random_places(edit rng))
+    put(unit, if rng.chance(0.5) { nearby } else { own[rng.below(own.size)] }, edit starts)
+    return true
+  }
 
   // Moving a tier costs as much as all its schools do, so it's rarer where tiers are large.
   if rng.below(choices.units.size) < times.size {
@@ -53,7 +59,7 @@ fn nudge_tier(
   edit rng: random.Rng,
 ) {
   from = starts[unit[0]]
-  to = annealing.nudged(choices.of(unit), from, rng.between(1, 2) * random_sign(edit rng))
+  to = annealing.nudged(choices.of(unit), from, random_places(edit rng))
   side = if rng.chance(0.25) { random_sign(edit rng) } else { 0 }
   for school in district.tiered_schools() {
     if starts[school] == from or (starts[school] - from).sign() == side {
@@ -98,6 +104,8 @@ fn regroup(
     if suited.min_by(time => cost(unit, now, time)) is some(best) { put(unit, best, edit starts) }
   }
 }
+
+fn random_places(edit rng: random.Rng) -> Int { rng.between(1, 2) * random_sign(edit rng) }
 
 fn random_sign(edit rng: random.Rng) -> Int {
   if rng.chance(0.5) { 1 } else { -1 }
