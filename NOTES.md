@@ -1,7 +1,7 @@
 # Notes
 
 ## Open questions about the spec
-None.
+- Should a proposal that breaks a rule still be priced? The ticket makes P1 a plan with exactly the proposed starts, and doesn't say what happens if they're outside a range, pick children up too early, split a group or make too many tiers. Rules 4, 5 and 15 hold for every plan, so for now there's no P1 and no bus count, and the report says what's broken.
 
 ## Rules that must always hold
 1. Every route is run by exactly one bus.
@@ -10,7 +10,7 @@ None.
 4. Each school starts within its allowed range.
 5. No child is picked up before the earliest permitted time.
 6. In a plan for later high school mornings, no high school starts before the time that was asked about.
-7. Every plan on offer is a real trade: one that asks more of families needs fewer buses.
+7. Every A or B plan on offer is a real trade: one that asks more of families needs fewer buses.
 8. A plan's bus count, and today's, is the fewest that its bell times allow.
 9. No bus can run two routes of the same peak, even with others in between.
 10. A district gets A plans whenever some starts, at any minute, could keep the rules. The same goes for B plans, if it has a high school. The reason that's given for having none is true.
@@ -19,6 +19,8 @@ None.
 13. The assumed midday time never costs a bus without a warning.
 14. Every plan in the CSV gives the bells of every school.
 15. No plan has more tiers than were asked for, or splits a group.
+16. P1 has exactly the starts that were proposed. It's left out only if they break a rule, and the reasons that are given are true.
+17. A proposal never changes an A or B plan, or the cost of later mornings.
 
 ## Other rules
 - A route is one run. A neighborhood's morning and afternoon runs are two routes, and may go to different buses.
@@ -31,7 +33,7 @@ None.
 - A connection may have no time to spare. Any margin belongs in the travel times.
 - Any bus can run any route. Capacity, depots and drivers' hours aren't considered.
 - Today's bus count may be fewer than the district runs. It's given even if today's bell times break a rule.
-- A tier's time is allowed for all its schools, and is a multiple of `--step` or today's start of one of them. If no such time is allowed for all, it's the first minute that is. The same goes for an exempt school by itself, and without `--tiers` for each group and each other school.
+- In the A and B plans, a tier's time is allowed for all its schools, and is a multiple of `--step` or today's start of one of them. If no such time is allowed for all, it's the first minute that is. The same goes for an exempt school by itself, and without `--tiers` for each group and each other school.
 - An exempt high school is still held to the later morning in the B plans.
 - Only the first kind of reason for having no plan is given: schools with no start, then groups with no start in common, then too few tiers. They're named in the order of schools.csv, with a group at its first school. A group may have just one school.
 - Groups and tiers change neither today's bus count nor the warnings.
@@ -40,9 +42,11 @@ None.
 - Where several sets of routes would do as a peak, just one is named.
 - The B plans count as A plans too, and an A plan whose high schools start late enough counts as a B plan. So an A plan may have a time that's only the first allowed minute in a B plan, such as 8:32, since rule 11 comes first.
 - The cost table compares the A and B plans at the fewest buses, and within the number of drivers. If either didn't try every combination, a line below it says that the costs come from a search.
+- A proposal that breaks rule 4, 5 or 15 gets no P1, even if the start at fault is today's, from a blank cell. Its section lists all that's broken in place of the table: schools, then groups, each in the order of schools.csv, and then the count of tiers. With `--csv` or `--show P1`, those lines go to standard error. The run still exits with 0, except that `--show P1` exits with 2, as for any plan that isn't there.
+- A proposal isn't held to `--high-school-start` or `--drivers`. One that only repeats today's starts is still a proposal. If there are no A plans, nothing is said of it.
 - In the CSV, a plan's routes are followed by a row for each school that has none, moved or not, in the order of schools.csv. It has only `plan`, `school`, `first_bell` and `last_bell`.
 - The CSV writes names such as 007 or 3-4 unmarked, though a spreadsheet may change them.
-- A school needs at least one student, and a route at least one minute. A school day or a route that could run past midnight is refused as a mistake.
+- A school needs at least one student, and a route at least one minute. A school day or a route that could run past midnight is refused as a mistake, and that goes for a proposed start too.
 - Names are matched exactly, apart from spaces of any kind at either end. That goes for groups too, but `exempt` may be in any case.
-- Cells may be separated by commas, semicolons, tabs or bars. Blank rows are skipped. A file is refused if it has a needed column or `tier_group` twice, or a row with more or fewer cells than headings.
+- Cells may be separated by commas, semicolons, tabs or bars. Blank rows are skipped. A file is refused if it has a needed column, `tier_group` or `proposed_start` twice, or a row with more or fewer cells than headings.
 - One of the three files is refused if it links out of its folder.
