@@ -1,4 +1,4 @@
-// Turns a district's CSV files into a District.
+// Turns a district's CSV files into a District, and any starts that its board has proposed.
 import printf
 import ./clock
 import ./district { District, Group, Level, Period, Policy, Route, School }
@@ -20,6 +20,42 @@ pub fn parse(files: Files, policy: Policy) -> District {
   District { schools, routes, travel: travel.table_of(schools.size, routes, rows), policy }
 }
 
+// Returns each school's start in the proposal, or none if there's no proposal. `district` comes
+// from the same files. The proposal is kept out of it, so that no other plan can depend on the
+// proposal.
+pub fn parse_proposal(files: Files, district: District) -> List<Int>? {
+  var sheet = open_schools(files.schools), starts = List<Int>(), is_given = false
+  if not sheet.has_column("proposed_start") { return none }
+  while sheet.next_row() {
+    school = starts.size
+    if sheet.cell("proposed_start").is_empty() {
+      starts.push(district.schools[school].start_today)
+    } else {
+      starts.push(read_proposed_start(sheet, district, school))
+      is_given = true
+    }
+  }
+
+  if is_given { starts } else { none }
+}
+
+fn read_proposed_start(sheet: Sheet, district: District, school: Size) -> Int {
+  start = sheet.time("proposed_start")
+  dismissal = start + district.schools[school].day_length
+  if dismissal >= clock.minutes_per_day {
+    fail sheet.mistake("with this proposed_start, the school day could run past midnight")
+  }
+
+  for route in district.routes {
+    if route.school != school or route.period is :morning { continue }
+    if dismissal + route.minutes >= clock.minutes_per_day {
+      fail sheet.mistake("with this proposed_start, {route.name} could run past midnight")
+    }
+  }
+
+  start
+}
+
 fn read_name(sheet: Sheet, column: Str) -> Text {
   name = sheet.cell(column)
   if name.is_empty() or printf.replace_control_chars(name) != name {
@@ -39,9 +75,13 @@ fn add_name(sheet: Sheet, column: Str, named: Named, edit names: Map<Text, Named
   name
 }
 
-fn parse_schools(text: Str, edit names: Map<Text, Named>) -> List<School> {
+fn open_schools(text: Str) -> Sheet {
   columns = ["school", "level", "students", "start", "day_length", "earliest_start", "latest_start"]
-  var sheet = Sheet.open("schools.csv", text, columns, ["tier_group"]), schools = List<School>()
+  Sheet.open("schools.csv", text, columns, ["tier_group", "proposed_start"])
+}
+
+fn parse_schools(text: Str, edit names: Map<Text, Named>) -> List<School> {
+  var sheet = open_schools(text), schools = List<School>()
   while sheet.next_row() {
     name = add_name(sheet, "school", :school(u32(schools.size)), edit names)
     level = Level.from_name(sheet.cell("level").lower_ascii())

@@ -1,7 +1,9 @@
 import ./samples { policy, two_schools, two_schools_with }
 
+fn proposal_in(files: Files) -> List<Int>? { parse_proposal(files, parse(files, policy)) }
+
 fn mistake_in(files: Files) -> Text {
-  _ = parse(files, policy) catch mistake { return "{mistake}" }
+  _ = proposal_in(files) catch mistake { return "{mistake}" }
   "no mistake"
 }
 
@@ -83,6 +85,40 @@ test "refuses a mistake in the groups" {
   expect mistake_in(two_schools_with("tier_group", "", "a\tb"))
     == "schools.csv, line 3: tier_group should be a name on one line, not \"a\tb\""
   expect mistake_in(two_schools_with("tier_group,Tier Group", "a,a", "a,a"))
+    == "schools.csv, line 1: two columns have the same name"
+}
+
+test "reads a proposal, in which a blank cell means today's start" {
+  heading = each("proposed_start", "Proposed Start")
+  expect proposal_in(two_schools_with(heading, "8:37", " 7:45 AM")) == [517, 465]
+  expect proposal_in(two_schools_with(heading, "", "2:05 PM")) == [480, 845]
+  expect proposal_in(two_schools_with(heading, "8:00", "")) == [480, 480]
+}
+
+test "there's no proposal if the column is missing or all blank" {
+  expect proposal_in(two_schools()) is none
+  expect proposal_in(two_schools_with("proposed_start", "", " \u{a0}")) is none
+}
+
+test "a proposal is no part of the district, and blank rows don't shift it" {
+  files = two_schools_with("proposed_start", "\n,,,,,,,\n", "8:25")
+  expect parse(files, policy) == parse(two_schools(), policy)
+  expect proposal_in(files) == [480, 505]
+}
+
+// Oak's day is 6:30, and its afternoon route takes 25 minutes.
+test "refuses a mistake in a proposal" {
+  (cell, message) = each(
+    ("later", `proposed_start should be a time such as 7:30, not "later"`),
+    ("24:00", `proposed_start should be a time such as 7:30, not "24:00"`),
+    ("5:30 PM", "with this proposed_start, the school day could run past midnight"),
+    ("5:05 PM", "with this proposed_start, O1-pm could run past midnight"),
+  )
+
+  expect mistake_in(two_schools_with("proposed_start", "", cell))
+    == "schools.csv, line 3: {message}"
+  expect mistake_in(two_schools_with("proposed_start", "", "5:04 PM")) == "no mistake"
+  expect mistake_in(two_schools_with("proposed_start,Proposed Start", ",", ","))
     == "schools.csv, line 1: two columns have the same name"
 }
 
