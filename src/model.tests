@@ -200,3 +200,15 @@ pub fn every_plan(district: District, high_school_start: Int, step: Int) -> List
     })
   })
 }
+
+// Says whether a plan may have these starts, whatever minutes they're at.
+pub fn keeps_the_rules(district: District, starts: [Int]) -> Bool {
+  var tiers = Set<Int>()
+  for school, start in starts {
+    if not allowed_starts(district, 0, school).has(start) { return false }
+    if bell_mates(district, school).any(other => starts[other] != start) { return false }
+    if district.schools[school].group != :exempt { tiers.add(start) }
+  }
+
+  if district.policy.tier_limit is some(limit) { tiers.size <= limit } else { true }
+}

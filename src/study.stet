@@ -274,21 +274,34 @@ fn make_offer(district: District, high_school_start: Minutes, label: Str, trade:
   claim is_honest(district, high_school_start, result)
   claim result.plan.buses.size == trade.buses and result.change == trade.change
 
-  buses = chains.fewest_buses(district, trade.starts)
-  plan = Plan.new(district, high_school_start, trade.starts, buses) catch rule {
-    panic("the search made a plan that breaks the rule {rule.name}")
+  offer = offer_at(district, high_school_start, label, trade.starts)
+  if offer.plan.buses.size != trade.buses { panic("the search miscounted a plan's buses") }
+  if offer.change != trade.change { panic("the search miscounted a plan's change for families") }
+  offer
+}
+
+// Chains the routes at these starts, and names the peak. If they break a rule, the program stops.
+pub fn offer_at(
+  district: District,
+  high_school_start: Minutes,
+  label: Str,
+  starts: [Int],
+) -> Offer {
+  claim is_honest(district, high_school_start, result)
+  claim first_bells(result.plan.bells) == starts
+
+  buses = chains.fewest_buses(district, starts)
+  plan = Plan.new(district, high_school_start, starts, buses) catch rule {
+    panic("a plan breaks the rule {rule.name}")
   }
 
-  if plan.buses.size != trade.buses { panic("the search miscounted a plan's buses") }
   if not bottleneck.shows_fewest(district, plan.bells, plan.buses) {
     panic("a plan has a bus to spare")
   }
 
-  change = district.change(trade.starts)
-  if change != trade.change { panic("the search miscounted a plan's change for families") }
-  peaks = peak.find(district, trade.starts)
+  peaks = peak.find(district, starts)
   if not peaks_fit(district, plan, peaks) { panic("the wrong routes were named as a plan's peak") }
-  Offer { label, plan, change, peaks }
+  Offer { label, plan, change: district.change(starts), peaks }
 }
 
 fn peaks_fit(district: District, plan: Plan, peaks: [Peak]) -> Bool {
