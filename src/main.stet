@@ -6,6 +6,7 @@ import ./clock { Minutes, TimeOfDay }
 import ./district { District, Length, Policy, TierCount }
 import ./frontier { OfferCount }
 import ./input
+import ./proposal { Proposal }
 import ./report
 import ./search { Effort }
 import ./study { Question, Study }
@@ -17,7 +18,7 @@ data Options {
   earliest_pickup: TimeOfDay,  // no child is picked up before this, as in 6:30
   // what counts as a later morning
   high_school_start: TimeOfDay = TimeOfDay { minutes: 8 * 60 + 30 },
-  show: Text?,  // print one plan bus by bus, as in B2
+  show: Text?,  // print one plan bus by bus, as in B2, or P1 for the proposal
   csv: Bool,  // print every plan, or the one to show, as CSV
   drivers: Size?,  // include the plan with the least change that needs at most N buses
   tiers: TierCount?,  // each plan has at most N different first bells, not counting exempt schools
@@ -75,15 +76,23 @@ fn read_files(folder: Path) -> input.Files {
   }
 }
 
-fn render(options: Options, district: District, answer: Study) -> Text {
+// Returns the district, and the starts that its board has proposed.
+fn read_input(options: Options) -> (District, List<Int>?) {
+  files = read_files(options.folder.path())
+  district = input.parse(files, options.policy())
+  starts = input.parse_proposal(files, district)
+  (district, starts)
+}
+
+fn render(options: Options, district: District, answer: Study, proposed: Proposal) -> Text {
   proved require study.shows_no_saving(answer)
 
-  offers = answer.offers()
+  offers = answer.offers() + proposed.offers()
   label = options.show else {
     return if options.csv {
       timetable.as_csv(district, offers)
     } else {
-      report.overview(district, answer)
+      report.overview(district, answer, proposed)
     }
   }
 
@@ -100,19 +109,23 @@ fn print_errors(lines: [Text]) {
 }
 
 fn run(options: Options) {
-  district = input.parse(read_files(options.folder.path()), options.policy()) catch e {
-    fail Failure(:bad_input, "{e}")
-  }
+  (district, proposed_starts) = read_input(options) catch e { fail Failure(:bad_input, "{e}") }
 
   answer = study.run(district, options.question()) catch reason {
     fail Failure { exit: :no_plan, lines: report.no_plans(district, reason) }
   }
 
+  proposed = proposal.price(district, proposed_starts)
+
   // A timetable has no room for the report's warnings.
   is_timetable = options.csv or options.show is not none
   if is_timetable { print_errors(report.travel_warnings(district)) }
   if options.csv { print_errors(report.no_later_plans(district, answer.later)) }
-  output = render(options, district, answer)
+  if options.csv or options.show?.upper_ascii() == proposal.label {
+    print_errors(report.no_proposed_plan(district, proposed))
+  }
+
+  output = render(options, district, answer, proposed)
   io.with_stdout(add => add(output)) catch e {
     fail Failure(:lost_output, "the output is incomplete: {e}")
   }

@@ -5,21 +5,26 @@ import ./clock
 import ./district { District, School }
 import ./obstacle { Obstacle }
 import ./peak { Peak }
+import ./proposal { Objection, Proposal }
 import ./study { Later, Offer, Scenario, Study, is_no_saving, shows_no_saving }
 import ./travel
 
-pub fn overview(district: District, study: Study) -> Text {
+pub fn overview(district: District, study: Study, proposal: Proposal) -> Text {
   proved require shows_no_saving(study)
 
-  sections = [
+  var sections: List<Text> = [
     today(district, study),
     heading("A. Plans with each school anywhere in its allowed range"),
     scenario(district, study.any_start, study),
     heading("B. Plans with high schools at {clock.show(study.high_school_start)} or later"),
     later(district, study),
-    peaks(district, study.offers()),
   ]
 
+  if proposal is not :not_given {
+    sections += [heading("P. The proposal"), proposed(district, proposal, study.buses_today)]
+  }
+
+  sections.push(peaks(district, study.offers() + proposal.offers()))
   sections.join("\n")
 }
 
@@ -75,7 +80,7 @@ fn today(district: District, study: Study) -> Text {
   }
 
   for index, school in district.schools {
-    if objection_to_today(district, index) is some(reason) {
+    if start_fault(district, index, school.start_today) is some(reason) {
       text += "{school.name} moves in every plan: {clock.show(school.start_today)} {reason}.\n"
     }
   }
@@ -125,13 +130,13 @@ fn pairs_where(district: District, counts: fn(Size, Size) -> Bool) -> Text? {
   "{count.with_noun("pair", "pairs")} of routes, such as {example}"
 }
 
-fn objection_to_today(district: District, index: Size) -> Text? {
+fn start_fault(district: District, index: Size, start: Int) -> Text? {
   school = district.schools[index]
-  if not school.earliest_start <= school.start_today <= school.latest_start {
+  if not school.earliest_start <= start <= school.latest_start {
     return "is outside its allowed range"
   }
 
-  if school.start_today >= bell_times.first_start(district, index) { return none }
+  if start >= bell_times.first_start(district, index) { return none }
   "means a pickup before {clock.show(district.policy.earliest_pickup)}"
 }
 
@@ -213,15 +218,33 @@ fn change_cell(district: District, offer: read Offer?) -> Text {
   "{average_move(district, found.change)} ({found.label})"
 }
 
-fn scenario(district: District, scenario: Scenario, study: Study) -> Text {
-  var rows: List<List<Text>> = [
-    ["", "", "Against", "Schools", "Students", "Average", "Largest", "First", "Last"],
-    ["Plan", "Buses", "today", "moved", "moved", "move", "move", "pickup", "drop-off"],
-  ]
+fn proposed(district: District, proposal: Proposal, buses_today: Size) -> Text {
+  :priced(offer) = proposal else return no_proposed_plan(district, proposal).join("\n") + "\n"
+  table = summary_table(district, [offer], buses_today)
+  if district.policy.tier_limit is none { table } else { "{table}\n{tiers_line(district, offer)}" }
+}
 
-  for offer in scenario.offers { rows.push(summary_row(district, offer, study.buses_today)) }
+// Says why the proposal isn't a plan. It's empty if it is one, or if there's no proposal.
+pub fn no_proposed_plan(district: District, proposal: Proposal) -> List<Text> {
+  :refused(objections) = proposal else return []
+  ["The proposal isn't priced, since it breaks the rules that every plan keeps."]
+    + objections.map(objection => objection_line(district, objection))
+}
+
+fn objection_line(district: District, objection: Objection) -> Text {
+  match objection {
+    :bad_start(school, start) => {
+      reason = start_fault(district, school, start) else panic("a bad start has a fault")
+      "{district.schools[school].name}'s start of {clock.show(start)} {reason}."
+    }
+    :split_group(first) => "It splits {unit_name(district.schools[first])}."
+    :too_many_tiers(count, limit) => "It has {count} tiers, but each plan has at most {limit}."
+  }
+}
+
+fn scenario(district: District, scenario: Scenario, study: Study) -> Text {
   var parts: List<Text> = [
-    table_of(rows),
+    summary_table(district, scenario.offers, study.buses_today),
     verdict(scenario, study.drivers),
     table_of(start_rows(district, scenario.offers)),
   ]
@@ -231,6 +254,16 @@ fn scenario(district: District, scenario: Scenario, study: Study) -> Text {
   }
 
   parts.join("\n")
+}
+
+fn summary_table(district: District, offers: [Offer], buses_today: Size) -> Text {
+  var rows: List<List<Text>> = [
+    ["", "", "Against", "Schools", "Students", "Average", "Largest", "First", "Last"],
+    ["Plan", "Buses", "today", "moved", "moved", "move", "move", "pickup", "drop-off"],
+  ]
+
+  for offer in offers { rows.push(summary_row(district, offer, buses_today)) }
+  table_of(rows)
 }
 
 fn summary_row(district: District, offer: Offer, buses_today: Size) -> List<Text> {

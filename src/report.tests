@@ -18,7 +18,8 @@ test "a cost is said to come from a search unless both letters tried every combi
     "These costs come from a search, and may change with a larger --effort.\n\n"
   }
 
-  expect overview(district, answer).contains("+22.5 min\n\n{note}Routes that set the peak\n")
+  expect overview(district, answer, :not_given)
+    .contains("+22.5 min\n\n{note}Routes that set the peak\n")
 }
 
 // The best that the unlisted midday trips could do is to take no time.
