@@ -8,7 +8,7 @@ import sys
 import time
 from collections import defaultdict
 
-from make_district import make_district
+from make_district import make_district, write
 
 
 def minutes(text):
@@ -26,6 +26,13 @@ tiers = int(sys.argv[3]) if sys.argv[3:] else None
 schools = {row["school"]: row for row in read("schools")}
 routes = {row["route"]: row for row in read("routes")}
 travel = {(row["from"], row["to"]): int(row["minutes"]) for row in read("travel")}
+
+# The board proposes three tiers, at minutes that no other plan would have.
+PROPOSAL = {"high": "8:33", "middle": "7:47", "elementary": "9:12"}
+for school in schools.values():
+    school["proposed_start"] = PROPOSAL[school["level"]]
+header = ",".join(schools["School 1"])
+write("district", "schools.csv", header, [school.values() for school in schools.values()])
 
 
 def travel_minutes(first, second):
@@ -50,6 +57,7 @@ def check_trip(label, trip):
     assert minutes(school["earliest_start"]) <= start <= minutes(school["latest_start"])
     assert end - start == minutes(school["day_length"])
     assert label[0] == "A" or school["level"] != "high" or start >= minutes("8:30")
+    assert label != "P1" or trip["first_bell"] == school["proposed_start"]
     assert begins >= minutes("6:45")
     assert ends - begins == int(route["minutes"])
     assert ends == start - 10 if route["period"] == "morning" else begins == end
@@ -94,7 +102,7 @@ print(f"{len(schools)} schools and {len(routes)} routes took {time.monotonic() -
 plans = defaultdict(list)
 for trip in csv.DictReader(output.splitlines()):
     plans[trip["plan"]].append(trip)
-assert list(plans) == [f"{letter}{number}" for letter in "AB" for number in range(1, 6)]
+assert list(plans) == [f"{letter}{number}" for letter in "AB" for number in range(1, 6)] + ["P1"]
 figures = {label: check_plan(label, trips) for label, trips in plans.items()}
 
 for letter in "AB":

@@ -83,12 +83,15 @@ def make_tiered_case(rng):
     return case
 
 
-def save(case):
+def save(case, proposal=None):
     rows = [
         (name, s.level, s.students, *map(clock, [s.today, s.day, s.earliest, s.latest]), s.group)
         for name, s in case.schools.items()
     ]
     header = "school,level,students,start,day_length,earliest_start,latest_start,tier_group"
+    if proposal:
+        header += ",proposed_start"
+        rows = [(*row, clock(proposal[row[0]]) if row[0] in proposal else "") for row in rows]
     write(".", "schools.csv", header, rows)
     rows = [(name, r.school, r.period, r.minutes) for name, r in case.routes.items()]
     write(".", "routes.csv", "route,school,period,minutes", rows)
@@ -117,7 +120,7 @@ def allowed_starts(case, name, letter):
         start
         for start in range(school.earliest, school.latest + 1)
         if all(start + offset >= case.pickup for offset in offsets)
-        and (letter == "A" or school.level != "high" or start >= case.later)
+        and (letter != "B" or school.level != "high" or start >= case.later)
     ]
 
 
@@ -166,11 +169,14 @@ def true_reasons(case, letter):
     return reasons
 
 
-# A B plan counts as an A plan too, so an A plan may have either letter's first minute.
+# A B plan counts as an A plan too, so an A plan may have either letter's first minute. A proposal
+# may have any minute.
 def check_times(case, label, starts):
     tiers = tiers_of(case, starts)
     assert case.tiers is None or len(tiers) <= case.tiers
     assert all(len({starts[name] for name in names}) == 1 for names in units(case).values())
+    if label == "P1":
+        return
     exempt = [[name] for name, school in case.schools.items() if school.group == "exempt"]
     for names in [*(tiers if case.tiers else units(case)).values(), *exempt]:
         todays = [case.schools[name].today for name in names]
@@ -181,16 +187,19 @@ def check_times(case, label, starts):
         assert starts[names[0]] in times
 
 
+def tiers_line(case, label, starts):
+    tiers = sorted(tiers_of(case, starts).items())
+    cells = [f"{clock(time)} ({counted(len(names), 'school')})" for time, names in tiers]
+    return f"{label}'s tiers: {', '.join(cells) or 'none'}"
+
+
 def check_tier_lines(case, report, starts):
     expected = []
     if case.tiers:
         today = counted(len(tiers_of(case, {n: s.today for n, s in case.schools.items()})), "tier")
         expected.append(f"Today's bell times have {today}. Each plan has at most {case.tiers}.")
         assert report.splitlines()[1] == expected[0]
-        for label in starts:
-            tiers = sorted(tiers_of(case, starts[label]).items())
-            cells = [f"{clock(time)} ({counted(len(names), 'school')})" for time, names in tiers]
-            expected.append(f"{label}'s tiers: {', '.join(cells) or 'none'}")
+        expected += [tiers_line(case, label, starts[label]) for label in starts]
     assert re.findall(r"(?m)^(?:Today's bell times have|\w+'s tiers).*", report) == expected
 
 
@@ -403,9 +412,89 @@ def check_report(case, report, table, seen):
         seen["too few drivers"] += "no plan" in costs[1]
 
 
+# Most groups get one start that suits them all. The other cells are blank, or may break a rule.
+def make_proposal(case, rng):
+    exempt = [[name] for name, school in case.schools.items() if school.group == "exempt"]
+    proposal = {}
+    for names in [*units(case).values(), *exempt]:
+        proposal |= dict.fromkeys(names, rng.choice(common_starts(case, names, "A")))
+    for name, school in case.schools.items():
+        if rng.random() < 0.15:
+            proposal[name] = rng.randint(school.earliest - 10, school.latest + 10)
+        elif rng.random() < 0.15 and len(proposal) > 1:
+            del proposal[name]
+    return proposal
+
+
+def objections(case, starts):
+    for name, school in case.schools.items():
+        if not school.earliest <= starts[name] <= school.latest:
+            yield "range", f"{name}'s start of {clock(starts[name])} is outside its allowed range."
+        elif starts[name] not in allowed_starts(case, name, "A"):
+            reason = f"means a pickup before {clock(case.pickup)}"
+            yield "pickup", f"{name}'s start of {clock(starts[name])} {reason}."
+    for unit, names in units(case).items():
+        if len({starts[name] for name in names}) > 1:
+            yield "group", f"It splits {unit}."
+    if case.tiers and (count := len(tiers_of(case, starts))) > case.tiers:
+        yield "tiers", f"It has {count} tiers, but each plan has at most {case.tiers}."
+
+
+# Each route that can be given another to follow on from saves a bus.
+def fewest_buses(case, trips):
+    def can_follow(first, second):
+        drive = travel_minutes(case, first["route"], second["route"])
+        return drive is not None and minutes(first["ends"]) + drive <= minutes(second["begins"])
+
+    def find_next(trip, tried):
+        for other in trips:
+            if other["route"] not in tried and can_follow(trip, other):
+                tried.add(other["route"])
+                if other["route"] not in previous or find_next(previous[other["route"]], tried):
+                    previous[other["route"]] = trip
+                    return True
+        return False
+
+    previous = {}
+    return len(trips) - sum(find_next(trip, set()) for trip in trips)
+
+
+# `plain` and `plain_table` are the runs without a proposal, which may only be added to.
+def check_proposal(case, proposal, plain, plain_table, seen):
+    save(case, proposal)
+    report, table = run(case), run(case, "--csv")
+    assert (report.returncode, table.returncode, report.stderr) == (0, 0, "")
+    plans, peaks = re.split("(?=Routes that set the peak)", plain.stdout)
+    parts = [re.escape(plans), r"P\. The proposal\n-{15}\n\n(.*)\n\n", re.escape(peaks), "(.*)"]
+    section, peak = re.fullmatch("".join(parts), report.stdout, re.DOTALL).groups()
+    assert table.stdout.startswith(plain_table.stdout)
+    rows = list(csv.DictReader(table.stdout.splitlines()))[plain_table.stdout.count("\n") - 1 :]
+
+    starts = {name: proposal.get(name, school.today) for name, school in case.schools.items()}
+    if found := list(objections(case, starts)):
+        lines = ["The proposal isn't priced, since it breaks the rules that every plan keeps."]
+        lines += [line for _, line in found]
+        assert section.splitlines() == lines and not peak and not rows
+        assert table.stderr == plain_table.stderr + "".join(f"bells: {line}\n" for line in lines)
+        seen.update(f"proposal refused for {kind}" for kind in {kind for kind, _ in found})
+        return
+
+    assert table.stderr == plain_table.stderr and {row["plan"] for row in rows} == {"P1"}
+    plan = check_plan(case, "P1", rows, starts)
+    assert plan.buses == fewest_buses(case, plan.trips)
+    buses_today = int(re.search(r"today's bell times need (\d+)", plans)[1])
+    _, _, row, *rest = section.splitlines()
+    assert re.split(r"  +", row) == summary_row(case, plan, buses_today)
+    assert rest == (["", tiers_line(case, "P1", starts)] if case.tiers else [])
+    in_peak = [trip["route"] for trip in plan.trips if trip["peak"] == "yes"]
+    assert peak.startswith("\nP1 needs ") and sorted(re.findall(r"R\d+", peak)) == sorted(in_peak)
+    seen["proposal priced"] += 1
+
+
 seen = Counter()
 for seed in range(900):
-    case = (make_case if seed < 500 else make_tiered_case)(random.Random(seed))
+    rng = random.Random(seed)
+    case = (make_case if seed < 500 else make_tiered_case)(rng)
     save(case)
     report, table = run(case), run(case, "--csv")
     stuck = [name for name in case.schools if not allowed_starts(case, name, "A")]
@@ -420,9 +509,10 @@ for seed in range(900):
         elif not stuck:
             check_report(case, report.stdout, table.stdout, seen)
             check_warnings(case, [report, table, run(case, "--show", "A1")], seen)
+            check_proposal(case, make_proposal(case, rng), report, table, seen)
     except Exception:
         print(f"seed {seed}: {case}\n{report.stdout}{report.stderr}")
         raise
 
 print(dict(seen))
-assert len(seen) == 10 and min(seen.values()) >= 10, "the districts have stopped being awkward"
+assert len(seen) == 15 and min(seen.values()) >= 10, "the districts have stopped being awkward"
