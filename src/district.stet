@@ -157,10 +157,19 @@ pub fn District.tier_at(self, starts: [Int], time: Int) -> List<Size> {
   schools
 }
 
+// These are the times of the tiers that the starts make, once each.
+pub spec fn are_the_tiers(district: District, starts: [Int], times: [Int]) -> Bool {
+  (every school, start in starts { not is_in_a_tier(district, school) or times.has(start) })
+    and every later, time in times {
+      (any school, start in starts { is_in_a_tier(district, school) and start == time })
+        and every earlier in 0..later { times[earlier] != time }
+    }
+}
+
 // Returns the times of the tiers that these starts make, in no particular order.
 pub fn District.tier_times(self, starts: [Int]) -> List<Int> {
   require starts.size == @schools.size
-  claim every school, start in starts { not is_in_a_tier(self, school) or result.has(start) }
+  claim are_the_tiers(self, starts, result)
 
   var times = List<Int>()
   for school, start in starts {

@@ -45,7 +45,7 @@ spec fn keeps_groups(district: District, bells: [Bells]) -> Bool {
 }
 
 // Each school that isn't exempt starts at one of these times.
-spec fn starts_among(district: District, bells: [Bells], times: [Int]) -> Bool {
+pub spec fn starts_among(district: District, bells: [Bells], times: [Int]) -> Bool {
   every school, day in bells { not is_in_a_tier(district, school) or times.has(day.start) }
 }
 

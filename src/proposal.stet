@@ -1,7 +1,10 @@
 // Prices the bell times that a board has brought.
-import ./bell_times
-import ./district { District }
-import ./study { Offer }
+part proofs/proposal
+
+import ./bell_times { is_allowed }
+import ./district { District, are_the_tiers, are_tied, leads }
+import ./plan { Plan, first_bells, keeps_the_rules, starts_among }
+import ./study { Offer, is_honest }
 
 // A way in which proposed starts break the rules that every plan keeps. A group's first school
 // stands for it.
@@ -18,16 +21,60 @@ pub fn Proposal.offers(self) -> List<Offer> {
 
 pub const label = "P1"
 
+spec fn is_true(district: District, starts: [Int], objection: Objection) -> Bool {
+  match objection {
+    :bad_start(school, start) =>
+      starts.get(school) == start and not is_allowed(district, school, start)
+    :split_group(first) => leads(district, first) and any other, start in starts {
+      are_tied(district, first, other) and starts.get(first) != start
+    }
+    :too_many_tiers(count, limit) => district.policy.tier_limit is some(most)
+      and limit == most
+      and count > limit
+      and any times: List<Int> {
+        times.size == count and are_the_tiers(district, starts, times)
+      }
+  }
+}
+
+spec fn no_plan_has(district: District, starts: [Int]) -> Bool {
+  every plan: Plan {
+    first_bells(plan.bells) != starts or not keeps_the_rules(district, 0, plan)
+  }
+}
+
 pub fn price(district: District, proposed: List<Int>?) -> Proposal {
+  require if proposed is some(starts) { starts.size == district.schools.size }
+  claim (result is :not_given) == (proposed is none)
+
+  // It keeps the rules, and has the fewest buses that the proposed starts allow.
+  claim if result is :priced(offer) and proposed is some(starts) {
+    first_bells(offer.plan.bells) == starts and is_honest(district, 0, offer)
+  }
+
+  claim if result is :refused(objections) and proposed is some(starts) {
+    not objections.is_empty()
+      and every objection in objections { is_true(district, starts, objection) }
+  }
+
+  // The harm, without regard to the objections. A board is never turned away if its starts could be
+  // a plan.
+  claim if result is :refused(_) and proposed is some(starts) { no_plan_has(district, starts) }
+
   starts = proposed else return :not_given
   objections = objections_to(district, starts)
-  if not objections.is_empty() { return :refused(objections) }
+  if not objections.is_empty() {
+    proof rules_out_every_plan(district, starts, objections[0])
+    return :refused(objections)
+  }
+
   :priced(study.offer_at(district, 0, label, starts))
 }
 
 // Returns all that's wrong with these starts: schools, then groups, then tiers.
 fn objections_to(district: District, starts: [Int]) -> List<Objection> {
   require starts.size == district.schools.size
+  claim every objection in result { is_true(district, starts, objection) }
 
   var objections = List<Objection>()
   for school, start in starts {

@@ -77,7 +77,7 @@ spec fn names_its_peak(district: District, plan: Plan, peaks: [Peak]) -> Bool {
 }
 
 // The plan keeps the rules, and what the offer says about it is true.
-spec fn is_honest(district: District, high_school_start: Int, offer: Offer) -> Bool {
+pub spec fn is_honest(district: District, high_school_start: Int, offer: Offer) -> Bool {
   keeps_the_rules(district, high_school_start, offer.plan)
     and offer.change == student_minutes(district, first_bells(offer.plan.bells))
     and is_fewest(district, offer.plan.bells, offer.plan.buses.size)
