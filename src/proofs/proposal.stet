@@ -19,9 +19,11 @@ proof fn no_objection_to_a_plan(district: District, plan: Plan, objection: Objec
   claim not is_true(district, first_bells(plan.bells), objection)
 
   if objection is :bad_start(school, _) and school < district.schools.size {
+    // A start that picked children up too early would show in one of the plan's trips.
     bell_times.plans_use_allowed_starts(district, plan, school)
   }
 
+  // Any list of times that covers the plan's starts has each tier's time in it.
   prove every times: List<Int> {
     every among: List<Int> {
       if are_the_tiers(district, first_bells(plan.bells), times)
