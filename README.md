@@ -45,14 +45,25 @@ A tier is all the schools that share a first bell, with or without routes. With 
 
 To keep schools on one bell, with or without `--tiers`, give them the same name in a column of schools.csv called `tier_group`. A blank cell ties a school to no other. Write `exempt` for a school that the district only buses, which is then in no group and no tier.
 
-A tier's or a group's time is a multiple of `--step`, or today's start of one of its schools. If no such time suits them all, it's the first minute that does. If there's no plan, you're told which schools have no start, or else which groups have none in common, or else how many tiers it takes and why.
+In the A and B plans, a tier's or a group's time is a multiple of `--step`, or today's start of one of its schools. If no such time suits them all, it's the first minute that does. If there's no plan, you're told which schools have no start, or else which groups have none in common, or else how many tiers it takes and why.
+
+## A board's own proposal
+Put the board's times in a column of schools.csv called `proposed_start`. Any minute will do, and a blank cell means today's start. The proposal becomes plan P1, which has its own section of the report, and comes last among the peaks and in `--csv`. `--show P1` prints it bus by bus. It's shown even if another plan does better, doesn't count toward `--plans`, and changes no other plan.
+
+P1 keeps the same rules as an A plan. If the proposal puts a school outside its range, picks children up too early, splits a group or has more tiers than `--tiers` allows, there's no P1. You still get the A and B plans, and the section says what's wrong:
+
+    The proposal isn't priced, since it breaks the rules that every plan keeps.
+    Oak's start of 6:59 means a pickup before 6:30.
+    It splits group campus.
+
+To price it anyway, change the range, the group or the option that's in its way. That may change the A and B plans too.
 
 ## The district's files
 The folder has three CSV files in UTF-8. Other columns are ignored. Times may be written as 7:30, 14:05 or 2:05 PM.
 
 | File | Columns |
 |-|-|
-| schools.csv | `school`; `level` (elementary, middle, high or other); `students`; today's `start`; `day_length`, as in 6:30; `earliest_start` and `latest_start`; optionally `tier_group` |
+| schools.csv | `school`; `level` (elementary, middle, high or other); `students`; today's `start`; `day_length`, as in 6:30; `earliest_start` and `latest_start`; optionally `tier_group` and `proposed_start` |
 | routes.csv | `route`; `school`; `period` (morning or afternoon); `minutes`, including loading and unloading |
 | travel.csv | `from`, `to` and `minutes`: the drive from the end of one route to the beginning of another |
 
@@ -62,7 +73,7 @@ The folder has three CSV files in UTF-8. Other columns are ignored. Times may be
 - No bus makes a trip that isn't listed, except from a morning route to an afternoon one, which is taken to need 120 minutes (`--midday-travel`). You're warned of trips that have no time, and of midday trips that the assumption may rule out, as it can if a school has half days. List their times to settle it.
 
 ## How good the plans are
-New start times are multiples of 5 minutes (`--step`). If there are few enough combinations, it tries them all and says so. Otherwise it searches, and nothing limits how much better some other plan could be. It looks out for tiers of start times that only just fit, however they're spaced. The cost of later mornings is then the difference between two searches, and a line below the cost table says so. Before you quote it, see whether it holds with `--effort 4`, which searches four times as long.
+In the A and B plans, new start times are multiples of 5 minutes (`--step`). If there are few enough combinations, it tries them all and says so. Otherwise it searches, and nothing limits how much better some other plan could be. It looks out for tiers of start times that only just fit, however they're spaced. The cost of later mornings is then the difference between two searches, and a line below the cost table says so. Before you quote it, see whether it holds with `--effort 4`, which searches four times as long.
 
 On four cores, 25 schools with 360 routes took 7 seconds, and 130 schools with 2,900 routes took a minute and 120 MB. There, `--effort 4` brought the smallest fleet from 491 buses to 482, and the cost of later mornings went from 5 buses to 10.
 
@@ -71,7 +82,7 @@ Both take about as long with `--tiers 3`. The 25 schools then need 63 buses in p
 ## What's proved, checked and tested
 The proofs begin once the files' rows and the options have been read, and end before the answer is printed.
 
-**Checked on every run.** The search isn't proved, and nor is the chaining of routes or the choice of a peak. Each plan goes through checks instead, and the program stops if one fails. It's proved that no plan is offered unless:
+**Checked on every run.** The search isn't proved, and nor is the chaining of routes or the choice of a peak. Each plan, including P1, goes through checks instead, and the program stops if one fails. It's proved that no plan is offered unless:
 - every route is run by exactly one bus, which has time to get there from its previous route and is never in two places at once
 - each school keeps its full day, with no child on a bus during it, and starts within its allowed range
 - no child is picked up before the earliest permitted time
@@ -90,6 +101,7 @@ The proofs begin once the files' rows and the options have been read, and end be
 - The reason for having no plan is true, and is the first kind that applies. It names just the schools that have no start, or just the groups that have none in common. Or it gives the fewest tiers that would do, which is more than were asked for, and that many groups or ungrouped schools, no two of which can start together.
 - A school that has a start in the A plans and none in the B plans is a high school whose range ends before the time that was asked about.
 - The A plans never do worse than the B plans, at the fewest buses or within the number of drivers. So neither difference in the cost table is negative.
+- A proposal is either priced, with exactly the starts that were read, or refused. It's refused only if no plan with those starts could keep the rules. Each reason is true: the school's start isn't allowed, the group is split, or there are that many tiers, which is more than were asked for.
 - Without `--tiers`, the list of starts that's worked out for a school or a group has only ones that are allowed for all of it. It has every such multiple of `--step`, and every such start that one of its schools has today.
 - A trade leaves the list of the best ones only for another that's as good in both buses and change. The plans on offer include the one on that list with the least change, the one with the fewest buses, and the one with the least change that there are drivers for.
 
@@ -97,7 +109,9 @@ The proofs begin once the files' rows and the options have been read, and end be
 - That a run does finish, and isn't stopped by a check or another fault.
 - The quality of the answers: that the search finds the best trades, that a plan has the least driving between routes, that a peak has as many routes as it could, and how many buses the morning and the afternoon each need. Those are compared with brute force on hundreds of tiny districts. The search is also tried on districts of up to 20 schools that are built around a plan with tight tiers, evenly spaced or not.
 - Which times a tier may have, and that trying every combination misses none of them. Those are compared with brute force too.
-- Reading the files and options, which includes finding the route or school that a name stands for.
+- That a refused proposal is told of every rule that it breaks, and whether a school's range or the earliest pickup is to blame.
+- That a proposal changes no A or B plan, and no cost. The code that finds those is never given it.
+- Reading the files and options, which includes the proposed starts, and finding the route or school that a name stands for.
 - Printing, and the figures that are worked out for it, such as the average move, the size of each cost, the lists of tiers, the order of the names in a reason, and the count and example in each warning. That includes that the warnings are printed, and that each plan in the CSV has every school.
 
-Two scripts check the built program against its input files, and share no code with it. test/report.py works out the report's tables again for 900 small, awkward districts with varied options, 400 of them drawn with groups and tiers. test/plans.py checks the plans for 30 schools, and slow/city.sh has it do so for 130, with and without tiers. test/three_tiers.sh checks that the 25 schools come within two buses of 63. test/later_mornings.py checks that later mornings cost no buses in two districts where they needn't.
+Two scripts check the built program against its input files, and share no code with it. test/report.py works out the report's tables again for 900 small, awkward districts with varied options, 400 of them drawn with groups and tiers. It runs each one that has plans again with a proposal. test/plans.py checks the plans and a proposal for 30 schools, and slow/city.sh has it do so for 130, with and without tiers. test/three_tiers.sh checks that the 25 schools come within two buses of 63. test/later_mornings.py checks that later mornings cost no buses in two districts where they needn't.
