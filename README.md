@@ -80,38 +80,49 @@ On four cores, 25 schools with 360 routes took 7 seconds, and 130 schools with 2
 Both take about as long with `--tiers 3`. The 25 schools then need 63 buses in place of 61, and the 130 need 525. If a city's schools are all in four or five groups, it may try every combination, which took two and a half minutes.
 
 ## What's proved, checked and tested
-The proofs begin once the files' rows and the options have been read, and end before the answer is printed.
+The proofs begin once the files and options have been read, and end before the answer is printed. They take the travel times as given, including the assumed midday one. So "the fewest buses" means the fewest without a trip that has no time, and listing more times may save some.
 
-**Checked on every run.** The search isn't proved, and nor is the chaining of routes or the choice of a peak. Each plan, including P1, goes through checks instead, and the program stops if one fails. It's proved that no plan is offered unless:
-- every route is run by exactly one bus, which has time to get there from its previous route and is never in two places at once
-- each school keeps its full day, with no child on a bus during it, and starts within its allowed range
-- no child is picked up before the earliest permitted time
-- in a B plan, no high school starts before the time that was asked about
-- the schools of each group share a first bell, and there are no more tiers than were asked for
-- no way of chaining the routes could run its bell times with fewer buses, and the same goes for today's count
-- no bus could run two routes of the same peak, even with others in between
-- its figure for change is what its own bells add up to: each school's students, times how far its start moves
-- it needs fewer buses than each plan of its letter that asks less of families.
+**Checked on every run.** Choosing the starts, chaining the routes and naming the peaks aren't proved. Instead, the program checks each plan, including P1, and stops if a check fails. It's proved that in any plan that passes:
+- Every route is run by exactly one bus, which has time to get there from its previous route and is never in two places at once.
+- Each school keeps its full day, with no child on a bus during it, and starts within its allowed range.
+- No child is picked up before the earliest permitted time.
+- In a B plan, no high school starts before the time that you asked about.
+- The schools of each group share a first bell, and there are no more tiers than you asked for.
+- Its bell times can't be run with fewer buses. Today's count is checked in the same way.
+- No bus could run two routes of the same peak, even with others in between.
+- The change for families is counted correctly: each school's students, times how far its start moves.
 
-**Proved,** of every run that finishes:
-- The travel time from one route to another is the longest of all the rows that cover them. If no row does, it's the midday time from a morning route to an afternoon one, and otherwise there's none.
-- A trip with no time counts as missing whenever some allowed bell times, or today's, would put its two routes in that order.
-- A pair of routes counts toward the midday warning just when its time is assumed, and some starts in the schools' ranges, or today's, would put the two in order with less than that time between them. There's no warning only if no pair counts, and then the assumption keeps no bus from any trip.
-- A district gets at least one A plan, unless no starts at any minute could keep the rules. The same goes for B plans, if it has a high school.
-- The reason for having no plan is true, and is the first kind that applies. It names just the schools that have no start, or just the groups that have none in common. Or it gives the fewest tiers that would do, which is more than were asked for, and that many groups or ungrouped schools, no two of which can start together.
-- A school that has a start in the A plans and none in the B plans is a high school whose range ends before the time that was asked about.
-- The A plans never do worse than the B plans, at the fewest buses or within the number of drivers. So neither difference in the cost table is negative.
-- A proposal is either priced, with exactly the starts that were read, or refused. It's refused only if no plan with those starts could keep the rules. Each reason is true: the school's start isn't allowed, the group is split, or there are that many tiers, which is more than were asked for.
-- Without `--tiers`, the list of starts that's worked out for a school or a group has only ones that are allowed for all of it. It has every such multiple of `--step`, and every such start that one of its schools has today.
-- A trade leaves the list of the best ones only for another that's as good in both buses and change. The plans on offer include the one on that list with the least change, the one with the fewest buses, and the one with the least change that there are drivers for.
+**Proved,** of every run that finishes.
+
+The plans:
+- You get A plans unless no starts, at any minute, could keep the rules. The same goes for B plans, if there's a high school.
+- Down the list of A plans, or of B plans, each asks more of families than the one before, and needs fewer buses.
+- The search keeps a list of its best plans, and drops one only for another that's as good in both buses and change. From that list, you're offered the one with the fewest buses, and the one with the least change that you have drivers for.
+- The A plans never do worse than the B plans, at the fewest buses or within the number of drivers. So neither cost of later mornings is negative.
+
+When there's no plan:
+- The reason is true, and is the first of the three under "Tiers and groups" that applies.
+- If it names schools or groups that have no start, it names all of them and no others. A school that stops only the B plans in that way is a high school whose range ends too early.
+- If it says how many tiers it takes, that's the fewest that would do, and no two of those that it names can start together.
+
+A proposal:
+- P1 has exactly the proposed starts.
+- A proposal is refused only if no plan with its starts could keep the rules, and each reason that's given is true.
+
+Travel times:
+- A trip takes the longest time of the rows that cover it. If no row does, it takes the midday time from a morning route to an afternoon one, and otherwise no bus makes it.
+- A trip with no time counts as missing if today's starts, or any in the schools' ranges, would put its two routes in that order.
+- A trip counts toward the midday warning just when, at such starts, the assumed time is all that keeps a bus from it. If any trip counts, there's a warning.
 
 **Only tested.**
-- That a run does finish, and isn't stopped by a check or another fault.
-- The quality of the answers: that the search finds the best trades, that a plan has the least driving between routes, that a peak has as many routes as it could, and how many buses the morning and the afternoon each need. Those are compared with brute force on hundreds of tiny districts. The search is also tried on districts of up to 20 schools that are built around a plan with tight tiers, evenly spaced or not.
-- Which times a tier may have, and that trying every combination misses none of them. Those are compared with brute force too.
+- That a run finishes, and isn't stopped by a check or another fault.
+- Reading the files and options, including the groups, the proposed starts, and which route or school a name stands for.
+- Printing, and all that's worked out for it, such as the average move, the size of each cost, the lists of tiers, the times and the order of names in a reason, and each warning's count and example.
+- That the warnings are printed, that `--show` picks the right plan, and that each plan in the CSV has every school.
+- That the search finds the best trades, and that you're offered the one with the least change of all. It's compared with brute force on hundreds of tiny districts, and tried on districts of up to 20 schools that are built around a plan with tight tiers.
+- That the A and B plans keep to the times that `--step` allows, and that trying every combination misses none. One part is proved: without `--tiers`, the list of starts for a school or a group has only allowed ones, including every allowed multiple of `--step` and today's starts if they're allowed.
+- That a plan has the least driving between routes, that a peak has as many routes as it could, and how many buses the morning and the afternoon each need. These are compared with brute force too.
 - That a refused proposal is told of every rule that it breaks, and whether a school's range or the earliest pickup is to blame.
 - That a proposal changes no A or B plan, and no cost. The code that finds those is never given it.
-- Reading the files and options, which includes the proposed starts, and finding the route or school that a name stands for.
-- Printing, and the figures that are worked out for it, such as the average move, the size of each cost, the lists of tiers, the order of the names in a reason, and the count and example in each warning. That includes that the warnings are printed, and that each plan in the CSV has every school.
 
 Two scripts check the built program against its input files, and share no code with it. test/report.py works out the report's tables again for 900 small, awkward districts with varied options, 400 of them drawn with groups and tiers. It runs each one that has plans again with a proposal. test/plans.py checks the plans and a proposal for 30 schools, and slow/city.sh has it do so for 130, with and without tiers. test/three_tiers.sh checks that the 25 schools come within two buses of 63. test/later_mornings.py checks that later mornings cost no buses in two districts where they needn't.
