@@ -351,6 +351,27 @@ test "later mornings don't read as a saving" with scenarios {
   })
 }
 
+// One bus will do if Ash High starts 25 minutes after Oak, which only the B plans' 8:32 allows.
+test "an A plan that comes from a B plan leaves a school with no routes alone" with scenarios {
+  with_town(() => {
+    write_town(
+      """
+        Ash High,high,300,8:00,6:30,8:00,8:34
+        Oak,elementary,100,8:07,6:30,8:07,8:07
+        Walk High,high,900,7:30,6:30,7:15,9:00
+        """,
+      "ash-am,Ash High,morning,20\noak-am,Oak,morning,20",
+      "Oak,ash-am,5\nAsh High,oak-am,5",
+    )
+    expect run_town("--high-school-start 8:32").stdout.contains("""
+      Start times  Today    A1    A2
+      Ash High      8:00  same  8:32
+      Oak           8:07  same  same
+      Walk High     7:30  same  same
+      """)
+  })
+}
+
 // oak-am ends at 8:50. `elm` has Elm's start, the length of its day and its range.
 fn write_half_day(elm: Str, travel: Str = "") {
   write_town(
