@@ -118,17 +118,21 @@ pub fn combinations(choices: [List<Int>]) -> List<List<Int>> {
   all
 }
 
+fn change(district: District, starts: [Int]) -> Int {
+  var total = 0
+  for index, school in district.schools {
+    moved = max(starts[index], school.start_today) - min(starts[index], school.start_today)
+    total += moved * school.students
+  }
+
+  total
+}
+
 // Returns the buses and the change of each plan that no other beats, with the most buses first.
 pub fn best_trades(district: District, plans: [List<Int>]) -> List<(Int, Int)> {
   var outcomes = Set<(Int, Int)>()
   for starts in plans {
-    var change = 0
-    for index, school in district.schools {
-      moved = max(starts[index], school.start_today) - min(starts[index], school.start_today)
-      change += moved * school.students
-    }
-
-    outcomes.add((fewest_buses(district, starts), change))
+    outcomes.add((fewest_buses(district, starts), change(district, starts)))
   }
 
   all = outcomes.keys()
@@ -202,13 +206,51 @@ pub fn every_plan(district: District, high_school_start: Int, step: Int) -> List
 }
 
 // Says whether a plan may have these starts, whatever minutes they're at.
-pub fn keeps_the_rules(district: District, starts: [Int]) -> Bool {
+pub fn keeps_the_rules(district: District, high_school_start: Int, starts: [Int]) -> Bool {
   var tiers = Set<Int>()
   for school, start in starts {
-    if not allowed_starts(district, 0, school).has(start) { return false }
+    if not allowed_starts(district, high_school_start, school).has(start) { return false }
     if bell_mates(district, school).any(other => starts[other] != start) { return false }
     if district.schools[school].group != :exempt { tiers.add(start) }
   }
 
   if district.policy.tier_limit is some(limit) { tiers.size <= limit } else { true }
+}
+
+// Says whether the tier at this time may have it. It's none if there's no such tier.
+fn tier_may_have(
+  district: District,
+  high_school_start: Int,
+  step: Int,
+  starts: [Int],
+  time: Int,
+) -> Bool? {
+  schools = List<Size>.filled_by(starts.size, school => school)
+  members = schools.filter(school => {
+    starts[school] == time and district.schools[school].group != :exempt
+  })
+
+  if district.policy.tier_limit is none or members.is_empty() { return none }
+  allowed = schools.map(school => allowed_starts(district, high_school_start, school))
+  shared_times(district, allowed, members, step).has(time)
+}
+
+// Returns the schools that could go back to today's start, taking only their group with them, and
+// so spare families some change. That mustn't break a rule, cost the tier that they leave its right
+// to its time, or need more buses.
+pub fn moved_for_nothing(
+  district: District,
+  high_school_start: Int,
+  step: Int,
+  starts: [Int],
+) -> List<Size> {
+  List<Size>.filled_by(starts.size, school => school).filter(school => {
+    var back = copy starts
+    for mate in bell_mates(district, school) { back[mate] = district.schools[school].start_today }
+    change(district, back) < change(district, starts)
+      and keeps_the_rules(district, high_school_start, back)
+      and not (tier_may_have(district, high_school_start, step, starts, starts[school]) == true
+        and tier_may_have(district, high_school_start, step, back, starts[school]) == false)
+      and fewest_buses(district, back) <= fewest_buses(district, starts)
+  })
 }

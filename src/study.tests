@@ -4,7 +4,7 @@ import ./district { Policy }
 import ./frontier { Frontier }
 import ./input
 import ./model
-import ./samples { awkward_district, policy, two_schools }
+import ./samples { awkward_district, grouped_district, policy, two_schools }
 
 const question = Question { high_school_start: 495, step: 5, offers: 99, drivers: none, effort: 1 }
 
@@ -65,6 +65,31 @@ test "offers the model's trades for later high school mornings, or says why ther
   }
 
   expect outcomes_seen.size == 3
+}
+
+// With a coarse step and later mornings at an odd minute, each letter has times that the other
+// lacks, and so has a use for the other's plans.
+test "no plan moves a school or a group that could go back to today's start by itself" {
+  step = each(15, 60)
+  tier_limit: Int? = each(none, 2, 4)
+  for seed in 0..600 {
+    var district = grouped_district(seed)
+    district.policy.tier_limit = tier_limit
+    asked = Question { ..question, high_school_start: 481 + seed % 40, step, offers: 3 }
+    for index, edit school in district.schools {
+      if index > 0 { school.level = :high }
+      if school.level is not :high { continue }
+      school.latest_start = max(school.latest_start, asked.high_school_start)
+    }
+
+    study = run(district, asked) catch _ { continue }
+    for offer in study.offers() {
+      not_before = if offer.label.starts_with("B") { asked.high_school_start } else { 0 }
+      starts = offer.plan.bells.map(day => day.start)
+      expect (seed, offer.label, model.moved_for_nothing(district, not_before, step, starts))
+        == (seed, offer.label, [])
+    }
+  }
 }
 
 test "the program stops if the search is wrong about a trade" {
