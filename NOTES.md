@@ -2,6 +2,7 @@
 
 ## Open questions about the spec
 - Should a proposal that breaks a rule still be priced? The ticket makes P1 a plan with exactly the proposed starts, and doesn't say what happens if they're outside a range, pick children up too early, split a group or make too many tiers. Rules 4, 5 and 15 hold for every plan, so for now there's no P1 and no bus count, and the report says what's broken.
+- Is the rule on a tier's time one of the rules that a school has to keep when it goes back (rule 18)? For now it is, since it holds for A and B plans, and districts that have every combination tried are to keep their plans. So with `--tiers 2 --step 30`, if Oak can't start before 7:47, and Elm starts at 7:20 and can't start after 7:49, both may be put at 7:47. Elm could stay at 7:20 with no more buses, but Oak alone would then have to wait until 8:00.
 
 ## Rules that must always hold
 1. Every route is run by exactly one bus.
@@ -21,6 +22,7 @@
 15. No plan has more tiers than were asked for, or splits a group.
 16. P1 has exactly the starts that were proposed. It's left out only if they break a rule, and the reasons that are given are true.
 17. A proposal never changes an A or B plan, or the cost of later mornings.
+18. In an A or B plan, no moved school or group could go back to today's start by itself, keeping that plan's rules, without needing more buses.
 
 ## Other rules
 - A route is one run. A neighborhood's morning and afternoon runs are two routes, and may go to different buses.
@@ -40,7 +42,8 @@
 - Of the ways to chain a plan's routes onto the fewest buses, it uses one with the least driving between routes.
 - An average move is shown to a tenth of a minute, and an exact half rounds up.
 - Where several sets of routes would do as a peak, just one is named.
-- The B plans count as A plans too, and an A plan whose high schools start late enough counts as a B plan. So an A plan may have a time that's only the first allowed minute in a B plan, such as 8:32, since rule 11 comes first.
+- The B plans count as A plans too, and an A plan whose high schools start late enough counts as a B plan. So an A plan may have a time that's only the first allowed minute in a B plan, such as 8:32, since rule 11 comes first. A tier keeps such a time even if its high schools go back to today's start.
+- If a group's schools start at different times today, going back means to any of those times that's less change for the group as a whole.
 - The cost table compares the A and B plans at the fewest buses, and within the number of drivers. If either didn't try every combination, a line below it says that the costs come from a search.
 - A proposal that breaks rule 4, 5 or 15 gets no P1, even if the start at fault is today's, from a blank cell. Its section lists all that's broken in place of the table: schools, then groups, each in the order of schools.csv, and then the count of tiers. With `--csv` or `--show P1`, those lines go to standard error. The run still exits with 0, except that `--show P1` exits with 2, as for any plan that isn't there.
 - A proposal isn't held to `--high-school-start` or `--drivers`. One that only repeats today's starts is still a proposal. If there are no A plans, nothing is said of it.

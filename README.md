@@ -75,6 +75,8 @@ The folder has three CSV files in UTF-8. Other columns are ignored. Times may be
 ## How good the plans are
 In the A and B plans, new start times are multiples of 5 minutes (`--step`). If there are few enough combinations, it tries them all and says so. Otherwise it searches, and nothing limits how much better some other plan could be. It looks out for tiers of start times that only just fit, however they're spaced. The cost of later mornings is then the difference between two searches, and a line below the cost table says so. Before you quote it, see whether it holds with `--effort 4`, which searches four times as long.
 
+Either way, no A or B plan moves a school or a group that could go back to today's start by itself, within that plan's rules and with no more buses. With `--tiers`, those rules include the number of tiers and the times that they may have.
+
 On four cores, 25 schools with 360 routes took 7 seconds, and 130 schools with 2,900 routes took a minute and 120 MB. There, `--effort 4` brought the smallest fleet from 491 buses to 482, and the cost of later mornings went from 5 buses to 10.
 
 Both take about as long with `--tiers 3`. The 25 schools then need 63 buses in place of 61, and the 130 need 525. If a city's schools are all in four or five groups, it may try every combination, which took two and a half minutes.
@@ -120,6 +122,7 @@ Travel times:
 - Printing, and all that's worked out for it, such as the average move, the size of each cost, the lists of tiers, the times and the order of names in a reason, and each warning's count and example.
 - That the warnings are printed, that `--show` picks the right plan, and that each plan in the CSV has every school.
 - That the search finds the best trades, and that you're offered the one with the least change of all. It's compared with brute force on hundreds of tiny districts, and tried on districts of up to 20 schools that are built around a plan with tight tiers.
+- That no school or group could go back to today's start by itself. Each one is put back in each plan, in thousands of tiny districts.
 - That the A and B plans keep to the times that `--step` allows, and that trying every combination misses none. One part is proved: without `--tiers`, the list of starts for a school or a group has only allowed ones, including every allowed multiple of `--step` and today's starts if they're allowed.
 - That a plan has the least driving between routes, that a peak has as many routes as it could, and how many buses the morning and the afternoon each need. These are compared with brute force too.
 - That a refused proposal is told of every rule that it breaks, and whether a school's range or the earliest pickup is to blame.

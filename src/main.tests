@@ -814,6 +814,17 @@ test "a tier may have one school's start from today, or the first minute that su
   })
 }
 
+// Oak's tier may be at 7:47 only while Elm is in it, since 8:00 would suit Oak alone.
+test "a school doesn't go back to today's start if its tier's time depends on it" with scenarios {
+  with_town(() => {
+    write_town(
+      "Elm,elementary,200,7:20,6:30,7:15,7:49\nOak,elementary,500,7:21,6:30,7:47,8:20",
+      "oak-am,Oak,morning,20",
+    )
+    expect run_town("--tiers 2 --step 30").stdout.contains("A1's tiers: 7:47 (2 schools)\n")
+  })
+}
+
 test "an exempt school is in no tier, and a school with no routes is in one" with scenarios {
   with_town(() => {
     write_tiered_town("""

@@ -5,6 +5,7 @@ import ./choices { Choices }
 import ./clock { Minutes }
 import ./district { District, Length, student_minutes }
 import ./frontier { OfferCount, Trade, has_as_good }
+import ./needless_moves
 import ./obstacle { Obstacle, ends_too_early, has_no_plan, is_clear, is_true }
 import ./peak { Peak }
 import ./plan { Bells, Plan, first_bells, has_full_days, keeps_the_rules }
@@ -184,7 +185,11 @@ pub fn run(district: District, question: Question) -> Study {
   drivers = question.drivers else buses_today
   aims = Aims { offers: question.offers, drivers, effort: question.effort }
   var found = search.find_trades(district, choices, aims)
-  later = plan_later(district, question, aims, edit found) catch reason { :blocked(reason) }
+  later = plan_later(district, question, choices, aims, edit found) catch reason {
+    :blocked(reason)
+  }
+
+  needless_moves.undo(district, choices, aims, edit found.frontier)
   any_start = make_scenario(district, 0, "A", found, aims)
   Study { buses_today, drivers, any_start, high_school_start: question.high_school_start, later }
 }
@@ -203,8 +208,14 @@ fn count_buses_today(district: District) -> Size {
 }
 
 // The two searches share what they find. Otherwise one's luck could show up as a cost of later
-// mornings, or even as a saving.
-fn plan_later(district: District, question: Question, aims: Aims, edit any_start: Found) -> Later {
+// mornings, or even as a saving. `choices` are those of the A plans.
+fn plan_later(
+  district: District,
+  question: Question,
+  choices: Choices,
+  aims: Aims,
+  edit any_start: Found,
+) -> Later {
   claim if succeeds { answers_later(district, question.high_school_start, result) }
   claim if succeeds { result is not :blocked(_) }
   claim if succeeds and result is :planned(later) {
@@ -220,11 +231,21 @@ fn plan_later(district: District, question: Question, aims: Aims, edit any_start
 
   if not district.schools.any(school => school.level is :high) { return :no_high_schools }
   not_before = question.high_school_start
-  var found = search.find_trades(district, choices_for(district, not_before, question.step), aims)
-  late_enough =
-    any_start.frontier.trades.filter(trade => is_late_enough(district, not_before, trade))
-  found.frontier.add_all(late_enough)
-  any_start.frontier.add_all(found.frontier.trades)
+  later_choices = choices_for(district, not_before, question.step)
+  var found = search.find_trades(district, later_choices, aims)
+  loop {
+    late_enough =
+      any_start.frontier.trades.filter(trade => is_late_enough(district, not_before, trade))
+    found.frontier.add_all(late_enough)
+    needless_moves.undo(district, later_choices, aims, edit found.frontier)
+    any_start.frontier.add_all(found.frontier.trades)
+
+    // Undoing a move makes a new A plan, which may be late enough to share too.
+    shared = copy any_start.frontier.trades
+    needless_moves.undo(district, choices, aims, edit any_start.frontier)
+    if any_start.frontier.trades == shared { break }
+  }
+
   :planned(make_scenario(district, not_before, "B", found, aims))
 }
 

@@ -59,6 +59,16 @@ pub fn Tiers.allow(self, district: District, starts: [Int]) -> Bool {
   times.size <= @limit and times.all(time => @may_keep(district, starts, time))
 }
 
+// Like `allow`, but lets a tier stay at a time that it had no right to before either, as one from a
+// B plan may in an A plan.
+pub fn Tiers.allow_change(self, district: District, before: [Int], after: [Int]) -> Bool {
+  times = district.tier_times(after)
+  times.size <= @limit and times.all(time => {
+    @may_keep(district, after, time)
+      or (district.tier_times(before).has(time) and not @may_keep(district, before, time))
+  })
+}
+
 // Moves each tier to the nearest time that it may have. Returns false if there are too many tiers,
 // or no time suits all of one's schools.
 pub fn Tiers.align(self, district: District, edit starts: [Int]) -> Bool {
