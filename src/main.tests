@@ -644,6 +644,43 @@ test "keeps a group on one bell" with scenarios {
   })
 }
 
+test "two group names that differ only in case are refused" with scenarios {
+  with_town(() => {
+    write_tiered_town("""
+      Elm,elementary,300,8:00,6:30,7:45,8:30,Campus
+      Oak,elementary,100,8:10,6:30,7:45,8:40,campus
+      """)
+    expect run_town(each("", "--csv", "--show A1", "--show P1"))
+      == refusal(2, `schools.csv, line 3: the groups "Campus" and "campus" differ only in case`)
+  })
+}
+
+test "a hyphen in a heading counts as an underscore" with scenarios {
+  with_town(() => {
+    schools = """
+      Elm,elementary,300,8:00,6:30,7:45,8:30,campus,7:52
+      Oak,elementary,100,8:10,6:30,7:45,8:40,campus,7:52
+      Abbey,other,50,8:20,6:30,8:20,8:20,exempt,
+      Priory,other,40,8:25,6:30,8:25,8:25,Exempt,
+      """
+    write_tiered_town(schools, "tier_group,proposed_start")
+    report = run_town("")
+    expect report.stdout.contains("\nOak           8:10  8:00 ")
+    expect report.stdout.contains("\nP1 ")
+
+    headings = "school,level,students,start,Day-Length,earliest_start,latest_start"
+    write_file("town/schools.csv", "{headings},tier-group,proposed-start\n{schools}")
+    expect run_town("") == report
+  })
+}
+
+test "a column that's there twice is named as the README spells it" with scenarios {
+  with_town(() => {
+    write_tiered_town("Elm,elementary,300,8:00,6:30,7:45,8:30,campus,", "tier_group,Tier-Group")
+    expect run_town("") == refusal(2, "schools.csv, line 1: two columns are called tier_group")
+  })
+}
+
 test "the limit on tiers is a whole number, and at least 1" with scenarios {
   with_town(() => {
     run = run_town("--tiers {each("0", "-1", "two")}")
