@@ -8,7 +8,19 @@ import ./travel { Named, holds_longest_times }
 // The text of each file.
 pub data Files { schools: Text, routes: Text, travel: Text }
 
+// Schools whose groups have the same name, in any case, are in one group.
+spec fn spell_groups_alike(schools: [School]) -> Bool {
+  every school in schools {
+    every other in schools {
+      if school.group is :named(name) and other.group is :named(other_name) {
+        name == other_name or name.lower_ascii() != other_name.lower_ascii()
+      }
+    }
+  }
+}
+
 pub fn parse(files: Files, policy: Policy) -> District {
+  claim if succeeds { spell_groups_alike(result.schools) }
   claim if succeeds {
     any parse_travel(_, _) returned rows { holds_longest_times(result.routes, rows, result.travel) }
   }

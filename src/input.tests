@@ -1,3 +1,4 @@
+import random
 import ./samples { policy, two_schools, two_schools_with }
 
 fn proposal_in(files: Files) -> List<Int>? { parse_proposal(files, parse(files, policy)) }
@@ -86,6 +87,81 @@ test "refuses a mistake in the groups" {
     == "schools.csv, line 3: tier_group should be a name on one line, not \"a\tb\""
   expect mistake_in(two_schools_with("tier_group,Tier Group", "a,a", "a,a"))
     == "schools.csv, line 1: two columns have the same name"
+}
+
+// Names that have the same `letters` differ only in the case of A to Z.
+table GroupName | text: Str | letters: Int? {
+  blank         | ""        | none
+  exempt        | "exempt"  | none
+  loud_exempt   | "EXEMPT"  | none
+  west          | "west"    | 1
+  proper_west   | "West"    | 1
+  west_2        | "west 2"  | 2
+  ecole         | "école"   | 3
+  loud_ecole    | "éCOLE"   | 3
+  proper_ecole  | "École"   | 4
+}
+
+test "refuses just the districts that spell a group in two ways" (groups: List<GroupName>) {
+  var schools = two_schools_with("tier_group", "", "").schools
+  for index, group in groups {
+    schools += "\nS{index},other,1,8:00,6:00,8:00,8:00,{group.text}"
+  }
+
+  mistake = mistake_in(Files { ..two_schools(), schools })
+  clashes = groups.flat_map(first => {
+    others = groups.filter(other => other != first and other.letters == first.letters)
+    if first.letters is none { [] } else { others.map(other => (first.text, other.text)) }
+  })
+
+  expect (mistake == "no mistake") == clashes.is_empty()
+  expect clashes.is_empty() or clashes.any(((a, b)) => mistake.contains("\"{a}\" and \"{b}\""))
+}
+
+fn respelled(heading: Str, edit rng: random.Rng) -> Text {
+  var spelled = ""
+  for letter in heading.chars {
+    forms: List<Text> = if letter == '_' {
+      ["_", " ", "-"]
+    } else {
+      ["{letter}", "{letter}".upper_ascii()]
+    }
+
+    spelled += forms[rng.below(forms.size)]
+  }
+
+  spelled
+}
+
+fn with_headings(files: Files, file: Str, headings: Str) -> Files {
+  rows = text_of(files, file).cut('\n').1 else panic("each file has rows")
+  match file {
+    "schools.csv" => Files { ..files, schools: "{headings}\n{rows}" }
+    "routes.csv" => Files { ..files, routes: "{headings}\n{rows}" }
+    else => Files { ..files, travel: "{headings}\n{rows}" }
+  }
+}
+
+fn text_of(files: Files, file: Str) -> Str {
+  match file {
+    "schools.csv" => files.schools
+    "routes.csv" => files.routes
+    else => files.travel
+  }
+}
+
+test "each file's columns are read however they're spelled, and refused if they're there twice" {
+  var rng = random.new(each(0..20))
+  files = two_schools_with("tier_group,proposed_start", "west,8:10", "west,8:10")
+  file = each("schools.csv", "routes.csv", "travel.csv")
+  columns = text_of(files, file).cut('\n').0
+  headings = respelled(columns, edit rng)
+  expect parse(with_headings(files, file, headings), policy) == parse(files, policy)
+  expect proposal_in(with_headings(files, file, headings)) == [490, 490]
+  for column in columns.split(',') {
+    expect mistake_in(with_headings(files, file, "{headings},{respelled(column, edit rng)}"))
+      == "{file}, line 1: two columns are called {column}"
+  }
 }
 
 test "reads a proposal, in which a blank cell means today's start" {
