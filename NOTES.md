@@ -23,6 +23,7 @@
 16. P1 has exactly the starts that were proposed. It's left out only if they break a rule, and the reasons that are given are true.
 17. A proposal never changes an A or B plan, or the cost of later mornings.
 18. In an A or B plan, no moved school or group could go back to today's start by itself, keeping that plan's rules, without needing more buses.
+19. No plan is offered for a district with two group names that differ only in the case of the letters A to Z.
 
 ## Other rules
 - A route is one run. A neighborhood's morning and afternoon runs are two routes, and may go to different buses.
@@ -50,6 +51,6 @@
 - In the CSV, a plan's routes are followed by a row for each school that has none, moved or not, in the order of schools.csv. It has only `plan`, `school`, `first_bell` and `last_bell`.
 - The CSV writes names such as 007 or 3-4 unmarked, though a spreadsheet may change them.
 - A school needs at least one student, and a route at least one minute. A school day or a route that could run past midnight is refused as a mistake, and that goes for a proposed start too.
-- Names are matched exactly, apart from spaces of any kind at either end. That goes for groups too, but `exempt` may be in any case.
+- Names are matched exactly, apart from spaces of any kind at either end. That goes for groups too, apart from rule 19, and `exempt` may be in any case. Only the first two spellings that clash are named.
 - Cells may be separated by commas, semicolons, tabs or bars. Blank rows are skipped. A file is refused if it has a needed column, `tier_group` or `proposed_start` twice, or a row with more or fewer cells than headings.
 - One of the three files is refused if it links out of its folder.

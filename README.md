@@ -43,7 +43,7 @@ A tier is all the schools that share a first bell, with or without routes. With 
 
     A5's tiers: 7:20 (2 schools), 8:35 (2 schools), 9:15 (2 schools)
 
-To keep schools on one bell, with or without `--tiers`, give them the same name in a column of schools.csv called `tier_group`. A blank cell ties a school to no other. Write `exempt` for a school that the district only buses, which is then in no group and no tier.
+To keep schools on one bell, with or without `--tiers`, give them the same name in a column of schools.csv called `tier_group`. A blank cell ties a school to no other. Write `exempt` for a school that the district only buses, which is then in no group and no tier. Two names that differ only in the case of the letters A to Z, such as `Campus` and `campus`, are refused. Other misspellings aren't noticed, and make a group of their own.
 
 In the A and B plans, a tier's or a group's time is a multiple of `--step`, or today's start of one of its schools. If no such time suits them all, it's the first minute that does. If there's no plan, you're told which schools have no start, or else which groups have none in common, or else how many tiers it takes and why.
 
@@ -59,7 +59,7 @@ P1 keeps the same rules as an A plan. If the proposal puts a school outside its 
 To price it anyway, change the range, the group or the option that's in its way. That may change the A and B plans too.
 
 ## The district's files
-The folder has three CSV files in UTF-8. Other columns are ignored. Times may be written as 7:30, 14:05 or 2:05 PM.
+The folder has three CSV files in UTF-8. A heading may be in any case, with a space or a hyphen for each underscore. Other columns are ignored, so any other misspelling of `tier_group` or `proposed_start` isn't noticed. Times may be written as 7:30, 14:05 or 2:05 PM.
 
 | File | Columns |
 |-|-|
@@ -82,7 +82,7 @@ On four cores, 25 schools with 360 routes took 7 seconds, and 130 schools with 2
 Both take about as long with `--tiers 3`. The 25 schools then need 63 buses in place of 61, and the 130 need 525. If a city's schools are all in four or five groups, it may try every combination, which took two and a half minutes.
 
 ## What's proved, checked and tested
-The proofs begin once the files and options have been read, and end before the answer is printed. They take the travel times as given, including the assumed midday one. So "the fewest buses" means the fewest without a trip that has no time, and listing more times may save some.
+Apart from those on groups and travel times below, the proofs begin once the files and options have been read. They end before the answer is printed. They take the travel times as given, including the assumed midday one. So "the fewest buses" means the fewest without a trip that has no time, and listing more times may save some.
 
 **Checked on every run.** Choosing the starts, chaining the routes and naming the peaks aren't proved. Instead, the program checks each plan, including P1, and stops if a check fails. It's proved that in any plan that passes:
 - Every route is run by exactly one bus, which has time to get there from its previous route and is never in two places at once.
@@ -110,6 +110,9 @@ When there's no plan:
 A proposal:
 - P1 has exactly the proposed starts.
 - A proposal is refused only if no plan with its starts could keep the rules, and each reason that's given is true.
+
+Groups:
+- A district is never read with two group names that differ only in the case of A to Z. That no other names are refused for it is only tested.
 
 Travel times:
 - A trip takes the longest time of the rows that cover it. If no row does, it takes the midday time from a morning route to an afternoon one, and otherwise no bus makes it.

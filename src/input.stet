@@ -93,8 +93,12 @@ fn open_schools(text: Str) -> Sheet {
 }
 
 fn parse_schools(text: Str, edit names: Map<Text, Named>) -> List<School> {
+  claim if succeeds { spell_groups_alike(result) }
+
   var sheet = open_schools(text), schools = List<School>()
   while sheet.next_row() {
+    invariant spell_groups_alike(schools)
+
     name = add_name(sheet, "school", :school(u32(schools.size)), edit names)
     level = Level.from_name(sheet.cell("level").lower_ascii())
       else fail sheet.wrong_cell("level", "elementary, middle, high or other")
@@ -117,6 +121,7 @@ fn parse_schools(text: Str, edit names: Map<Text, Named>) -> List<School> {
       fail sheet.mistake("the school day could run past midnight")
     }
 
+    if school.group is :named(group) { check_spelling(sheet, group, schools) }
     schools.push(school)
   }
 
@@ -127,6 +132,22 @@ fn read_group(sheet: Sheet) -> Group {
   if not sheet.has_column("tier_group") or sheet.cell("tier_group").is_empty() { return :ungrouped }
   name = read_name(sheet, "tier_group")
   if name.lower_ascii() == "exempt" { :exempt } else { :named(name) }
+}
+
+// Such a slip would make two groups of one, and nothing in a plan would show it.
+fn check_spelling(sheet: Sheet, group: Str, earlier: [School]) {
+  claim succeeds == every school in earlier {
+    if school.group is :named(other) {
+      other == group or other.lower_ascii() != group.lower_ascii()
+    }
+  }
+
+  for school in earlier {
+    :named(other) = school.group else continue
+    if other != group and other.lower_ascii() == group.lower_ascii() {
+      fail sheet.mistake("the groups \"{other}\" and \"{group}\" differ only in case")
+    }
+  }
 }
 
 fn latest_dismissal(school: School) -> Int {

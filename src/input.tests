@@ -78,15 +78,15 @@ test "reads each school's group" {
     ("O1-am", Group.named("O1-am")),
   )
 
-  district = parse(two_schools_with(each("tier_group", "Tier Group"), "west", cell), policy)
-  expect district.schools.map(school => school.group) == [:named("west"), group]
+  district = parse(two_schools_with(each("tier_group", "Tier Group"), "east", cell), policy)
+  expect district.schools.map(school => school.group) == [:named("east"), group]
 }
 
 test "refuses a mistake in the groups" {
   expect mistake_in(two_schools_with("tier_group", "", "a\tb"))
     == "schools.csv, line 3: tier_group should be a name on one line, not \"a\tb\""
   expect mistake_in(two_schools_with("tier_group,Tier Group", "a,a", "a,a"))
-    == "schools.csv, line 1: two columns have the same name"
+    == "schools.csv, line 1: two columns are called tier_group"
 }
 
 // Names that have the same `letters` differ only in the case of A to Z.
@@ -195,7 +195,7 @@ test "refuses a mistake in a proposal" {
     == "schools.csv, line 3: {message}"
   expect mistake_in(two_schools_with("proposed_start", "", "5:04 PM")) == "no mistake"
   expect mistake_in(two_schools_with("proposed_start,Proposed Start", ",", ","))
-    == "schools.csv, line 1: two columns have the same name"
+    == "schools.csv, line 1: two columns are called proposed_start"
 }
 
 test "refuses a mistake in a route" {

@@ -1455,7 +1455,7 @@ test "a mistake in a proposal exits with 2" with scenarios {
       `schools.csv, line 3: proposed_start should be a time such as 7:30, not "later"`,
     )
     write_proposal("{elm},7:50,\n{oak},,", "proposed_start,proposed_start")
-    expect run_town("") == refusal(2, "schools.csv, line 1: two columns have the same name")
+    expect run_town("") == refusal(2, "schools.csv, line 1: two columns are called proposed_start")
   })
 }
 

@@ -48,7 +48,7 @@ test "a group can't be split" {
   expect Plan.new(campus, 0, [480, 481], bus_for_each_route()) fails :split_group
   expect Plan.new(campus, 0, [481, 481], bus_for_each_route()).bells[1].end == 481 + 390
 
-  (first, second) = each(("campus", "Campus"), ("", ""), ("exempt", "exempt"))
+  (first, second) = each(("campus", "annex"), ("", ""), ("exempt", "exempt"))
   apart = input.parse(two_schools_with("tier_group", first, second), policy)
   expect Plan.new(apart, 0, [480, 481], bus_for_each_route()).buses.size == 6
 }

@@ -16,21 +16,18 @@ pub type Sheet { file: Str, reader: csv.Reader, headings: List<Text> = [] }
 
 const separators: List<csv.Separator> = [',', ';', '\t', '|']
 
-// Headings may be in any order and either case, with spaces for underscores. Others are ignored.
+// Headings may be in any order and either case, with spaces or hyphens for underscores. Others are
+// ignored.
 pub fn Sheet.open(file: Str, text: Str, columns: [Str], optional: [Str] = []) -> Sheet {
   separator = separators.max_by(each => count_columns(file, text, each, columns))
     else panic("there are separators")
   sheet = read_headings(file, text, separator)
-  for column in columns {
-    match sheet.headings.count(heading => heading == column) {
-      0 => fail Mistake { file, line: none, message: "there's no column called {column}" }
-      1 => {}
-      else => fail sheet.not_csv(:duplicate_column)
+  for column in columns + optional {
+    count = sheet.headings.count(heading => heading == column)
+    if count > 1 { fail sheet.mistake("two columns are called {column}") }
+    if count == 0 and columns.has(column) {
+      fail Mistake { file, line: none, message: "there's no column called {column}" }
     }
-  }
-
-  if optional.any(column => sheet.headings.count(heading => heading == column) > 1) {
-    fail sheet.not_csv(:duplicate_column)
   }
 
   sheet
@@ -47,7 +44,8 @@ fn count_columns(file: Str, text: Str, separator: csv.Separator, columns: [Str])
 fn read_headings(file: Str, text: Str, separator: csv.Separator) -> Sheet {
   var sheet = Sheet { file, reader: csv.reader(text, separator) }
   if sheet.skip_to_content() {
-    sheet.headings = sheet.reader.row.map(cell => unicode.words(cell).join("_").lower_ascii())
+    sheet.headings =
+      sheet.reader.row.map(cell => unicode.words(cell).join("_").replace("-", "_").lower_ascii())
   }
 
   sheet

@@ -60,7 +60,7 @@ test "another column's heading may mention one that's needed" {
 
 test "refuses a column that's needed and is there twice" {
   expect mistake_in("first_bell,First Bell\n7:30,8:00\n")
-    == "a.csv, line 1: two columns have the same name"
+    == "a.csv, line 1: two columns are called first_bell"
 }
 
 test "skips a blank row of any length, even above the headings" {
