@@ -1245,6 +1245,27 @@ test "a proposal may be at any minute, whatever the step" with scenarios {
   })
 }
 
+test "the line on combinations gives the step, unless it's a minute" with scenarios {
+  with_town(() => {
+    write_proposal("""
+      Elm,elementary,300,8:00,6:30,7:58,8:00,7:58
+      Oak,elementary,100,8:10,6:30,8:10,8:24,8:23
+      """)
+    report = run_town("--drivers 1").stdout
+    expect report.contains("\nP1        1 ")
+    expect report.contains("""
+      None of these gets by with 1 bus.
+      Every combination of start times was tried, in steps of 5 minutes (--step).
+
+      """)
+    expect run_town("--drivers 1 --step 1").stdout.contains("""
+      With 1 bus or fewer, A2 changes the least.
+      Every combination of start times was tried.
+
+      """)
+  })
+}
+
 test "gives a proposal's tiers" with scenarios {
   with_town(() => {
     write_proposal(
