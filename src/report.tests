@@ -1,7 +1,7 @@
 import ./district { Policy }
 import ./input
 import ./model
-import ./samples { awkward_district, policy, two_schools }
+import ./samples { awkward_district, grouped_district, policy, two_schools }
 import ./study { Question }
 
 test "a cost is said to come from a search unless both letters tried every combination" {
@@ -20,6 +20,23 @@ test "a cost is said to come from a search unless both letters tried every combi
 
   expect overview(district, answer, :not_given)
     .contains("+22.5 min\n\n{note}Routes that set the peak\n")
+}
+
+// Takes the report at its word, which is every minute if it gives no step.
+test "no combination that the report says was tried beats its plans" {
+  step = each(1, 2, 7, 15)
+  for seed in 0..100 {
+    district = grouped_district(seed)
+    if district.schools.size > 2 { continue }
+    question = Question { high_school_start: 0, step, offers: 99, drivers: none, effort: 1 }
+    answer = study.run(district, question) catch _ { continue }
+    text = overview(district, answer, :not_given)
+    expect text.contains("\nEvery combination of start times was tried")
+    said = if text.contains("was tried, in steps of {step} minutes (--step).\n") { step } else { 1 }
+    for (buses, change) in model.best_trades(district, model.every_plan(district, 0, said)) {
+      expect answer.offers().any(offer => offer.plan.buses.size <= buses and offer.change <= change)
+    }
+  }
 }
 
 // The best that the unlisted midday trips could do is to take no time.
