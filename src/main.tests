@@ -43,7 +43,7 @@ test "compares plans" with scenarios {
         A2        2       -1        2       800  11.3 min   30 min    6:55     15:45
 
         With 3 buses or fewer, A1 changes the least.
-        Every combination of start times was tried.
+        Every combination of start times was tried, in steps of 5 minutes (--step).
 
         Start times  Today    A1    A2
         North High    8:00  same  8:05
@@ -58,7 +58,7 @@ test "compares plans" with scenarios {
         B2        2       -1        2       800  23.8 min   30 min    7:20     16:10
 
         With 3 buses or fewer, B1 changes the least.
-        Every combination of start times was tried.
+        Every combination of start times was tried, in steps of 5 minutes (--step).
 
         Start times  Today    B1    B2
         North High    8:00  8:30  8:30
@@ -579,7 +579,7 @@ test "keeps a group on one bell" with scenarios {
         A2        2       -1        2       330  3.8 min   10 min    7:15     15:00
 
         With 3 buses or fewer, A1 changes the least.
-        Every combination of start times was tried.
+        Every combination of start times was tried, in steps of 5 minutes (--step).
 
         Start times  Today    A1    A2
         Ash High      7:45  same  same
@@ -594,7 +594,7 @@ test "keeps a group on one bell" with scenarios {
         B1        2       -1        2       640  35.8 min   45 min    7:35     15:20
 
         With 3 buses or fewer, B1 changes the least.
-        Every combination of start times was tried.
+        Every combination of start times was tried, in steps of 5 minutes (--step).
 
         Start times  Today    B1
         Ash High      7:45  8:30
@@ -722,7 +722,7 @@ test "plans in tiers, and lists each plan's" with scenarios {
         A2        2       -1        2       330  3.8 min   10 min    7:15     15:00
 
         With 3 buses or fewer, A1 changes the least.
-        Every combination of start times was tried.
+        Every combination of start times was tried, in steps of 5 minutes (--step).
 
         Start times  Today    A1    A2
         Ash High      7:45  same  same
@@ -740,7 +740,7 @@ test "plans in tiers, and lists each plan's" with scenarios {
         B1        2       -1        2       510  25.6 min   45 min    7:30     15:20
 
         With 3 buses or fewer, B1 changes the least.
-        Every combination of start times was tried.
+        Every combination of start times was tried, in steps of 5 minutes (--step).
 
         Start times  Today    B1
         Ash High      7:45  8:30
@@ -818,7 +818,7 @@ test "a tier may have one school's start from today, or the first minute that su
         A1        2        0        3       450  3.2 min    8 min    7:22     15:12
 
         With 2 buses or fewer, A1 changes the least.
-        Every combination of start times was tried.
+        Every combination of start times was tried, in steps of 5 minutes (--step).
 
         Start times  Today    A1
         Elm           7:52  same
@@ -884,7 +884,7 @@ test "an exempt school is in no tier, and a school with no routes is in one" wit
         A2        1       -1        2       400  10.4 min   20 min    7:20     15:07
 
         With 2 buses or fewer, A1 changes the least.
-        Every combination of start times was tried.
+        Every combination of start times was tried, in steps of 5 minutes (--step).
 
         Start times   Today    A1    A2
         Elm            8:00  same  7:50
@@ -944,7 +944,7 @@ test "says that the B plans would take more tiers" with scenarios {
         A1        2        0        2       330  1.6 min    5 min    7:00     14:50
 
         With 2 buses or fewer, A1 changes the least.
-        Every combination of start times was tried.
+        Every combination of start times was tried, in steps of 5 minutes (--step).
 
         Start times  Today    A1
         Elm           7:30  same
@@ -1001,7 +1001,7 @@ test "a group that rules out the B plans is named before any count of tiers" wit
         A2        2       -1        1       100  0.7 min    5 min    7:15     15:00
 
         With 3 buses or fewer, A1 changes the least.
-        Every combination of start times was tried.
+        Every combination of start times was tried, in steps of 5 minutes (--step).
 
         Start times  Today    A1    A2
         Ash High      7:45  same  same
@@ -1085,7 +1085,7 @@ test "prices a proposal, even where another plan does better" with scenarios {
         A3        1       -2        2       330  7.2 min   30 min    7:15     15:25
 
         With 3 buses or fewer, A1 changes the least.
-        Every combination of start times was tried.
+        Every combination of start times was tried, in steps of 5 minutes (--step).
 
         Start times  Today    A1    A2    A3
         Ash High      7:45  same  same  same
@@ -1101,7 +1101,7 @@ test "prices a proposal, even where another plan does better" with scenarios {
         B2        1       -2        2       640  31.1 min   45 min    7:10     15:20
 
         With 3 buses or fewer, B1 changes the least.
-        Every combination of start times was tried.
+        Every combination of start times was tried, in steps of 5 minutes (--step).
 
         Start times  Today    B1    B2
         Ash High      7:45  8:30  8:30
@@ -1197,7 +1197,7 @@ test "a proposal may be at any minute, whatever the step" with scenarios {
         A2        1       -1        1       100  5.0 min   20 min    7:30     15:20
 
         With 2 buses or fewer, A1 changes the least.
-        Every combination of start times was tried.
+        Every combination of start times was tried, in steps of 30 minutes (--step).
 
         Start times  Today    A1    A2
         Elm           8:00  same  same
@@ -1290,7 +1290,7 @@ test "gives a proposal's tiers" with scenarios {
         A2        2       -1        1       100  0.7 min    5 min    7:15     15:00
 
         With 3 buses or fewer, A1 changes the least.
-        Every combination of start times was tried.
+        Every combination of start times was tried, in steps of 5 minutes (--step).
 
         Start times  Today    A1    A2
         Ash High      7:45  same  same
@@ -1429,7 +1429,7 @@ test "a blank column is no proposal" with scenarios {
         A2        1       -1        1       100  3.8 min   15 min    7:30     15:15
 
         With 2 buses or fewer, A1 changes the least.
-        Every combination of start times was tried.
+        Every combination of start times was tried, in steps of 5 minutes (--step).
 
         Start times  Today    A1    A2
         Elm           8:00  same  same

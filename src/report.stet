@@ -2,7 +2,7 @@
 import unicode
 import ./bell_times
 import ./clock
-import ./district { District, School }
+import ./district { District, Length, School }
 import ./obstacle { Obstacle }
 import ./peak { Peak }
 import ./proposal { Objection, Proposal }
@@ -245,7 +245,7 @@ fn objection_line(district: District, objection: Objection) -> Text {
 fn scenario(district: District, scenario: Scenario, study: Study) -> Text {
   var parts: List<Text> = [
     summary_table(district, scenario.offers, study.buses_today),
-    verdict(scenario, study.drivers),
+    verdict(scenario, study.drivers, study.step),
     table_of(start_rows(district, scenario.offers)),
   ]
 
@@ -301,17 +301,19 @@ fn average_move(district: District, change: Int) -> Text {
   "{tenths / 10}.{tenths % 10} min"
 }
 
-fn verdict(scenario: Scenario, drivers: Size) -> Text {
+fn verdict(scenario: Scenario, drivers: Size, step: Length) -> Text {
   fit = if scenario.best_within(drivers) is some(offer) {
     "With {buses(drivers)} or fewer, {offer.label} changes the least."
   } else {
     "None of these gets by with {buses(drivers)}."
   }
 
-  certainty = if scenario.is_complete {
+  certainty = if not scenario.is_complete {
+    "There are too many combinations to try them all, so better plans may exist."
+  } else if step == 1 {
     "Every combination of start times was tried."
   } else {
-    "There are too many combinations to try them all, so better plans may exist."
+    "Every combination of start times was tried, in steps of {step} minutes (--step)."
   }
 
   "{fit}\n{certainty}\n"

@@ -61,6 +61,7 @@ pub type Later = planned(Scenario) | blocked(Obstacle) | no_high_schools
 pub data Study {
   buses_today: Size,
   drivers: Size,
+  step: Length,
   any_start: Scenario,
   high_school_start: Minutes,
   later: Later,
@@ -191,7 +192,14 @@ pub fn run(district: District, question: Question) -> Study {
 
   needless_moves.undo(district, choices, aims, edit found.frontier)
   any_start = make_scenario(district, 0, "A", found, aims)
-  Study { buses_today, drivers, any_start, high_school_start: question.high_school_start, later }
+  Study {
+    buses_today,
+    drivers,
+    step: question.step,
+    any_start,
+    high_school_start: question.high_school_start,
+    later,
+  }
 }
 
 fn count_buses_today(district: District) -> Size {
