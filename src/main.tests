@@ -1376,6 +1376,57 @@ test "shows a proposal bus by bus" with scenarios {
   })
 }
 
+// At this effort, the A and B plans would go through a hundred million combinations.
+test "--show P1 doesn't wait for the other plans" with scenarios {
+  with_town(() => {
+    others = """
+      Birch,middle,230,8:00,6:30,7:15,9:00,7:36
+      Elm,elementary,300,8:00,6:30,7:30,9:15,
+      Oak,elementary,100,8:05,6:30,7:30,9:15,8:26
+      """
+    options = "--step 1 --effort 1000 --show P1"
+    write_proposal("Ash High,high,410,7:45,6:30,7:15,9:00,8:51\n{others}")
+    expect run_town(options) == CommandResult {
+      stdout: """
+        Plan P1 needs 2 buses.
+
+        School    Today  First bell  Last bell
+        Ash High   7:45        8:51      15:21
+        Birch      8:00        7:36      14:06
+        Elm        8:00        8:00      14:30
+        Oak        8:05        8:26      14:56
+
+        Bus  Route     School      Drive  Begins   Ends  Peak
+          1  birch-am  Birch                7:06   7:26  yes
+             oak-am    Oak         5 min    7:56   8:16
+             elm-pm    Elm       120 min   14:30  14:50  yes
+             oak-pm    Oak         5 min   14:56  15:16
+          2  elm-am    Elm                  7:30   7:50  yes
+             ash-am    Ash High    5 min    8:21   8:41
+             birch-pm  Birch     120 min   14:06  14:26  yes
+             ash-pm    Ash High    5 min   15:21  15:41
+
+        """,
+    }
+
+    expect run_town("{options} --csv").stdout.contains("\nP1,1,birch-am,")
+
+    write_proposal("Ash High,high,410,7:45,6:30,7:15,9:00,9:01\n{others}")
+    expect run_town(options) == CommandResult {
+      exit_code: 2,
+      stderr: """
+        bells: The proposal isn't priced, since it breaks the rules that every plan keeps.
+        bells: Ash High's start of 9:01 is outside its allowed range.
+        bells: there's no plan P1
+
+        """,
+    }
+
+    write_proposal("Ash High,high,410,7:45,6:30,7:15,9:00,8:51\n{others}", "notes")
+    expect run_town(options) == refusal(2, "there's no plan P1")
+  })
+}
+
 test "a proposal comes last in the CSV" with scenarios {
   with_town(() => {
     write_proposal("""
