@@ -58,6 +58,8 @@ fn Options.question(self) -> Question {
   }
 }
 
+fn Options.shows_proposal(self) -> Bool { @show?.upper_ascii() == proposal.label }
+
 table Exit    | code: u8 {
   no_plan     | 1
   bad_input   | 2
@@ -109,6 +111,9 @@ fn print_errors(lines: [Text]) {
 }
 
 fn run(options: Options) {
+  // A board that only asks for its proposal never waits for a search.
+  claim if options.shows_proposal() { search.find_trades never called }
+
   (district, proposed_starts) = read_input(options) catch e { fail Failure(:bad_input, "{e}") }
 
   answer = study.run(district, options.question()) catch reason {
@@ -121,7 +126,7 @@ fn run(options: Options) {
   is_timetable = options.csv or options.show is not none
   if is_timetable { print_errors(report.travel_warnings(district)) }
   if options.csv { print_errors(report.no_later_plans(district, answer.later)) }
-  if options.csv or options.show?.upper_ascii() == proposal.label {
+  if options.csv or options.shows_proposal() {
     print_errors(report.no_proposed_plan(district, proposed))
   }
 

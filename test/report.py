@@ -459,6 +459,26 @@ def fewest_buses(case, trips):
     return len(trips) - sum(find_next(trip, set()) for trip in trips)
 
 
+# With `--show P1`, the plan is the full CSV's, and the messages are those of any other timetable.
+def check_shown_proposal(case, table, rows):
+    shown, shown_table = run(case, "--show", "P1"), run(case, "--show", "p1", "--csv")
+    assert shown.returncode == shown_table.returncode == (0 if rows else 2)
+    assert list(csv.DictReader(shown_table.stdout.splitlines())) == rows
+    lines = table.stderr.splitlines()
+    if not rows:
+        assert shown.stdout == shown_table.stdout == ""
+        lines.append("bells: there's no plan P1")
+    assert [
+        re.sub(r"no plan [pP]1.*", "no plan P1", line) for line in shown_table.stderr.splitlines()
+    ] == lines
+    about_b_plans = r"bells: (There are no B plans|Group|It takes)"
+    assert re.sub(r"(no plan P1).*", r"\1", shown.stderr).splitlines() == [
+        line for line in lines if not re.match(about_b_plans, line)
+    ]
+    trips = [(row["route"], row["begins"], row["ends"]) for row in rows if row["route"]]
+    assert re.findall(r"(R\d+) .* (\d+:\d+) +(\d+:\d+)", shown.stdout) == trips
+
+
 # `plain` and `plain_table` are the runs without a proposal, which may only be added to.
 def check_proposal(case, proposal, plain, plain_table, seen):
     save(case, proposal)
@@ -469,6 +489,7 @@ def check_proposal(case, proposal, plain, plain_table, seen):
     section, peak = re.fullmatch("".join(parts), report.stdout, re.DOTALL).groups()
     assert table.stdout.startswith(plain_table.stdout)
     rows = list(csv.DictReader(table.stdout.splitlines()))[plain_table.stdout.count("\n") - 1 :]
+    check_shown_proposal(case, table, rows)
 
     starts = {name: proposal.get(name, school.today) for name, school in case.schools.items()}
     if found := list(objections(case, starts)):
@@ -503,6 +524,9 @@ for seed in range(900):
         assert report.returncode == table.returncode == (1 if stuck or reasons else 0)
         assert re.findall(r"(\w+) can't start", report.stderr) == stuck
         seen["no plan"] += bool(stuck)
+        if stuck or reasons:
+            shown = run(case, "--show", "P1")
+            assert (shown.returncode, shown.stdout, shown.stderr) == (1, "", report.stderr)
         if reasons:
             assert report.stderr.replace("bells: ", "").splitlines() in reasons
             seen["divided group" if reasons[0][0].startswith("Group") else "too few tiers"] += 1
