@@ -24,6 +24,7 @@
 17. A proposal never changes an A or B plan, or the cost of later mornings.
 18. In an A or B plan, no moved school or group could go back to today's start by itself, keeping that plan's rules, without needing more buses.
 19. No plan is offered for a district with two group names that differ only in the case of the letters A to Z.
+20. `--show P1` gives the same plan as the full report and the CSV.
 
 ## Other rules
 - A route is one run. A neighborhood's morning and afternoon runs are two routes, and may go to different buses.
@@ -46,7 +47,7 @@
 - The B plans count as A plans too, and an A plan whose high schools start late enough counts as a B plan. So an A plan may have a time that's only the first allowed minute in a B plan, such as 8:32, since rule 11 comes first. A tier keeps such a time even if its high schools go back to today's start.
 - If a group's schools start at different times today, going back means to any of those times that's less change for the group as a whole.
 - The cost table compares the A and B plans at the fewest buses, and within the number of drivers. If either didn't try every combination, a line below it says that the costs come from a search.
-- A proposal that breaks rule 4, 5 or 15 gets no P1, even if the start at fault is today's, from a blank cell. Its section lists all that's broken in place of the table: schools, then groups, each in the order of schools.csv, and then the count of tiers. With `--csv` or `--show P1`, those lines go to standard error. The run still exits with 0, except that `--show P1` exits with 2, as for any plan that isn't there.
+- A proposal that breaks rule 4, 5 or 15 gets no P1, even if the start at fault is today's, from a blank cell. Its section lists all that's broken in place of the table: schools, then groups, each in the order of schools.csv, and then the count of tiers. With `--csv` or `--show P1`, those lines go to standard error. The run still exits with 0, except that `--show P1` exits with 2, as it does if there's no proposal. Unlike the message for any other plan that isn't there, its message lists no plans.
 - A proposal isn't held to `--high-school-start` or `--drivers`. One that only repeats today's starts is still a proposal. If there are no A plans, nothing is said of it.
 - In the CSV, a plan's routes are followed by a row for each school that has none, moved or not, in the order of schools.csv. It has only `plan`, `school`, `first_bell` and `last_bell`.
 - The CSV writes names such as 007 or 3-4 unmarked, though a spreadsheet may change them.

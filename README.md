@@ -48,7 +48,7 @@ To keep schools on one bell, with or without `--tiers`, give them the same name 
 In the A and B plans, a tier's or a group's time is a multiple of `--step`, or today's start of one of its schools. If no such time suits them all, it's the first minute that does. If there's no plan, you're told which schools have no start, or else which groups have none in common, or else how many tiers it takes and why.
 
 ## A board's own proposal
-Put the board's times in a column of schools.csv called `proposed_start`. Any minute will do, and a blank cell means today's start. The proposal becomes plan P1, which has its own section of the report, and comes last among the peaks and in `--csv`. `--show P1` prints it bus by bus. It's shown even if another plan does better, doesn't count toward `--plans`, and changes no other plan.
+Put the board's times in a column of schools.csv called `proposed_start`. Any minute will do, and a blank cell means today's start. The proposal becomes plan P1, which has its own section of the report, and comes last among the peaks and in `--csv`. `--show P1` prints it bus by bus, without waiting for the other plans. It's shown even if another plan does better, doesn't count toward `--plans`, and changes no other plan.
 
 P1 keeps the same rules as an A plan. If the proposal puts a school outside its range, picks children up too early, splits a group or has more tiers than `--tiers` allows, there's no P1. You still get the A and B plans, and the section says what's wrong:
 
@@ -110,6 +110,7 @@ When there's no plan:
 A proposal:
 - P1 has exactly the proposed starts.
 - A proposal is refused only if no plan with its starts could keep the rules, and each reason that's given is true.
+- `--show P1` never searches for A or B plans.
 
 Groups:
 - A district is never read with two group names that differ only in the case of A to Z. That no other names are refused for it is only tested.
@@ -123,7 +124,7 @@ Travel times:
 - That a run finishes, and isn't stopped by a check or another fault.
 - Reading the files and options, including the groups, the proposed starts, and which route or school a name stands for.
 - Printing, and all that's worked out for it, such as the average move, the size of each cost, the lists of tiers, the times and the order of names in a reason, and each warning's count and example.
-- That the warnings are printed, that `--show` picks the right plan, and that each plan in the CSV has every school.
+- That the warnings are printed, that `--show` picks the right plan, that `--show P1` gives the same plan as the report and the CSV, and that each plan in the CSV has every school.
 - That the search finds the best trades, and that you're offered the one with the least change of all. It's compared with brute force on hundreds of tiny districts, and tried on districts of up to 20 schools that are built around a plan with tight tiers.
 - That no school or group could go back to today's start by itself. Each one is put back in each plan, in thousands of tiny districts.
 - That the A and B plans keep to the times that `--step` allows, and that trying every combination misses none. One part is proved: without `--tiers`, the list of starts for a school or a group has only allowed ones, including every allowed multiple of `--step` and today's starts if they're allowed.
@@ -131,4 +132,4 @@ Travel times:
 - That a refused proposal is told of every rule that it breaks, and whether a school's range or the earliest pickup is to blame.
 - That a proposal changes no A or B plan, and no cost. The code that finds those is never given it.
 
-Two scripts check the built program against its input files, and share no code with it. test/report.py works out the report's tables again for 900 small, awkward districts with varied options, 400 of them drawn with groups and tiers. It runs each one that has plans again with a proposal. test/plans.py checks the plans and a proposal for 30 schools, and slow/city.sh has it do so for 130, with and without tiers. test/three_tiers.sh checks that the 25 schools come within two buses of 63. test/later_mornings.py checks that later mornings cost no buses in two districts where they needn't.
+Two scripts check the built program against its input files, and share no code with it. test/report.py works out the report's tables again for 900 small, awkward districts with varied options, 400 of them drawn with groups and tiers. It runs each one that has plans again with a proposal, and with `--show P1`. test/plans.py checks the plans and a proposal for 30 schools, and slow/city.sh has it do so for 130, with and without tiers. test/three_tiers.sh checks that the 25 schools come within two buses of 63. test/later_mornings.py checks that later mornings cost no buses in two districts where they needn't.

@@ -6,10 +6,11 @@ import ./clock { Minutes, TimeOfDay }
 import ./district { District, Length, Policy, TierCount }
 import ./frontier { OfferCount }
 import ./input
+import ./obstacle
 import ./proposal { Proposal }
 import ./report
 import ./search { Effort }
-import ./study { Question, Study }
+import ./study { Offer, Question }
 import ./timetable
 
 // Staggers schools' start times, so that each bus can serve several schools in turn.
@@ -86,24 +87,37 @@ fn read_input(options: Options) -> (District, List<Int>?) {
   (district, starts)
 }
 
-fn render(options: Options, district: District, answer: Study, proposed: Proposal) -> Text {
-  proved require study.shows_no_saving(answer)
-
-  offers = answer.offers() + proposed.offers()
-  label = options.show else {
-    return if options.csv {
-      timetable.as_csv(district, offers)
-    } else {
-      report.overview(district, answer, proposed)
-    }
-  }
-
+fn show(options: Options, district: District, label: Str, offers: [Offer]) -> Text {
   offer = offers.first_where(each => each.label == label.upper_ascii()) else {
-    labels = offers.map(each => each.label).join(", ")
-    fail Failure(:bad_input, "there's no plan {label}, only {labels}")
+    others = if offers.is_empty() {
+      ""
+    } else {
+      ", only {offers.map(each => each.label).join(", ")}"
+    }
+
+    fail Failure(:bad_input, "there's no plan {label}{others}")
   }
 
   if options.csv { timetable.as_csv(district, [offer]) } else { timetable.as_text(district, offer) }
+}
+
+// The district has to be clear of obstacles.
+fn render(options: Options, district: District, proposed: Proposal) -> Text {
+  if options.show is some(label) and options.shows_proposal() {
+    return show(options, district, label, proposed.offers())
+  }
+
+  answer = study.run(district, options.question()) catch _ {
+    panic("a district that's clear of obstacles has plans")
+  }
+
+  offers = answer.offers() + proposed.offers()
+  if options.show is some(label) { return show(options, district, label, offers) }
+  if options.csv {
+    timetable.as_csv(district, offers)
+  } else {
+    report.overview(district, answer, proposed)
+  }
 }
 
 fn print_errors(lines: [Text]) {
@@ -116,7 +130,7 @@ fn run(options: Options) {
 
   (district, proposed_starts) = read_input(options) catch e { fail Failure(:bad_input, "{e}") }
 
-  answer = study.run(district, options.question()) catch reason {
+  obstacle.check(district, 0) catch reason {
     fail Failure { exit: :no_plan, lines: report.no_plans(district, reason) }
   }
 
@@ -125,12 +139,16 @@ fn run(options: Options) {
   // A timetable has no room for the report's warnings.
   is_timetable = options.csv or options.show is not none
   if is_timetable { print_errors(report.travel_warnings(district)) }
-  if options.csv { print_errors(report.no_later_plans(district, answer.later)) }
+  if options.csv
+      and study.rule_out_later(district, options.high_school_start.minutes) is some(later) {
+    print_errors(report.no_later_plans(district, later))
+  }
+
   if options.csv or options.shows_proposal() {
     print_errors(report.no_proposed_plan(district, proposed))
   }
 
-  output = render(options, district, answer, proposed)
+  output = render(options, district, proposed)
   io.with_stdout(add => add(output)) catch e {
     fail Failure(:lost_output, "the output is incomplete: {e}")
   }

@@ -1513,7 +1513,7 @@ test "a blank column is no proposal" with scenarios {
         """,
     }
 
-    expect run_town("--show P1") == refusal(2, "there's no plan P1, only A1, A2")
+    expect run_town("--show P1") == refusal(2, "there's no plan P1")
   })
 }
 

@@ -181,15 +181,14 @@ pub fn run(district: District, question: Question) -> Study {
     has_no_plan(district, question.high_school_start)
   }
 
-  choices = choices_for(district, 0, question.step)
+  obstacle.check(district, 0)
+  choices = Choices(district, 0, question.step)
   buses_today = count_buses_today(district)
   drivers = question.drivers else buses_today
   aims = Aims { offers: question.offers, drivers, effort: question.effort }
   var found = search.find_trades(district, choices, aims)
-  later = plan_later(district, question, choices, aims, edit found) catch reason {
-    :blocked(reason)
-  }
-
+  later = rule_out_later(district, question.high_school_start)
+    else :planned(plan_later(district, question, choices, aims, edit found))
   needless_moves.undo(district, choices, aims, edit found.frontier)
   any_start = make_scenario(district, 0, "A", found, aims)
   Study {
@@ -215,6 +214,19 @@ fn count_buses_today(district: District) -> Size {
   buses.size
 }
 
+// Returns why there are no plans for later mornings, or none if there are some. It takes no search.
+pub fn rule_out_later(district: District, high_school_start: Minutes) -> Later? {
+  claim if result is some(later) {
+    later is not :planned(_) and answers_later(district, high_school_start, later)
+  }
+
+  claim if result is some(:blocked(_)) { has_no_plan(district, high_school_start) }
+
+  if not district.schools.any(school => school.level is :high) { return :no_high_schools }
+  obstacle.check(district, high_school_start) catch reason { return :blocked(reason) }
+  none
+}
+
 // The two searches share what they find. Otherwise one's luck could show up as a cost of later
 // mornings, or even as a saving. `choices` are those of the A plans.
 fn plan_later(
@@ -223,23 +235,18 @@ fn plan_later(
   choices: Choices,
   aims: Aims,
   edit any_start: Found,
-) -> Later {
-  claim if succeeds { answers_later(district, question.high_school_start, result) }
-  claim if succeeds { result is not :blocked(_) }
-  claim if succeeds and result is :planned(later) {
-    every offer in later.offers {
-      has_as_good(any_start.frontier.trades, offer.plan.buses.size, offer.change)
-    }
+) -> Scenario {
+  claim is_sound(district, question.high_school_start, result.offers)
+  claim every offer in result.offers {
+    has_as_good(any_start.frontier.trades, offer.plan.buses.size, offer.change)
   }
 
-  claim if fails Obstacle(reason) { is_true(district, question.high_school_start, reason) }
   claim if not (old any_start).frontier.trades.is_empty() {
     not any_start.frontier.trades.is_empty()
   }
 
-  if not district.schools.any(school => school.level is :high) { return :no_high_schools }
   not_before = question.high_school_start
-  later_choices = choices_for(district, not_before, question.step)
+  later_choices = Choices(district, not_before, question.step)
   var found = search.find_trades(district, later_choices, aims)
   loop {
     late_enough =
@@ -254,7 +261,7 @@ fn plan_later(
     if any_start.frontier.trades == shared { break }
   }
 
-  :planned(make_scenario(district, not_before, "B", found, aims))
+  make_scenario(district, not_before, "B", found, aims)
 }
 
 fn is_late_enough(district: District, high_school_start: Minutes, trade: Trade) -> Bool {
@@ -263,11 +270,6 @@ fn is_late_enough(district: District, high_school_start: Minutes, trade: Trade) 
   }
 
   true
-}
-
-fn choices_for(district: District, high_school_start: Minutes, step: Length) -> Choices {
-  obstacle.check(district, high_school_start)
-  Choices(district, high_school_start, step)
 }
 
 fn make_scenario(

@@ -118,8 +118,7 @@ test "an A plan whose high schools start late enough counts as a B plan" {
 
   hourly = Question { ..question, high_school_start: 510, step: 60 }
   aims = Aims { offers: 5, drivers: 3, effort: 1 }
-  :planned(later) = plan_later(district, hourly, Choices(district, 0, 60), aims, edit any_start)
-    else panic("8:30 is allowed")
+  later = plan_later(district, hourly, Choices(district, 0, 60), aims, edit any_start)
   expect outcomes(later) == [(2, 30 * 600 + 5 * 200)]
 }
 

@@ -464,17 +464,11 @@ def check_shown_proposal(case, table, rows):
     shown, shown_table = run(case, "--show", "P1"), run(case, "--show", "p1", "--csv")
     assert shown.returncode == shown_table.returncode == (0 if rows else 2)
     assert list(csv.DictReader(shown_table.stdout.splitlines())) == rows
-    lines = table.stderr.splitlines()
-    if not rows:
-        assert shown.stdout == shown_table.stdout == ""
-        lines.append("bells: there's no plan P1")
-    assert [
-        re.sub(r"no plan [pP]1.*", "no plan P1", line) for line in shown_table.stderr.splitlines()
-    ] == lines
-    about_b_plans = r"bells: (There are no B plans|Group|It takes)"
-    assert re.sub(r"(no plan P1).*", r"\1", shown.stderr).splitlines() == [
-        line for line in lines if not re.match(about_b_plans, line)
-    ]
+    missing = "" if rows else "bells: there's no plan {}\n"
+    assert shown_table.stderr == table.stderr + missing.format("p1")
+    apart_from_b = re.sub(r"bells: (There are no B plans|Group|It takes).*\n", "", table.stderr)
+    assert shown.stderr == apart_from_b + missing.format("P1")
+    assert rows or shown.stdout == shown_table.stdout == ""
     trips = [(row["route"], row["begins"], row["ends"]) for row in rows if row["route"]]
     assert re.findall(r"(R\d+) .* (\d+:\d+) +(\d+:\d+)", shown.stdout) == trips
 
