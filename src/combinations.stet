@@ -6,6 +6,9 @@ import ./district { District }
 // to look through, though few of them are plans. A small district is given this many times as long.
 const allowance_for_tiers = 20
 
+// With tiers, the combinations may take this much work for each one that the limit allows.
+const work_per_combination = 160_000
+
 pub fn are_few(district: District, choices: Choices, limit: Int) -> Bool {
   tiers = choices.tiers
     else return has_small_product(choices.units.map(unit => choices.of(unit).size), limit)

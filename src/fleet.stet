@@ -17,6 +17,7 @@ type RushCounter {
   pairs_by_school: Frozen<List<List<Size>>>,
   open_links: List<Size>,
   matching: Matching,
+  work: Int = 0,
 }
 
 pub type Fleet { pub readonly starts: List<Int>, counters: List<RushCounter> }
@@ -57,6 +58,13 @@ pub fn Fleet.need(edit self) -> Need {
 
   need
 }
+
+// What all the moving and counting so far has cost. The weights were fitted to make a unit about a
+// nanosecond, within a factor of two. Unlike time, it's the same on every machine.
+pub fn Fleet.work(self) -> Int { @counters.sum(counter => counter.work + counter.matching.work) }
+
+const work_per_pair = 25
+const work_per_link = 3
 
 // Starts with every school at its earliest.
 fn RushCounter.new(
@@ -112,5 +120,6 @@ fn RushCounter.update(edit self, index: Size, starts: [Int]) {
     @matching.unlink(pair.links[open].from, pair.links[open].to)
   }
 
+  @work += work_per_pair + work_per_link * (open - @open_links[index]).abs()
   @open_links[index] = open
 }

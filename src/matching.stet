@@ -12,6 +12,8 @@ pub type Matching {
   heads: List<u64>,
   next: List<Size?>,
   previous: List<Size?>,
+  // The words and nodes that its searches have gone through, as in Fleet.work.
+  pub readonly work: Int = 0,
   // The rest is working space for `try_to_extend`.
   unexplored: List<u64>,
   unseen: List<u64>,
@@ -56,7 +58,9 @@ pub fn Matching.fewest_chains(edit self) -> Size {
   @unexplored.fill(u64.max_value())
   var chains = 0
   for node in 0..@next.size {
-    if @next[node] is none and not @try_to_extend(node) { chains += 1 }
+    if @next[node] is not none { continue }
+    if not @try_to_extend(node) { chains += 1 }
+    @work += (@queue.size + 1) * (@words + 4)
   }
 
   chains
