@@ -79,7 +79,9 @@ Either way, no A or B plan moves a school or a group that could go back to today
 
 On four cores, 25 schools with 360 routes took 7 seconds, and 130 schools with 2,900 routes took a minute and 120 MB. There, `--effort 4` brought the smallest fleet from 491 buses to 482, and the cost of later mornings went from 5 buses to 10.
 
-Both take about as long with `--tiers 3`. The 25 schools then need 63 buses in place of 61, and the 130 need 525. If a city's schools are all in four or five groups, it may try every combination, which took two and a half minutes.
+Both take about as long with `--tiers 3`. The 25 schools then need 63 buses in place of 61, and the 130 need 525.
+
+With `--tiers`, schools may take each other's starts, so a coarse `--step` can still leave millions of combinations. It then estimates the work of trying them all, and searches instead if that's over about half a minute for the A plans or for the B plans, times `--effort`. So the 130 schools took 7 seconds with `--step 15 --tiers 10`, when only six could move. A city whose schools are all in four or five groups can still take minutes to try every combination, since the estimate is low for it and none is made without `--tiers`.
 
 ## What's proved, checked and tested
 Apart from those on groups and travel times below, the proofs begin once the files and options have been read. They end before the answer is printed. They take the travel times as given, including the assumed midday one. So "the fewest buses" means the fewest without a trip that has no time, and listing more times may save some.
@@ -128,8 +130,9 @@ Travel times:
 - That the search finds the best trades, and that you're offered the one with the least change of all. It's compared with brute force on hundreds of tiny districts, and tried on districts of up to 20 schools that are built around a plan with tight tiers.
 - That no school or group could go back to today's start by itself. Each one is put back in each plan, in thousands of tiny districts.
 - That the A and B plans keep to the times that `--step` allows, and that trying every combination misses none. One part is proved: without `--tiers`, the list of starts for a school or a group has only allowed ones, including every allowed multiple of `--step` and today's starts if they're allowed.
+- That with `--tiers`, every combination is tried if that's quick, and not if it's slow.
 - That a plan has the least driving between routes, that a peak has as many routes as it could, and how many buses the morning and the afternoon each need. These are compared with brute force too.
 - That a refused proposal is told of every rule that it breaks, and whether a school's range or the earliest pickup is to blame.
 - That a proposal changes no A or B plan, and no cost. The code that finds those is never given it.
 
-Two scripts check the built program against its input files, and share no code with it. test/report.py works out the report's tables again for 900 small, awkward districts with varied options, 400 of them drawn with groups and tiers. It runs each one that has plans again with a proposal, and with `--show P1`. test/plans.py checks the plans and a proposal for 30 schools, and slow/city.sh has it do so for 130, with and without tiers. test/three_tiers.sh checks that the 25 schools come within two buses of 63. test/later_mornings.py checks that later mornings cost no buses in two districts where they needn't.
+Two scripts check the built program against its input files, and share no code with it. test/report.py works out the report's tables again for 900 small, awkward districts with varied options, 400 of them drawn with groups and tiers. It runs each one that has plans again with a proposal, and with `--show P1`. test/plans.py checks the plans and a proposal for 30 schools, and slow/city.sh has it do so for 130, with and without tiers. test/three_tiers.sh checks that the 25 schools come within two buses of 63. test/later_mornings.py checks that later mornings cost no buses in two districts where they needn't. test/walk_high.sh checks that a search leaves a school with no routes alone, and test/coarse_step.py that a city with a coarse step and tiers doesn't take minutes.

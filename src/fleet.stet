@@ -61,7 +61,9 @@ pub fn Fleet.need(edit self) -> Need {
 
 // What all the moving and counting so far has cost. The weights were fitted to make a unit about a
 // nanosecond, within a factor of two. Unlike time, it's the same on every machine.
-pub fn Fleet.work(self) -> Int { @counters.sum(counter => counter.work + counter.matching.work) }
+pub fn Fleet.work(self) -> Int {
+  @counters.sum(counter => counter.work + counter.matching.work)
+}
 
 const work_per_pair = 25
 const work_per_link = 3
