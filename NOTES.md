@@ -1,7 +1,6 @@
 # Notes
 
 ## Open questions about the spec
-- Should a proposal that breaks a rule still be priced? The ticket makes P1 a plan with exactly the proposed starts, and doesn't say what happens if they're outside a range, pick children up too early, split a group or make too many tiers. Rules 4, 5 and 15 hold for every plan, so for now there's no P1 and no bus count, and the report says what's broken.
 - Is the rule on a tier's time one of the rules that a school has to keep when it goes back (rule 18)? For now it is, since it holds for A and B plans, and districts that have every combination tried are to keep their plans. So with `--tiers 2 --step 30`, if Oak can't start before 7:47, and Elm starts at 7:20 and can't start after 7:49, both may be put at 7:47. Elm could stay at 7:20 with no more buses, but Oak alone would then have to wait until 8:00.
 
 ## Rules that must always hold
@@ -34,6 +33,7 @@
 - A travel time counts as missing between any two schools' routes of the same period, and from an afternoon route to a morning one that could come after it.
 - The midday warning counts each morning route and afternoon route with no listed time, if at some starts the second would begin when the first ends or later, but less than `--midday-travel` minutes later. A school's starts here are today's and every minute of its allowed range, and two routes of one school share a start. Its example is the first such morning route in routes.csv, with its first such afternoon route. It changes no plan.
 - The warning of missing travel times and then the midday one end the report's opening paragraph. With `--csv` or `--show`, they go to standard error.
+- There's no warning when one row of travel.csv overrides a shorter one.
 - A connection may have no time to spare. Any margin belongs in the travel times.
 - Any bus can run any route. Capacity, depots and drivers' hours aren't considered.
 - Today's bus count may be fewer than the district runs. It's given even if today's bell times break a rule.
@@ -42,16 +42,16 @@
 - Only the first kind of reason for having no plan is given: schools with no start, then groups with no start in common, then too few tiers. They're named in the order of schools.csv, with a group at its first school. A group may have just one school.
 - Groups and tiers change neither today's bus count nor the warnings.
 - Of the ways to chain a plan's routes onto the fewest buses, it uses one with the least driving between routes.
-- An average move is shown to a tenth of a minute, and an exact half rounds up.
+- An average move is shown to a tenth of a minute, and an exact half rounds up. Each figure is rounded by itself, so a row of the cost table may not add up as printed.
 - Where several sets of routes would do as a peak, just one is named.
 - The B plans count as A plans too, and an A plan whose high schools start late enough counts as a B plan. So an A plan may have a time that's only the first allowed minute in a B plan, such as 8:32, since rule 11 comes first. A tier keeps such a time even if its high schools go back to today's start.
 - If a group's schools start at different times today, going back means to any of those times that's less change for the group as a whole.
-- The cost table compares the A and B plans at the fewest buses, and within the number of drivers. If either didn't try every combination, a line below it says that the costs come from a search.
+- The cost table compares the A and B plans at the fewest buses, and within the number of drivers. If either didn't try every combination, a line below it says that the costs come from a search. Another `--effort` or `--plans` may then find better or worse plans.
 - A proposal that breaks rule 4, 5 or 15 gets no P1, even if the start at fault is today's, from a blank cell. Its section lists all that's broken in place of the table: schools, then groups, each in the order of schools.csv, and then the count of tiers. With `--csv` or `--show P1`, those lines go to standard error. The run still exits with 0, except that `--show P1` exits with 2, as it does if there's no proposal. Unlike the message for any other plan that isn't there, its message lists no plans.
 - A proposal isn't held to `--high-school-start` or `--drivers`. One that only repeats today's starts is still a proposal. If there are no A plans, nothing is said of it.
 - In the CSV, a plan's routes are followed by a row for each school that has none, moved or not, in the order of schools.csv. It has only `plan`, `school`, `first_bell` and `last_bell`.
-- The CSV writes names such as 007 or 3-4 unmarked, though a spreadsheet may change them.
+- The CSV writes names such as 007 or 3-4 unmarked, though a spreadsheet may change them. It has no byte-order mark.
 - A school needs at least one student, and a route at least one minute. A school day or a route that could run past midnight is refused as a mistake, and that goes for a proposed start too.
 - Names are matched exactly, apart from spaces of any kind at either end. That goes for groups too, apart from rule 19, and `exempt` may be in any case. Only the first two spellings that clash are named.
-- Cells may be separated by commas, semicolons, tabs or bars. Blank rows are skipped. A file is refused if it has a needed column, `tier_group` or `proposed_start` twice, or a row with more or fewer cells than headings.
+- Cells may be separated by commas, semicolons, tabs or bars. Blank rows are skipped, and no final line break is needed. A file is refused if it has a needed column, `tier_group` or `proposed_start` twice, or a row with more or fewer cells than headings.
 - One of the three files is refused if it links out of its folder.
