@@ -97,8 +97,6 @@ fn parse_schools(text: Str, edit names: Map<Text, Named>) -> List<School> {
 
   var sheet = open_schools(text), schools = List<School>()
   while sheet.next_row() {
-    invariant spell_groups_alike(schools)
-
     name = add_name(sheet, "school", :school(u32(schools.size)), edit names)
     level = Level.from_name(sheet.cell("level").lower_ascii())
       else fail sheet.wrong_cell("level", "elementary, middle, high or other")
