@@ -73,7 +73,7 @@ The folder has three CSV files in UTF-8. A heading may be in any case, with a sp
 - No bus makes a trip that isn't listed, except from a morning route to an afternoon one, which is taken to need 120 minutes (`--midday-travel`). You're warned of trips that have no time, and of midday trips that the assumption may rule out, as it can if a school has half days. List their times to settle it.
 
 ## How good the plans are
-In the A and B plans, new start times are multiples of 5 minutes (`--step`). If there are few enough combinations, it tries them all and says so, giving the step. A proposal at other minutes may still do better. Otherwise it searches, and nothing limits how much better some other plan could be. It looks out for tiers of start times that only just fit, however they're spaced. The cost of later mornings is then the difference between two searches, and a line below the cost table says so. Before you quote it, see whether it holds with `--effort 4`, which searches four times as long.
+In the A and B plans, new start times are multiples of 5 minutes (`--step`). If there are few enough combinations, it tries them all and says so, giving the step, since other minutes may still do better. Otherwise it searches, and nothing limits how much better some other plan could be. It looks out for tiers of start times that only just fit, however they're spaced. The cost of later mornings is then the difference between two searches, and a line below the cost table says so. Before you quote it, see whether it holds with `--effort 4`, which searches four times as long.
 
 Either way, no A or B plan moves a school or a group that could go back to today's start by itself, within that plan's rules and with no more buses. With `--tiers`, those rules include the number of tiers and the times that they may have.
 
@@ -81,7 +81,7 @@ On four cores, 25 schools with 360 routes took 7 seconds, and 130 schools with 2
 
 Both take about as long with `--tiers 3`. The 25 schools then need 63 buses in place of 61, and the 130 need 525.
 
-With `--tiers`, schools may take each other's starts, so a coarse `--step` can still leave millions of combinations. It then estimates the work of trying them all, and searches instead if that's over about half a minute for the A plans or for the B plans, times `--effort`. So the 130 schools took 7 seconds with `--step 15 --tiers 10`, when only six could move. A city whose schools are all in four or five groups can still take minutes to try every combination, since the estimate is low for it and none is made without `--tiers`.
+With `--tiers`, schools may take each other's starts, so a coarse `--step` can still leave millions of combinations. It then estimates the work of trying them all, and searches instead if that's over about half a minute for the A plans or for the B plans, times `--effort`. So the 130 schools took 6 seconds with `--step 15 --tiers 10`, when only six could move. A city whose schools are all in four or five groups can still take minutes to try every combination, since the estimate is low for it and none is made without `--tiers`.
 
 ## What's proved, checked and tested
 Apart from those on groups and travel times below, the proofs begin once the files and options have been read. They end before the answer is printed. They take the travel times as given, including the assumed midday one. So "the fewest buses" means the fewest without a trip that has no time, and listing more times may save some.
@@ -128,7 +128,7 @@ Travel times:
 - Printing, and all that's worked out for it, such as the average move, the size of each cost, the lists of tiers, the times and the order of names in a reason, and each warning's count and example.
 - That the warnings are printed, that `--show` picks the right plan, that `--show P1` gives the same plan as the report and the CSV, and that each plan in the CSV has every school.
 - That the search finds the best trades, and that you're offered the one with the least change of all. It's compared with brute force on hundreds of tiny districts, and tried on districts of up to 20 schools that are built around a plan with tight tiers.
-- That no school or group could go back to today's start by itself. Each one is put back in each plan, in thousands of tiny districts.
+- That no school or group is moved when it could go back to today's start by itself. Each one is put back in each plan, in thousands of tiny districts.
 - That the A and B plans keep to the times that `--step` allows, and that trying every combination misses none. One part is proved: without `--tiers`, the list of starts for a school or a group has only allowed ones, including every allowed multiple of `--step` and today's starts if they're allowed.
 - That with `--tiers`, every combination is tried if that's quick, and not if it's slow.
 - That a plan has the least driving between routes, that a peak has as many routes as it could, and how many buses the morning and the afternoon each need. These are compared with brute force too.
