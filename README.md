@@ -5,7 +5,7 @@ Staggers schools' start times so that each bus can serve several schools in turn
     stet build -o tmp/bells
     tmp/bells example --earliest-pickup 6:30
 
-The A plans put each school anywhere in its allowed range. The B plans also start high schools at 8:30 or later. This is part of the report for the made-up district in example/:
+You have to give the earliest permitted pickup, which is the same for every school. The A plans put each school anywhere in its allowed range. The B plans also start high schools at 8:30 or later. This is part of the report for the made-up district in example/:
 
                  Against  Schools  Students   Average  Largest   First      Last
     Plan  Buses    today    moved     moved      move     move  pickup  drop-off
@@ -32,7 +32,7 @@ The average move is over all the district's students, and is what each plan trie
     tmp/bells example --earliest-pickup 6:30 --show B5
     tmp/bells example --earliest-pickup 6:30 --csv > tmp/plans.csv
 
-The first finds the least change that 8 drivers can manage, the second prints one plan bus by bus, and the third writes every plan for a spreadsheet, with a row for each route and for each school that has none. The same files and options always give the same plans, so keep the other options as they were when you ask for a plan by its label. `--help` lists them all.
+The first finds the least change that 8 drivers can manage, the second prints one plan bus by bus, and the third writes every plan for a spreadsheet, with a row for each route and for each school that has none. Excel may need telling that the CSV is UTF-8. The same files and options always give the same plans, so keep the other options as they were when you ask for a plan by its label. `--help` lists them all.
 
 It exits with 1 if no plan is possible, 2 for a mistake in the files or options, and 3 if it can't write its output.
 
@@ -43,7 +43,7 @@ A tier is all the schools that share a first bell, with or without routes. With 
 
     A5's tiers: 7:20 (2 schools), 8:35 (2 schools), 9:15 (2 schools)
 
-To keep schools on one bell, with or without `--tiers`, give them the same name in a column of schools.csv called `tier_group`. A blank cell ties a school to no other. Write `exempt` for a school that the district only buses, which is then in no group and no tier. Two names that differ only in the case of the letters A to Z, such as `Campus` and `campus`, are refused. Other misspellings aren't noticed, and make a group of their own.
+To keep schools on one bell, with or without `--tiers`, give them the same name in a column of schools.csv called `tier_group`. A blank cell ties a school to no other. Write `exempt` for a school that the district only buses, which is then in no group and no tier. An exempt high school is still held to the later morning, so if it shouldn't stop the B plans, give it the level `other`. Two names that differ only in the case of the letters A to Z, such as `Campus` and `campus`, are refused. Other misspellings aren't noticed, and make a group of their own.
 
 In the A and B plans, a tier's or a group's time is a multiple of `--step`, or today's start of one of its schools. If no such time suits them all, it's the first minute that does. If there's no plan, you're told which schools have no start, or else which groups have none in common, or else how many tiers it takes and why.
 
@@ -67,13 +67,13 @@ The folder has three CSV files in UTF-8. A heading may be in any case, with a sp
 | routes.csv | `route`; `school`; `period` (morning or afternoon); `minutes`, including loading and unloading |
 | travel.csv | `from`, `to` and `minutes`: the drive from the end of one route to the beginning of another |
 
-- Each school and each route needs a name of its own, so call a pair of runs 12-am and 12-pm.
+- A route is one run. Each school and each route needs a name of its own, so call a pair of runs 12-am and 12-pm.
 - A morning route ends at its school 10 minutes before the first bell (`--arrive-early`). An afternoon route begins there at the last bell.
-- In travel.csv, a school under `from` stands for all its morning routes, and under `to` for all its afternoon routes. If several rows cover the same two routes, the longest time counts.
+- In travel.csv, a school under `from` stands for all its morning routes, and under `to` for all its afternoon routes. If several rows cover the same two routes, the longest time counts, with no warning.
 - No bus makes a trip that isn't listed, except from a morning route to an afternoon one, which is taken to need 120 minutes (`--midday-travel`). You're warned of trips that have no time, and of midday trips that the assumption may rule out, as it can if a school has half days. List their times to settle it.
 
 ## How good the plans are
-In the A and B plans, new start times are multiples of 5 minutes (`--step`). If there are few enough combinations, it tries them all and says so, giving the step, since other minutes may still do better. Otherwise it searches, and nothing limits how much better some other plan could be. It looks out for tiers of start times that only just fit, however they're spaced. The cost of later mornings is then the difference between two searches, and a line below the cost table says so. Before you quote it, see whether it holds with `--effort 4`, which searches four times as long.
+In the A and B plans, new start times are multiples of 5 minutes (`--step`). If there are few enough combinations, it tries them all and says so, giving the step, since other minutes may still do better. Otherwise it searches, and nothing limits how much better some other plan could be. It looks out for tiers of start times that only just fit, however they're spaced. The cost of later mornings is then the difference between two searches, and a line below the cost table says so. Before you quote it, see whether it holds with `--effort 4`, which searches four times as long. A larger `--effort` can find a worse plan as well as a better one, and so can another `--plans`. Each figure in the cost table is rounded by itself, so a row may not add up as printed.
 
 Either way, no A or B plan moves a school or a group that could go back to today's start by itself, within that plan's rules and with no more buses. With `--tiers`, those rules include the number of tiers and the times that they may have.
 
