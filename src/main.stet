@@ -7,10 +7,11 @@ import ./district { District, Length, Policy, TierCount }
 import ./frontier { OfferCount }
 import ./input
 import ./obstacle
+import ./offer { Offer }
 import ./proposal { Proposal }
 import ./report
 import ./search { Effort }
-import ./study { Offer, Question }
+import ./study { Question }
 import ./timetable
 
 // Staggers schools' start times, so that each bus can serve several schools in turn.

@@ -3,8 +3,8 @@ part proofs/proposal
 
 import ./bell_times { is_allowed }
 import ./district { District, are_the_tiers, are_tied, leads }
+import ./offer { Offer, is_honest }
 import ./plan { Plan, first_bells, keeps_the_rules, starts_among }
-import ./study { Offer, is_honest }
 
 // A way in which proposed starts break the rules that every plan keeps. A group's first school
 // stands for it.
@@ -68,7 +68,7 @@ pub fn price(district: District, proposed: List<Int>?) -> Proposal {
     return :refused(objections)
   }
 
-  :priced(study.offer_at(district, 0, label, starts))
+  :priced(Offer(district, 0, label, starts))
 }
 
 // Returns all that's wrong with these starts: schools, then groups, then tiers.

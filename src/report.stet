@@ -4,9 +4,10 @@ import ./bell_times
 import ./clock
 import ./district { District, Length, School }
 import ./obstacle { Obstacle }
+import ./offer { Offer }
 import ./peak { Peak }
 import ./proposal { Objection, Proposal }
-import ./study { Later, Offer, Scenario, Study, is_no_saving, shows_no_saving }
+import ./study { Later, Scenario, Study, is_no_saving, shows_no_saving }
 import ./travel
 
 pub fn overview(district: District, study: Study, proposal: Proposal) -> Text {

@@ -1,14 +1,14 @@
 // Answers the office's question about a district, with plans that have been checked.
-import ./bottleneck { are_apart, is_fewest }
+import ./bottleneck { is_fewest }
 import ./chains
 import ./choices { Choices }
 import ./clock { Minutes }
-import ./district { District, Length, student_minutes }
+import ./district { District, Length }
 import ./frontier { OfferCount, Trade, has_as_good }
 import ./needless_moves
 import ./obstacle { Obstacle, ends_too_early, has_no_plan, is_clear, is_true }
-import ./peak { Peak }
-import ./plan { Bells, Plan, first_bells, has_full_days, keeps_the_rules }
+import ./offer { Offer, is_honest }
+import ./plan { Bells, first_bells, has_full_days }
 import ./search { Aims, Effort, Found }
 
 // If `drivers` isn't given, it's as many as today's bell times need.
@@ -18,18 +18,6 @@ pub data Question {
   offers: OfferCount,
   drivers: Size?,
   effort: Effort,
-}
-
-// `change` is in student-minutes.
-pub data Offer { label: Text, plan: Plan, change: Int, peaks: List<Peak> }
-
-// The peaks of the rushes that need the whole fleet.
-pub fn Offer.highest_peaks(self) -> List<Peak> {
-  @peaks.filter(peak => peak.buses == @plan.buses.size)
-}
-
-pub fn Offer.is_in_peak(self, route: Size) -> Bool {
-  @highest_peaks().any(peak => peak.routes.has(route))
 }
 
 // The offers go from the least change to the fewest buses.
@@ -69,21 +57,6 @@ pub data Study {
 
 pub fn Study.offers(self) -> List<Offer> {
   if @later is :planned(later) { @any_start.offers + later.offers } else { @any_start.offers }
-}
-
-// The busiest rush needs the whole fleet, and no bus can run two routes of the same peak.
-spec fn names_its_peak(district: District, plan: Plan, peaks: [Peak]) -> Bool {
-  (any peak in peaks { peak.buses == plan.buses.size }) and every peak in peaks {
-    peak.buses <= plan.buses.size and are_apart(district, plan.bells, peak.routes)
-  }
-}
-
-// The plan keeps the rules, and what the offer says about it is true.
-pub spec fn is_honest(district: District, high_school_start: Int, offer: Offer) -> Bool {
-  keeps_the_rules(district, high_school_start, offer.plan)
-    and offer.change == student_minutes(district, first_bells(offer.plan.bells))
-    and is_fewest(district, offer.plan.bells, offer.plan.buses.size)
-    and names_its_peak(district, offer.plan, offer.peaks)
 }
 
 // Each offer asks more of families than the ones before it, and needs fewer buses.
@@ -305,44 +278,8 @@ fn make_offer(district: District, high_school_start: Minutes, label: Str, trade:
   claim is_honest(district, high_school_start, result)
   claim result.plan.buses.size == trade.buses and result.change == trade.change
 
-  offer = offer_at(district, high_school_start, label, trade.starts)
+  offer = Offer(district, high_school_start, label, trade.starts)
   if offer.plan.buses.size != trade.buses { panic("the search miscounted a plan's buses") }
   if offer.change != trade.change { panic("the search miscounted a plan's change for families") }
   offer
-}
-
-// Chains the routes at these starts, and names the peak. If they break a rule, the program stops.
-pub fn offer_at(
-  district: District,
-  high_school_start: Minutes,
-  label: Str,
-  starts: [Int],
-) -> Offer {
-  claim is_honest(district, high_school_start, result)
-  claim first_bells(result.plan.bells) == starts
-
-  buses = chains.fewest_buses(district, starts)
-  plan = Plan.new(district, high_school_start, starts, buses) catch rule {
-    panic("a plan breaks the rule {rule.name}")
-  }
-
-  if not bottleneck.shows_fewest(district, plan.bells, plan.buses) {
-    panic("a plan has a bus to spare")
-  }
-
-  peaks = peak.find(district, starts)
-  if not peaks_fit(district, plan, peaks) { panic("the wrong routes were named as a plan's peak") }
-  Offer { label, plan, change: district.change(starts), peaks }
-}
-
-fn peaks_fit(district: District, plan: Plan, peaks: [Peak]) -> Bool {
-  proved require has_full_days(district, plan.bells)
-  claim if result { names_its_peak(district, plan, peaks) }
-
-  for peak in peaks {
-    if peak.buses > plan.buses.size { return false }
-    if not bottleneck.shows_apart(district, plan.bells, peak.routes) { return false }
-  }
-
-  peaks.any(peak => peak.buses == plan.buses.size)
 }

@@ -121,13 +121,3 @@ test "an A plan whose high schools start late enough counts as a B plan" {
   later = plan_later(district, hourly, Choices(district, 0, 60), aims, edit any_start)
   expect outcomes(later) == [(2, 30 * 600 + 5 * 200)]
 }
-
-test "peaks are refused if they overlap, or misstate the fleet" {
-  district = input.parse(two_schools(), policy)
-  offer = make_offer(district, 0, "A1", Trade { starts: [485, 450], buses: 2, change: 9000 })
-  morning = Peak { span: :morning, buses: 2, routes: [0, 1] }
-  expect peaks_fit(district, offer.plan, [morning])
-  expect not peaks_fit(district, offer.plan, [Peak { ..morning, routes: [1, 2] }])
-  expect not peaks_fit(district, offer.plan, [Peak { ..morning, buses: 1 }])
-  expect not peaks_fit(district, offer.plan, [morning, Peak { ..morning, buses: 3 }])
-}

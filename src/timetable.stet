@@ -3,8 +3,8 @@ import csv
 import unicode
 import ./clock
 import ./district { District }
+import ./offer { Offer }
 import ./plan { Trip }
-import ./study { Offer }
 
 pub fn as_text(district: District, offer: Offer) -> Text {
   var schools: List<List<Text>> = [["School", "Today", "First bell", "Last bell"]]
