@@ -1,7 +1,7 @@
 // The times at which each school could start.
 import ./clock { Minutes }
 import ./district { District, Length }
-import ./plan { Plan, keeps_the_rules }
+import ./plan { Plan, any_time, keeps_the_rules }
 
 // The school is within its range, and none of its children is picked up too early.
 pub spec fn is_allowed(district: District, school: Size, start: Int) -> Bool {
@@ -35,7 +35,7 @@ spec fn all_may_start(
 
 // No plan can give a school a start that isn't allowed, so nothing is lost by leaving those out.
 pub proof fn plans_use_allowed_starts(district: District, plan: Plan, school: Size) {
-  require keeps_the_rules(district, 0, plan), school < district.schools.size
+  require keeps_the_rules(district, any_time, plan), school < district.schools.size
   claim is_allowed(district, school, plan.bells[school].start)
 }
 

@@ -3,6 +3,7 @@ import ./district { Policy, Route, School }
 import ./fleet { Fleet }
 import ./model
 import ./obstacle
+import ./plan { any_time }
 import ./samples { grouped_district, policy }
 
 test "visits just the plans that the model allows, once each" {
@@ -10,7 +11,7 @@ test "visits just the plans that the model allows, once each" {
   for seed in 0..400 {
     var district = grouped_district(seed)
     district.policy.tier_limit = if seed % 5 == 0 { none } else { seed % 5 }
-    high_school_start = if seed % 3 == 0 { 482 } else { 0 }
+    high_school_start = if seed % 3 == 0 { 482 } else { any_time }
     obstacle.check(district, high_school_start) catch _ { continue }
     var plans = List<List<Int>>()
     visit_all(district, Choices(district, high_school_start, 15), starts => plans.push(copy starts))
@@ -41,8 +42,8 @@ test "a district that's small without a limit on tiers is small with one" {
 
   var district = District { schools, routes: [], travel: [], policy }
   district.policy.tier_limit = if each(false, true) { each(3, 5) } else { none }
-  expect are_few(district, Choices(district, 0, 5), 250_000)
-  expect not are_few(district, Choices(district, 0, 1), 250_000)
+  expect are_few(district, Choices(district, any_time, 5), 250_000)
+  expect not are_few(district, Choices(district, any_time, 1), 250_000)
 }
 
 // Four groups may start from 7:45 to 9:00, and have any share of the routes. They may be anywhere
@@ -83,7 +84,7 @@ test "with tiers, every combination is tried if that's quick, and not if it's sl
   for seed in 0..20 {
     var rng = random.new(seed)
     district = district_with_odd_starts(edit rng)
-    choices = Choices(district, 0, 15)
+    choices = Choices(district, any_time, 15)
     var fleet = Fleet(district, choices.by_school)
     visit_all(district, choices, starts => {
       if fleet.work() > 2 * budget { return }

@@ -1,5 +1,6 @@
 import ./model
 import ./obstacle
+import ./plan { any_time }
 import ./samples { grouped_district }
 
 test "finds a plan that's allowed, which has the least change if the ranges end at round times" {
@@ -7,7 +8,7 @@ test "finds a plan that's allowed, which has the least change if the ranges end 
   for seed in 0..400 {
     var district = grouped_district(seed)
     district.policy.tier_limit = if seed % 5 == 0 { none } else { seed % 5 }
-    high_school_start = if seed % 3 > 0 { 0 } else if has_round_ends { 480 } else { 482 }
+    high_school_start = if seed % 3 > 0 { any_time } else if has_round_ends { 480 } else { 482 }
     for edit school in district.schools {
       if not has_round_ends { break }
       school.earliest_start -= school.earliest_start % 15

@@ -8,6 +8,7 @@ import ./frontier { OfferCount }
 import ./input
 import ./obstacle
 import ./offer { Offer }
+import ./plan { any_time }
 import ./proposal { Proposal }
 import ./report
 import ./search { Effort }
@@ -131,7 +132,7 @@ fn run(options: Options) {
 
   (district, proposed_starts) = read_input(options) catch e { fail Failure(:bad_input, "{e}") }
 
-  obstacle.check(district, 0) catch reason {
+  obstacle.check(district, any_time) catch reason {
     fail Failure { exit: :no_plan, lines: report.no_plans(district, reason) }
   }
 

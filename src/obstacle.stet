@@ -5,7 +5,7 @@ part proofs/obstacle
 import ./bell_times { Window, may_start }
 import ./clock { Minutes }
 import ./district { District, are_tied, is_in_a_tier, leads }
-import ./plan { Plan, keeps_the_rules }
+import ./plan { Plan, any_time, keeps_the_rules }
 
 // Each case has positions of schools, and a group's first school stands for it.
 pub type Obstacle =

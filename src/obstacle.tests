@@ -14,7 +14,7 @@ test "gives the first kind of reason that applies, as trying every minute does" 
     var district = grouped_district(seed)
     limit = 1 + seed % 5 / 3
     district.policy.tier_limit = limit
-    high_school_start = if seed % 2 == 0 { 0 } else { 490 }
+    high_school_start = if seed % 2 == 0 { any_time } else { 490 }
     schools = List<Size>.filled_by(district.schools.size, school => school)
     own = schools.map(school => model.allowed_starts(district, high_school_start, school))
     mates = schools.map(school => model.bell_mates(district, school))

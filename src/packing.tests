@@ -1,9 +1,10 @@
+import ./plan { any_time }
 import ./samples { awkward_district }
 
 test "the tolls that are due are those of the crowded minutes, and starts keep to the choices" {
   for seed in 0..200 {
     district = awkward_district(seed)
-    choices = Choices(district, 0, 10)
+    choices = Choices(district, any_time, 10)
     starts = choices.by_school.map(own => own[0])
     var rng = random.new(seed), moves = List<Move>()
     percentile = rng.below(101)

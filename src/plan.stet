@@ -3,6 +3,12 @@
 import ./clock { Minutes }
 import ./district { District, are_tied, is_in_a_tier }
 
+// A B plan holds high schools to a later morning, which is passed around as `high_school_start`.
+// The A plans and a proposal have this in its place, and it rules out no start.
+pub const any_time: Minutes = 0
+
+claim every start: Minutes { start >= any_time }
+
 // A school's first and last bell.
 pub data Bells { start: Int, end: Int }
 

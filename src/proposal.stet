@@ -4,7 +4,7 @@ part proofs/proposal
 import ./bell_times { is_allowed }
 import ./district { District, are_the_tiers, are_tied, leads }
 import ./offer { Offer, is_honest }
-import ./plan { Plan, first_bells, keeps_the_rules, starts_among }
+import ./plan { Plan, any_time, first_bells, keeps_the_rules, starts_among }
 
 // A way in which proposed starts break the rules that every plan keeps. A group's first school
 // stands for it.
@@ -39,7 +39,7 @@ spec fn is_true(district: District, starts: [Int], objection: Objection) -> Bool
 
 spec fn no_plan_has(district: District, starts: [Int]) -> Bool {
   every plan: Plan {
-    first_bells(plan.bells) != starts or not keeps_the_rules(district, 0, plan)
+    first_bells(plan.bells) != starts or not keeps_the_rules(district, any_time, plan)
   }
 }
 
@@ -49,7 +49,7 @@ pub fn price(district: District, proposed: List<Int>?) -> Proposal {
 
   // It keeps the rules, and has the fewest buses that the proposed starts allow.
   claim if result is :priced(offer) and proposed is some(starts) {
-    first_bells(offer.plan.bells) == starts and is_honest(district, 0, offer)
+    first_bells(offer.plan.bells) == starts and is_honest(district, any_time, offer)
   }
 
   claim if result is :refused(objections) and proposed is some(starts) {
@@ -68,7 +68,7 @@ pub fn price(district: District, proposed: List<Int>?) -> Proposal {
     return :refused(objections)
   }
 
-  :priced(Offer(district, 0, label, starts))
+  :priced(Offer(district, any_time, label, starts))
 }
 
 // Returns all that's wrong with these starts: schools, then groups, then tiers.
@@ -78,7 +78,7 @@ fn objections_to(district: District, starts: [Int]) -> List<Objection> {
 
   var objections = List<Objection>()
   for school, start in starts {
-    allowed = bell_times.window(district, [school], 0)
+    allowed = bell_times.window(district, [school], any_time)
     if not allowed.first <= start <= allowed.last { objections.push(:bad_start(school, start)) }
   }
 

@@ -44,13 +44,13 @@ test "a proposal gets the model's count of buses, unless the model says that it 
     starts = draw_starts(district, seed)
     match price(district, starts) {
       :priced(offer) => {
-        expect model.keeps_the_rules(district, 0, starts)
+        expect model.keeps_the_rules(district, any_time, starts)
         expect offer.plan.bells.map(day => day.start) == starts
         expect offer.plan.buses.size == model.fewest_buses(district, starts)
         priced += 1
       }
       :refused(_) => {
-        expect not model.keeps_the_rules(district, 0, starts)
+        expect not model.keeps_the_rules(district, any_time, starts)
         refused += 1
       }
       :not_given => panic("it was given")

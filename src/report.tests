@@ -1,6 +1,7 @@
 import ./district { Policy }
 import ./input
 import ./model
+import ./plan { any_time }
 import ./samples { awkward_district, grouped_district, policy, two_schools }
 import ./study { Question }
 
@@ -28,12 +29,12 @@ test "no combination that the report says was tried beats its plans" {
   for seed in 0..100 {
     district = grouped_district(seed)
     if district.schools.size > 2 { continue }
-    question = Question { high_school_start: 0, step, offers: 99, drivers: none, effort: 1 }
+    question = Question { high_school_start: any_time, step, offers: 99, drivers: none, effort: 1 }
     answer = study.run(district, question) catch _ { continue }
     text = overview(district, answer, :not_given)
     expect text.contains("\nEvery combination of start times was tried")
     said = if text.contains("was tried, in steps of {step} minutes (--step).\n") { step } else { 1 }
-    for (buses, change) in model.best_trades(district, model.every_plan(district, 0, said)) {
+    for (buses, change) in model.best_trades(district, model.every_plan(district, any_time, said)) {
       expect answer.offers().any(offer => offer.plan.buses.size <= buses and offer.change <= change)
     }
   }

@@ -2,9 +2,10 @@ import ./district { Period, Route, School }
 import ./input
 import ./model
 import ./obstacle
+import ./plan { any_time }
 import ./samples { awkward_district, example, grouped_district, policy }
 
-fn choices_for(district: District, step: Int) -> Choices { Choices(district, 0, step) }
+fn choices_for(district: District, step: Int) -> Choices { Choices(district, any_time, step) }
 
 fn outcomes(frontier: Frontier) -> List<(Int, Int)> {
   frontier.trades.map(trade => (Int(trade.buses), trade.change))
@@ -23,9 +24,9 @@ test "trying everything finds the model's trades within a limit on tiers" {
   for seed in 0..200 {
     var district = grouped_district(seed)
     district.policy.tier_limit = 1 + seed % 3
-    obstacle.check(district, 0) catch _ { continue }
+    obstacle.check(district, any_time) catch _ { continue }
     expect outcomes(try_everything(district, choices_for(district, 15)))
-      == model.best_trades(district, model.every_plan(district, 0, 15))
+      == model.best_trades(district, model.every_plan(district, any_time, 15))
   }
 }
 
@@ -48,9 +49,9 @@ test "annealing finds the model's trades in tiny districts" {
 test "both ways of searching keep groups together, and find the model's trades" {
   for seed in 0..200 {
     district = grouped_district(seed)
-    obstacle.check(district, 0) catch _ { continue }
+    obstacle.check(district, any_time) catch _ { continue }
     choices = choices_for(district, 15)
-    plans = model.every_plan(district, 0, 15)
+    plans = model.every_plan(district, any_time, 15)
     budget = Budget { ..budget_of(3, 200), steps_per_packing: 50 }
     for frontier in [try_everything(district, choices), anneal(district, choices, aims, budget)] {
       expect (seed, outcomes(frontier)) == (seed, model.best_trades(district, plans))
@@ -63,8 +64,8 @@ test "annealing finds the model's trades within a limit on tiers" {
   for seed in 0..200 {
     var district = grouped_district(seed)
     district.policy.tier_limit = 1 + seed % 3
-    obstacle.check(district, 0) catch _ { continue }
-    plans = model.every_plan(district, 0, 15)
+    obstacle.check(district, any_time) catch _ { continue }
+    plans = model.every_plan(district, any_time, 15)
     budget = Budget { ..budget_of(3, 200), steps_per_packing: 50 }
     frontier = anneal(district, choices_for(district, 15), aims, budget)
     expect (seed, outcomes(frontier)) == (seed, model.best_trades(district, plans))
@@ -147,7 +148,7 @@ test "annealing finds the fewest buses in districts that are built from tiers" {
     latest_start = 450 + (tiers - 1) * gap
     district = uniform_district(route_counts, gap, latest_start)
     var choices = choices_for(district, if rng.chance(0.5) { 5 } else { 1 })
-    not_before = if is_cut_short { latest_start - 20 } else { 0 }
+    not_before = if is_cut_short { latest_start - 20 } else { any_time }
     for edit starts in choices.by_school[route_counts.size - 3..] {
       starts.retain(start => start >= not_before)
     }

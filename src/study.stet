@@ -8,7 +8,7 @@ import ./frontier { OfferCount, Trade, has_as_good }
 import ./needless_moves
 import ./obstacle { Obstacle, ends_too_early, has_no_plan, is_clear, is_true }
 import ./offer { Offer, is_honest }
-import ./plan { Bells, first_bells, has_full_days }
+import ./plan { Bells, any_time, first_bells, has_full_days }
 import ./search { Aims, Effort, Found }
 
 // If `drivers` isn't given, it's as many as today's bell times need.
@@ -121,9 +121,9 @@ spec fn answers_later(district: District, high_school_start: Int, later: Later) 
 }
 
 pub fn run(district: District, question: Question) -> Study {
-  claim succeeds == is_clear(district, 0)
-  claim if fails Obstacle(reason) { is_true(district, 0, reason) }
-  claim if succeeds { is_sound(district, 0, result.any_start.offers) }
+  claim succeeds == is_clear(district, any_time)
+  claim if fails Obstacle(reason) { is_true(district, any_time, reason) }
+  claim if succeeds { is_sound(district, any_time, result.any_start.offers) }
   claim if succeeds {
     answers_later(district, question.high_school_start, result.later)
   }
@@ -149,13 +149,13 @@ pub fn run(district: District, question: Question) -> Study {
 
   // The harm, without regard to how starts are chosen. A district is never told that there's no
   // plan when there is one.
-  claim if fails { has_no_plan(district, 0) }
+  claim if fails { has_no_plan(district, any_time) }
   claim if succeeds and result.later is :blocked(_) {
     has_no_plan(district, question.high_school_start)
   }
 
-  obstacle.check(district, 0)
-  choices = Choices(district, 0, question.step)
+  obstacle.check(district, any_time)
+  choices = Choices(district, any_time, question.step)
   buses_today = count_buses_today(district)
   drivers = question.drivers else buses_today
   aims = Aims { offers: question.offers, drivers, effort: question.effort }
@@ -163,7 +163,7 @@ pub fn run(district: District, question: Question) -> Study {
   later = rule_out_later(district, question.high_school_start)
     else :planned(plan_later(district, question, choices, aims, edit found))
   needless_moves.undo(district, choices, aims, edit found.frontier)
-  any_start = make_scenario(district, 0, "A", found, aims)
+  any_start = make_scenario(district, any_time, "A", found, aims)
   Study {
     buses_today,
     drivers,

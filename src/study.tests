@@ -32,7 +32,7 @@ test "offers the model's trades" {
     study = run(district, question)
     expect study.buses_today == model.fewest_buses(district, district.starts_today())
     expect outcomes(study.any_start)
-      == model.best_trades(district, model.combinations(allowed_starts(district, 0)))
+      == model.best_trades(district, model.combinations(allowed_starts(district, any_time)))
   }
 }
 
@@ -84,7 +84,7 @@ test "no plan moves a school or a group that could go back to today's start by i
 
     study = run(district, asked) catch _ { continue }
     for offer in study.offers() {
-      not_before = if offer.label.starts_with("B") { asked.high_school_start } else { 0 }
+      not_before = if offer.label.starts_with("B") { asked.high_school_start } else { any_time }
       starts = offer.plan.bells.map(day => day.start)
       expect (seed, offer.label, model.moved_for_nothing(district, not_before, step, starts))
         == (seed, offer.label, [])
@@ -95,7 +95,7 @@ test "no plan moves a school or a group that could go back to today's start by i
 test "the program stops if the search is wrong about a trade" {
   district = input.parse(two_schools(), policy)
   trade = Trade { starts: [485, 450], buses: 2, change: 5 * 600 + 30 * 200 }
-  expect make_offer(district, 0, "A1", trade).change == 9000
+  expect make_offer(district, any_time, "A1", trade).change == 9000
 
   sim.allow_panics(1)
   wrong = each(
@@ -104,9 +104,9 @@ test "the program stops if the search is wrong about a trade" {
     Trade { ..trade, starts: [485, 449], change: 9200 },
   )
 
-  expect tasks.isolated(() => make_offer(district, 0, "A1", wrong).label) fails tasks.StopReport {
-    ..,
-  }
+  expect tasks.isolated(
+    () => make_offer(district, any_time, "A1", wrong).label
+  ) fails tasks.StopReport { .. }
 }
 
 // On the hour, the search for B plans can't find 8:30 and 7:55 for itself.
@@ -118,6 +118,6 @@ test "an A plan whose high schools start late enough counts as a B plan" {
 
   hourly = Question { ..question, high_school_start: 510, step: 60 }
   aims = Aims { offers: 5, drivers: 3, effort: 1 }
-  later = plan_later(district, hourly, Choices(district, 0, 60), aims, edit any_start)
+  later = plan_later(district, hourly, Choices(district, any_time, 60), aims, edit any_start)
   expect outcomes(later) == [(2, 30 * 600 + 5 * 200)]
 }

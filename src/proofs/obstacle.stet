@@ -110,11 +110,12 @@ proof fn last_minutes_would_do(
 // If a school can start at all, it can start at the end of its range.
 proof fn range_is_to_blame(district: District, high_school_start: Minutes, school: Size) {
   about can_start(district, high_school_start, school)
-  claim if can_start(district, 0, school) and not can_start(district, high_school_start, school) {
+  claim if can_start(district, any_time, school)
+      and not can_start(district, high_school_start, school) {
     ends_too_early(district, high_school_start, school)
   }
 
-  if can_start(district, 0, school) {
-    prove may_start(district, 0, school, district.schools[school].latest_start)
+  if can_start(district, any_time, school) {
+    prove may_start(district, any_time, school, district.schools[school].latest_start)
   }
 }

@@ -6,7 +6,7 @@ proof fn rules_out_every_plan(district: District, starts: [Int], objection: Obje
   claim no_plan_has(district, starts)
 
   prove every plan: Plan {
-    if first_bells(plan.bells) == starts and keeps_the_rules(district, 0, plan) {
+    if first_bells(plan.bells) == starts and keeps_the_rules(district, any_time, plan) {
       not is_true(district, starts, objection)
     }
   } by {
@@ -15,7 +15,7 @@ proof fn rules_out_every_plan(district: District, starts: [Int], objection: Obje
 }
 
 proof fn no_objection_to_a_plan(district: District, plan: Plan, objection: Objection) {
-  require keeps_the_rules(district, 0, plan)
+  require keeps_the_rules(district, any_time, plan)
   claim not is_true(district, first_bells(plan.bells), objection)
 
   if objection is :bad_start(school, _) and school < district.schools.size {
