@@ -103,16 +103,14 @@ fn show(options: Options, district: District, label: Str, offers: [Offer]) -> Te
   if options.csv { timetable.as_csv(district, [offer]) } else { timetable.as_text(district, offer) }
 }
 
-// The district has to be clear of obstacles.
 fn render(options: Options, district: District, proposed: Proposal) -> Text {
+  proved require obstacle.is_clear(district, any_time)
+
   if options.show is some(label) and options.shows_proposal() {
     return show(options, district, label, proposed.offers())
   }
 
-  answer = study.run(district, options.question()) catch _ {
-    panic("a district that's clear of obstacles has plans")
-  }
-
+  answer = study.run(district, options.question())
   offers = answer.offers() + proposed.offers()
   if options.show is some(label) { return show(options, district, label, offers) }
   if options.csv {

@@ -1,5 +1,12 @@
+import ./district { Policy }
+import ./input
 import ./model
-import ./samples { grouped_district }
+import ./samples { grouped_district, policy, two_schools }
+
+test "names every school that has no start" {
+  district = input.parse(two_schools(), Policy { ..policy, earliest_pickup: 8 * 60 + 30 })
+  expect check(district, any_time) fails :no_start([0, 1])
+}
 
 // Tries every minute for the first of those that have no tier yet.
 fn fewest_tiers(allowed: [List<Int>]) -> Int {

@@ -1,6 +1,7 @@
 import ./district { Policy }
 import ./input
 import ./model
+import ./obstacle
 import ./plan { any_time }
 import ./samples { awkward_district, grouped_district, policy, two_schools }
 import ./study { Question }
@@ -29,8 +30,9 @@ test "no combination that the report says was tried beats its plans" {
   for seed in 0..100 {
     district = grouped_district(seed)
     if district.schools.size > 2 { continue }
+    obstacle.check(district, any_time) catch _ { continue }
     question = Question { high_school_start: any_time, step, offers: 99, drivers: none, effort: 1 }
-    answer = study.run(district, question) catch _ { continue }
+    answer = study.run(district, question)
     text = overview(district, answer, :not_given)
     expect text.contains("\nEvery combination of start times was tried")
     said = if text.contains("was tried, in steps of {step} minutes (--step).\n") { step } else { 1 }

@@ -120,41 +120,34 @@ spec fn answers_later(district: District, high_school_start: Int, later: Later) 
   }
 }
 
+// Every district that's clear of obstacles gets A plans. For any other, `obstacle.check` says why
+// there are none.
 pub fn run(district: District, question: Question) -> Study {
-  claim succeeds == is_clear(district, any_time)
-  claim if fails Obstacle(reason) { is_true(district, any_time, reason) }
-  claim if succeeds { is_sound(district, any_time, result.any_start.offers) }
-  claim if succeeds {
-    answers_later(district, question.high_school_start, result.later)
-  }
-
-  claim if succeeds { is_fewest_today(district, result.buses_today) }
+  proved require is_clear(district, any_time)
+  claim succeeds
+  claim is_sound(district, any_time, result.any_start.offers)
+  claim answers_later(district, question.high_school_start, result.later)
+  claim is_fewest_today(district, result.buses_today)
 
   // The B plans are headed with the time that they were held to.
-  claim if succeeds { result.high_school_start == question.high_school_start }
+  claim result.high_school_start == question.high_school_start
 
   // Later mornings never show up as a saving, at the fewest buses or within the number of drivers.
-  claim if succeeds { result.drivers == (question.drivers else result.buses_today) }
-  claim if succeeds and result.later is :planned(later) {
-    is_no_worse(result.any_start, later, result.drivers)
-  }
+  claim result.drivers == (question.drivers else result.buses_today)
+  claim if result.later is :planned(later) { is_no_worse(result.any_start, later, result.drivers) }
 
   // The same, as the cost table looks it up.
-  claim if succeeds { shows_no_saving(result) }
+  claim shows_no_saving(result)
 
   // The report blames the end of a high school's range, and nothing else can be to blame.
-  claim if succeeds and result.later is :blocked(:no_start(stuck)) {
+  claim if result.later is :blocked(:no_start(stuck)) {
     every school in stuck { ends_too_early(district, question.high_school_start, school) }
   }
 
-  // The harm, without regard to how starts are chosen. A district is never told that there's no
+  // The harm, without regard to how starts are chosen. A district is never told that there's no B
   // plan when there is one.
-  claim if fails { has_no_plan(district, any_time) }
-  claim if succeeds and result.later is :blocked(_) {
-    has_no_plan(district, question.high_school_start)
-  }
+  claim if result.later is :blocked(_) { has_no_plan(district, question.high_school_start) }
 
-  obstacle.check(district, any_time)
   choices = Choices(district, any_time, question.step)
   buses_today = count_buses_today(district)
   drivers = question.drivers else buses_today

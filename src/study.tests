@@ -1,6 +1,5 @@
 import sim
 import tasks
-import ./district { Policy }
 import ./frontier { Frontier }
 import ./input
 import ./model
@@ -34,11 +33,6 @@ test "offers the model's trades" {
     expect outcomes(study.any_start)
       == model.best_trades(district, model.combinations(allowed_starts(district, any_time)))
   }
-}
-
-test "names every school that has no start" {
-  district = input.parse(two_schools(), Policy { ..policy, earliest_pickup: 8 * 60 + 30 })
-  expect run(district, question) fails :no_start([0, 1])
 }
 
 test "offers the model's trades for later high school mornings, or says why there are none" {
@@ -82,8 +76,8 @@ test "no plan moves a school or a group that could go back to today's start by i
       school.latest_start = max(school.latest_start, asked.high_school_start)
     }
 
-    study = run(district, asked) catch _ { continue }
-    for offer in study.offers() {
+    obstacle.check(district, any_time) catch _ { continue }
+    for offer in run(district, asked).offers() {
       not_before = if offer.label.starts_with("B") { asked.high_school_start } else { any_time }
       starts = offer.plan.bells.map(day => day.start)
       expect (seed, offer.label, model.moved_for_nothing(district, not_before, step, starts))
