@@ -140,8 +140,8 @@ fn run(options: Options) {
   is_timetable = options.csv or options.show is not none
   if is_timetable { print_errors(report.travel_warnings(district)) }
   if options.csv
-      and study.rule_out_later(district, options.high_school_start.minutes) is some(later) {
-    print_errors(report.no_later_plans(district, later))
+      and study.rule_out_later(district, options.high_school_start.minutes) is some(why) {
+    print_errors(report.no_later_plans(district, why))
   }
 
   if options.csv or options.shows_proposal() {

@@ -7,7 +7,7 @@ import ./obstacle { Obstacle }
 import ./offer { Offer }
 import ./peak { Peak }
 import ./proposal { Objection, Proposal }
-import ./study { Later, Scenario, Study, is_no_saving, shows_no_saving }
+import ./study { Scenario, Study, WhyNoLater, is_no_saving, shows_no_saving }
 import ./travel
 
 pub fn overview(district: District, study: Study, proposal: Proposal) -> Text {
@@ -141,10 +141,9 @@ fn start_fault(district: District, index: Size, start: Int) -> Text? {
   "means a pickup before {clock.show(district.policy.earliest_pickup)}"
 }
 
-// Says why there are no plans for later high school mornings. It's empty if there are some.
-pub fn no_later_plans(district: District, later: Later) -> List<Text> {
-  match later {
-    :planned(_) => []
+// Says why there are no plans for later high school mornings.
+pub fn no_later_plans(district: District, why: WhyNoLater) -> List<Text> {
+  match why {
     :blocked(:no_start(stuck)) => stuck.map(index => {
       school = district.schools[index]
       "There are no B plans while {school.name}'s latest start is {clock.show(school.latest_start)}."
@@ -157,7 +156,11 @@ pub fn no_later_plans(district: District, later: Later) -> List<Text> {
 fn later(district: District, study: Study) -> Text {
   proved require shows_no_saving(study)
 
-  :planned(plans) = study.later else return no_later_plans(district, study.later).join("\n") + "\n"
+  plans = match study.later {
+    :planned(plans) => plans
+    :ruled_out(why) => return no_later_plans(district, why).join("\n") + "\n"
+  }
+
   var parts: List<Text> = [
     scenario(district, plans, study),
     heading("What later high school mornings cost"),

@@ -44,7 +44,8 @@ pub fn Scenario.best_within(self, buses: Size) -> read Offer? {
 }
 
 // What came of asking about later high school mornings.
-pub type Later = planned(Scenario) | blocked(Obstacle) | no_high_schools
+pub type Later = planned(Scenario) | ruled_out(WhyNoLater)
+pub type WhyNoLater = blocked(Obstacle) | no_high_schools
 
 pub data Study {
   buses_today: Size,
@@ -111,12 +112,18 @@ spec fn is_fewest_today(district: District, buses: Int) -> Bool {
   }
 }
 
+spec fn is_true_reason(district: District, high_school_start: Int, why: WhyNoLater) -> Bool {
+  match why {
+    :blocked(obstacle) => is_true(district, high_school_start, obstacle)
+    :no_high_schools => every school in district.schools { school.level is not :high }
+  }
+}
+
 // Either there are sound plans for later mornings, or the reason that's given is true.
 spec fn answers_later(district: District, high_school_start: Int, later: Later) -> Bool {
   match later {
     :planned(scenario) => is_sound(district, high_school_start, scenario.offers)
-    :blocked(reason) => is_true(district, high_school_start, reason)
-    :no_high_schools => every school in district.schools { school.level is not :high }
+    :ruled_out(why) => is_true_reason(district, high_school_start, why)
   }
 }
 
@@ -140,21 +147,26 @@ pub fn run(district: District, question: Question) -> Study {
   claim shows_no_saving(result)
 
   // The report blames the end of a high school's range, and nothing else can be to blame.
-  claim if result.later is :blocked(:no_start(stuck)) {
+  claim if result.later is :ruled_out(:blocked(:no_start(stuck))) {
     every school in stuck { ends_too_early(district, question.high_school_start, school) }
   }
 
   // The harm, without regard to how starts are chosen. A district is never told that there's no B
   // plan when there is one.
-  claim if result.later is :blocked(_) { has_no_plan(district, question.high_school_start) }
+  claim if result.later is :ruled_out(:blocked(_)) {
+    has_no_plan(district, question.high_school_start)
+  }
 
   choices = Choices(district, any_time, question.step)
   buses_today = count_buses_today(district)
   drivers = question.drivers else buses_today
   aims = Aims { offers: question.offers, drivers, effort: question.effort }
   var found = search.find_trades(district, choices, aims)
-  later = rule_out_later(district, question.high_school_start)
-    else :planned(plan_later(district, question, choices, aims, edit found))
+  later: Later = match rule_out_later(district, question.high_school_start) {
+    some(why) => :ruled_out(why)
+    none => :planned(plan_later(district, question, choices, aims, edit found))
+  }
+
   needless_moves.undo(district, choices, aims, edit found.frontier)
   any_start = make_scenario(district, any_time, "A", found, aims)
   Study {
@@ -181,11 +193,8 @@ fn count_buses_today(district: District) -> Size {
 }
 
 // Returns why there are no plans for later mornings, or none if there are some. It takes no search.
-pub fn rule_out_later(district: District, high_school_start: Minutes) -> Later? {
-  claim if result is some(later) {
-    later is not :planned(_) and answers_later(district, high_school_start, later)
-  }
-
+pub fn rule_out_later(district: District, high_school_start: Minutes) -> WhyNoLater? {
+  claim if result is some(why) { is_true_reason(district, high_school_start, why) }
   claim if result is some(:blocked(_)) { has_no_plan(district, high_school_start) }
 
   if not district.schools.any(school => school.level is :high) { return :no_high_schools }

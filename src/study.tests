@@ -45,13 +45,13 @@ test "offers the model's trades for later high school mornings, or says why ther
         expect outcomes(scenario) == model.best_trades(district, model.combinations(allowed))
         outcomes_seen.add("planned")
       }
-      :blocked(reason) => {
+      :ruled_out(:blocked(reason)) => {
         :no_start(stuck) = reason else panic("there are no groups")
         expect not stuck.is_empty()
         for school, starts in allowed { expect starts.is_empty() == stuck.has(school) }
         outcomes_seen.add("blocked")
       }
-      :no_high_schools => {
+      :ruled_out(:no_high_schools) => {
         expect district.schools.all(school => school.level != :high)
         outcomes_seen.add("no high schools")
       }
