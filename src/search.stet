@@ -16,8 +16,8 @@ pub type Effort = Int where 1 <= it <= 1000
 // The search spends its time on the trades that will be offered.
 pub data Aims { offers: OfferCount, drivers: Size, effort: Effort }
 
-// If `is_complete`, every combination was tried, so there's no better trade.
-pub data Found { frontier: Frontier, is_complete: Bool }
+// If `is_complete`, every combination of the choices was tried. Other minutes may still do better.
+pub data Found { choices: Choices, frontier: Frontier, is_complete: Bool }
 
 // Work is measured in steps and not in time or cores, so that a run can be repeated anywhere.
 data Budget {
@@ -34,10 +34,11 @@ pub fn find_trades(district: District, choices: Choices, aims: Aims) -> Found {
   claim not result.frontier.trades.is_empty()
 
   if combinations.are_few(district, choices, combinations_worth_trying * aims.effort) {
-    return Found { frontier: try_everything(district, choices), is_complete: true }
+    return Found { choices, frontier: try_everything(district, choices), is_complete: true }
   }
 
   Found {
+    choices,
     frontier: anneal(district, choices, aims, budget_for(district, choices, aims.effort)),
     is_complete: false,
   }

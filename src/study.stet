@@ -10,6 +10,7 @@ import ./obstacle { Obstacle, ends_too_early, has_no_plan, is_clear, is_true }
 import ./offer { Offer, is_honest }
 import ./plan { Bells, any_time, first_bells, has_full_days }
 import ./search { Aims, Effort, Found }
+import ./sharing
 
 // If `drivers` isn't given, it's as many as today's bell times need.
 pub data Question {
@@ -157,18 +158,10 @@ pub fn run(district: District, question: Question) -> Study {
     has_no_plan(district, question.high_school_start)
   }
 
-  choices = Choices(district, any_time, question.step)
   buses_today = count_buses_today(district)
   drivers = question.drivers else buses_today
   aims = Aims { offers: question.offers, drivers, effort: question.effort }
-  var found = search.find_trades(district, choices, aims)
-  later: Later = match rule_out_later(district, question.high_school_start) {
-    some(why) => :ruled_out(why)
-    none => :planned(plan_later(district, question, choices, aims, edit found))
-  }
-
-  needless_moves.undo(district, choices, aims, edit found.frontier)
-  any_start = make_scenario(district, any_time, "A", found, aims)
+  (any_start, later) = find_plans(district, question, aims)
   Study {
     buses_today,
     drivers,
@@ -177,6 +170,24 @@ pub fn run(district: District, question: Question) -> Study {
     high_school_start: question.high_school_start,
     later,
   }
+}
+
+// Returns the A plans and the B plans. Each letter has a search of its own.
+fn find_plans(district: District, question: Question, aims: Aims) -> (Scenario, Later) {
+  high_school_start = question.high_school_start
+  var any_start = search.find_trades(district, Choices(district, any_time, question.step), aims)
+  if rule_out_later(district, high_school_start) is some(why) {
+    needless_moves.undo(district, any_start.choices, aims, edit any_start.frontier)
+    return (make_scenario(district, any_time, "A", any_start, aims), :ruled_out(why))
+  }
+
+  var later =
+    search.find_trades(district, Choices(district, high_school_start, question.step), aims)
+  sharing.share_and_undo(district, high_school_start, aims, edit any_start, edit later)
+  (
+    make_scenario(district, any_time, "A", any_start, aims),
+    :planned(make_scenario(district, high_school_start, "B", later, aims)),
+  )
 }
 
 fn count_buses_today(district: District) -> Size {
@@ -200,51 +211,6 @@ pub fn rule_out_later(district: District, high_school_start: Minutes) -> WhyNoLa
   if not district.schools.any(school => school.level is :high) { return :no_high_schools }
   obstacle.check(district, high_school_start) catch reason { return :blocked(reason) }
   none
-}
-
-// The two searches share what they find. Otherwise one's luck could show up as a cost of later
-// mornings, or even as a saving. `choices` are those of the A plans.
-fn plan_later(
-  district: District,
-  question: Question,
-  choices: Choices,
-  aims: Aims,
-  edit any_start: Found,
-) -> Scenario {
-  claim is_sound(district, question.high_school_start, result.offers)
-  claim every offer in result.offers {
-    has_as_good(any_start.frontier.trades, offer.plan.buses.size, offer.change)
-  }
-
-  claim if not (old any_start).frontier.trades.is_empty() {
-    not any_start.frontier.trades.is_empty()
-  }
-
-  not_before = question.high_school_start
-  later_choices = Choices(district, not_before, question.step)
-  var found = search.find_trades(district, later_choices, aims)
-  loop {
-    late_enough =
-      any_start.frontier.trades.filter(trade => is_late_enough(district, not_before, trade))
-    found.frontier.add_all(late_enough)
-    needless_moves.undo(district, later_choices, aims, edit found.frontier)
-    any_start.frontier.add_all(found.frontier.trades)
-
-    // Undoing a move makes a new A plan, which may be late enough to share too.
-    shared = copy any_start.frontier.trades
-    needless_moves.undo(district, choices, aims, edit any_start.frontier)
-    if any_start.frontier.trades == shared { break }
-  }
-
-  make_scenario(district, not_before, "B", found, aims)
-}
-
-fn is_late_enough(district: District, high_school_start: Minutes, trade: Trade) -> Bool {
-  for index, school in district.schools {
-    if school.level is :high and trade.starts[index] < high_school_start { return false }
-  }
-
-  true
 }
 
 fn make_scenario(

@@ -1,6 +1,5 @@
 import sim
 import tasks
-import ./frontier { Frontier }
 import ./input
 import ./model
 import ./samples { awkward_district, grouped_district, policy, two_schools }
@@ -101,17 +100,4 @@ test "the program stops if the search is wrong about a trade" {
   expect tasks.isolated(
     () => make_offer(district, any_time, "A1", wrong).label
   ) fails tasks.StopReport { .. }
-}
-
-// On the hour, the search for B plans can't find 8:30 and 7:55 for itself.
-test "an A plan whose high schools start late enough counts as a B plan" {
-  district = input.parse(two_schools(), policy)
-  var any_start = Found { frontier: Frontier(), is_complete: false }
-  any_start.frontier.add([480, 480], 3, 0)
-  any_start.frontier.add([510, 475], 2, 30 * 600 + 5 * 200)
-
-  hourly = Question { ..question, high_school_start: 510, step: 60 }
-  aims = Aims { offers: 5, drivers: 3, effort: 1 }
-  later = plan_later(district, hourly, Choices(district, any_time, 60), aims, edit any_start)
-  expect outcomes(later) == [(2, 30 * 600 + 5 * 200)]
 }
