@@ -1,6 +1,6 @@
 // Goes through every combination of start times.
 import ./choices { Choices }
-import ./district { District }
+import ./district { District, set_start }
 import ./fleet { Fleet }
 
 // A limit on tiers lets a school share other schools' odd starts, which can make more combinations
@@ -100,7 +100,7 @@ fn Counter.run(
     opens_a_tier = choices.is_tiered(district, unit) and not @times.has(start)
     if opens_a_tier and choices.tiers?.limit == @times.size { continue }
     is_dead_end = false
-    for school in unit { @starts[school] = start }
+    set_start(edit @starts, unit, start)
     if opens_a_tier { @times.push(start) }
     if not @run(district, choices, count - 1, visit) { return false }
     if opens_a_tier { _ = @times.pop() }

@@ -181,6 +181,11 @@ pub fn District.tier_times(self, starts: [Int]) -> List<Int> {
 
 pub fn District.starts_today(self) -> List<Int> { @schools.map(school => school.start_today) }
 
+// Gives all these schools one start.
+pub fn set_start(edit starts: [Int], schools: [Size], start: Int) {
+  for school in schools { starts[school] = start }
+}
+
 // The change for a school's families, in student-minutes. Earlier and later count the same.
 pub fn School.change(self, start: Int) -> Int { @students * (start - @start_today).abs() }
 

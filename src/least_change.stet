@@ -1,12 +1,11 @@
 // Finds the starts that ask the least of families, however many buses they need.
 import ./choices { Choices }
-import ./district { District }
+import ./district { District, set_start }
 
 pub fn find(district: District, choices: Choices) -> List<Int> {
   var starts = List.filled(district.schools.size, 0)
   for unit in choices.units {
-    best = best_of(district, unit, choices.of(unit))
-    for school in unit { starts[school] = best }
+    set_start(edit starts, unit, best_of(district, unit, choices.of(unit)))
   }
 
   tiers = choices.tiers else return starts
@@ -14,7 +13,7 @@ pub fn find(district: District, choices: Choices) -> List<Int> {
   times = best_times(district, choices, units, starts, min(tiers.limit, units.size))
   for unit in units {
     best = best_of(district, unit, choices.of(unit).filter(start => times.has(start)))
-    for school in unit { starts[school] = best }
+    set_start(edit starts, unit, best)
   }
 
   // A tier that's up against the end of a range may have a time that isn't round, without the

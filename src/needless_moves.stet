@@ -1,7 +1,7 @@
 // Sends schools back to today's start, where a plan moves them for nothing.
 import parallel
 import ./choices { Choices }
-import ./district { District }
+import ./district { District, set_start }
 import ./fleet { Fleet }
 import ./frontier { Frontier, Trade, covers }
 import ./search { Aims }
@@ -31,7 +31,7 @@ fn send_back(district: District, choices: Choices, fleet: Fleet, trade: Trade) -
   for school, today in district.starts_today() {
     if not choices.by_school[school].has(today) { continue }
     var starts = copy best.starts
-    for each in district.tied_to(school) { starts[each] = today }
+    set_start(edit starts, district.tied_to(school), today)
     change = district.change(starts)
     if change >= best.change { continue }
     if choices.tiers is some(tiers) and not tiers.allow_change(district, best.starts, starts) {

@@ -5,7 +5,7 @@ import ./annealing { Walk }
 import ./choices { Choices }
 import ./clock
 import ./combinations
-import ./district { District }
+import ./district { District, set_start }
 import ./fleet { Fleet }
 import ./frontier { Frontier, OfferCount, Trade }
 import ./least_change
@@ -275,7 +275,7 @@ fn try_starts(
   before = copy best.starts
   for time in times {
     var starts = copy before
-    for school in schools { starts[school] = time }
+    set_start(edit starts, schools, time)
     if choices.tiers is some(tiers) and not tiers.align(district, edit starts) { continue }
     change = district.change(starts)
     if change >= best.change { continue }

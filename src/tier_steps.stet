@@ -3,7 +3,7 @@
 import random
 import ./annealing
 import ./choices { Choices }
-import ./district { District }
+import ./district { District, set_start }
 import ./tiers { Tiers }
 
 // Changes `starts` at random. Returns false, and leaves them, if it's the turn of a step that takes
@@ -23,7 +23,7 @@ pub fn take_one(
   if not choices.is_tiered(district, unit) {
     own = choices.of(unit)
     nearby = annealing.nudged(own, starts[unit[0]], random_places(edit rng))
-    put(unit, if rng.chance(0.5) { nearby } else { own[rng.below(own.size)] }, edit starts)
+    set_start(edit starts, unit, if rng.chance(0.5) { nearby } else { own[rng.below(own.size)] })
     return true
   }
 
@@ -36,17 +36,13 @@ pub fn take_one(
     }
   } else if choices.is_tiered(district, other) and starts[other[0]] != starts[unit[0]] {
     (start, other_start) = (starts[unit[0]], starts[other[0]])
-    put(unit, other_start, edit starts)
-    if rng.chance(0.6) { put(other, start, edit starts) }
+    set_start(edit starts, unit, other_start)
+    if rng.chance(0.6) { set_start(edit starts, other, start) }
   } else {
-    put(unit, times[rng.below(times.size)], edit starts)
+    set_start(edit starts, unit, times[rng.below(times.size)])
   }
 
   true
-}
-
-fn put(schools: [Size], start: Int, edit starts: [Int]) {
-  for school in schools { starts[school] = start }
 }
 
 // Moves this unit's tier a place or two. Tiers that buses are tightly chained between can only move
@@ -80,7 +76,8 @@ fn replace_tier(
   edit rng: random.Rng,
 ) {
   own = choices.of(unit)
-  put(district.tier_at(starts, starts[unit[0]]), own[rng.below(own.size)], edit starts)
+  tier = district.tier_at(starts, starts[unit[0]])
+  set_start(edit starts, tier, own[rng.below(own.size)])
   if rng.chance(0.5) {
     regroup(district, choices, edit starts, (each, _, time) => district.change_at(each, time))
   } else {
@@ -101,7 +98,9 @@ fn regroup(
     if not choices.is_tiered(district, unit) { continue }
     (own, now) = (choices.of(unit), starts[unit[0]])
     suited = times.filter(time => own[0] <= time <= own[own.size - 1])
-    if suited.min_by(time => cost(unit, now, time)) is some(best) { put(unit, best, edit starts) }
+    if suited.min_by(time => cost(unit, now, time)) is some(best) {
+      set_start(edit starts, unit, best)
+    }
   }
 }
 

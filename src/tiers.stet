@@ -1,7 +1,7 @@
 // The times that tiers may have, when there's a limit on how many there are.
 import ./bell_times { Window }
 import ./clock { Minutes }
-import ./district { District, Length, TierCount }
+import ./district { District, Length, TierCount, set_start }
 
 // `windows` is by school, and has the starts that suit its whole group.
 pub type Tiers { pub readonly limit: TierCount, step: Length, windows: List<Window> }
@@ -80,7 +80,7 @@ pub fn Tiers.align(self, district: District, edit starts: [Int]) -> Bool {
     nearest = @times_for(district, schools).min_by(other => (other - time).abs()) else return false
 
     // If another tier has that time, the two together may have it too.
-    for school in schools { starts[school] = nearest }
+    set_start(edit starts, schools, nearest)
   }
 
   true
