@@ -2,6 +2,7 @@
 import cli
 import io
 import system
+import ./aims { Effort }
 import ./clock { Minutes, TimeOfDay }
 import ./district { District, Length, Policy, TierCount }
 import ./frontier { OfferCount }
@@ -11,7 +12,7 @@ import ./offer { Offer }
 import ./plan { any_time }
 import ./proposal { Proposal }
 import ./report
-import ./search { Effort }
+import ./search
 import ./study { Question }
 import ./timetable
 

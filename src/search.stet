@@ -1,20 +1,17 @@
 // Chooses bell times.
 import parallel
 import random
+import ./aims { Aims, Effort }
 import ./annealing { Walk }
 import ./choices { Choices }
 import ./clock
 import ./combinations
-import ./district { District, set_start }
+import ./district { District }
 import ./fleet { Fleet }
-import ./frontier { Frontier, OfferCount, Trade }
+import ./frontier { Frontier, Trade }
 import ./least_change
+import ./needless_moves
 import ./packing
-
-pub type Effort = Int where 1 <= it <= 1000
-
-// The search spends its time on the trades that will be offered.
-pub data Aims { offers: OfferCount, drivers: Size, effort: Effort }
 
 // If `is_complete`, every combination of the choices was tried. Other minutes may still do better.
 pub data Found { choices: Choices, frontier: Frontier, is_complete: Bool }
@@ -107,7 +104,7 @@ fn anneal(district: District, choices: Choices, aims: Aims, budget: Budget) -> F
       frontier.add_all(packed_trades(district, choices, fleet, budget))
     }
 
-    settle_offers(district, choices, fleet, aims, edit frontier)
+    needless_moves.settle(district, choices, fleet, aims, edit frontier)
   }
 
   frontier
@@ -223,64 +220,5 @@ fn toward_less_change(
     price,
     temperature: price * 0.2.pow(rng.float()),
     steps: budget.steps_per_walk,
-  }
-}
-
-// Goes on until no offer has a unit or a tier that could be nearer to today's start without another
-// bus.
-fn settle_offers(
-  district: District,
-  choices: Choices,
-  fleet: Fleet,
-  aims: Aims,
-  edit frontier: Frontier,
-) {
-  claim if not (old frontier).trades.is_empty() { not frontier.trades.is_empty() }
-
-  loop {
-    offers = frontier.spread(aims.offers, aims.drivers)
-    frontier.add_all(parallel.map(offers, offer => settle(district, choices, fleet, offer)))
-    if frontier.spread(aims.offers, aims.drivers) == offers { return }
-  }
-}
-
-// Moves each unit in turn as near to today's start as it can go without another bus, and then each
-// tier.
-fn settle(district: District, choices: Choices, fleet: Fleet, trade: Trade) -> Trade {
-  var own_fleet = copy fleet, best = copy trade
-  for unit in choices.units {
-    try_starts(district, choices, unit, choices.of(unit), trade.buses, edit own_fleet, edit best)
-  }
-
-  tiers = choices.tiers else return best
-  for time in district.tier_times(best.starts) {
-    tier = district.tier_at(best.starts, time)
-    times = tiers.times_for(district, tier)
-    try_starts(district, choices, tier, times, trade.buses, edit own_fleet, edit best)
-  }
-
-  best
-}
-
-// Moves these schools to whichever of the times leaves the least change, within this many buses.
-fn try_starts(
-  district: District,
-  choices: Choices,
-  schools: [Size],
-  times: [Int],
-  most_buses: Size,
-  edit fleet: Fleet,
-  edit best: Trade,
-) {
-  before = copy best.starts
-  for time in times {
-    var starts = copy before
-    set_start(edit starts, schools, time)
-    if choices.tiers is some(tiers) and not tiers.align(district, edit starts) { continue }
-    change = district.change(starts)
-    if change >= best.change { continue }
-    fleet.move_all(starts)
-    buses = fleet.need().buses
-    if buses <= most_buses { best = Trade { starts, buses, change } }
   }
 }

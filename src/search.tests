@@ -30,7 +30,7 @@ test "trying everything finds the model's trades within a limit on tiers" {
   }
 }
 
-const aims = Aims { offers: 5, drivers: 0, effort: 1 }
+const five_offers = Aims { offers: 5, drivers: 0, effort: 1 }
 
 // It leaves packing out, which would hide a fault in the walks.
 fn budget_of(rounds: Size, steps: Size) -> Budget {
@@ -41,7 +41,7 @@ test "annealing finds the model's trades in tiny districts" {
   for seed in 0..100 {
     district = awkward_district(seed)
     choices = choices_for(district, 15)
-    frontier = anneal(district, choices, aims, budget_of(3, 200))
+    frontier = anneal(district, choices, five_offers, budget_of(3, 200))
     expect outcomes(frontier) == model.best_trades(district, model.combinations(choices.by_school))
   }
 }
@@ -53,7 +53,10 @@ test "both ways of searching keep groups together, and find the model's trades" 
     choices = choices_for(district, 15)
     plans = model.every_plan(district, any_time, 15)
     budget = Budget { ..budget_of(3, 200), steps_per_packing: 50 }
-    for frontier in [try_everything(district, choices), anneal(district, choices, aims, budget)] {
+    for frontier in [
+      try_everything(district, choices),
+      anneal(district, choices, five_offers, budget),
+    ] {
       expect (seed, outcomes(frontier)) == (seed, model.best_trades(district, plans))
       expect frontier.trades.all(trade => plans.has(trade.starts))
     }
@@ -67,7 +70,7 @@ test "annealing finds the model's trades within a limit on tiers" {
     obstacle.check(district, any_time) catch _ { continue }
     plans = model.every_plan(district, any_time, 15)
     budget = Budget { ..budget_of(3, 200), steps_per_packing: 50 }
-    frontier = anneal(district, choices_for(district, 15), aims, budget)
+    frontier = anneal(district, choices_for(district, 15), five_offers, budget)
     expect (seed, outcomes(frontier)) == (seed, model.best_trades(district, plans))
     expect frontier.trades.all(trade => plans.has(trade.starts))
   }
@@ -78,7 +81,7 @@ test "annealing offers the same trades as trying everything, in the example" {
   var district = input.parse(example(), policy)
   district.policy.tier_limit = if each(false, true) { 3 } else { none }
   choices = choices_for(district, 20)
-  annealed = anneal(district, choices, aims, budget_of(6, 1000))
+  annealed = anneal(district, choices, five_offers, budget_of(6, 1000))
   expect annealed.spread(5, 0).map(trade => (trade.buses, trade.change))
     == try_everything(district, choices).spread(5, 0).map(trade => (trade.buses, trade.change))
 }
@@ -87,7 +90,7 @@ test "even after a hasty search, no offer moves a school further than it has to"
   district = input.parse(example(), policy)
   choices = choices_for(district, 5)
   var fleet = Fleet(district, choices.by_school)
-  for offer in anneal(district, choices, aims, budget_of(1, 20)).spread(5, 0) {
+  for offer in anneal(district, choices, five_offers, budget_of(1, 20)).spread(5, 0) {
     for index, school in district.schools {
       fleet.move_all(offer.starts)
       for start in choices.by_school[index] {
@@ -127,7 +130,7 @@ fn uniform_district(route_counts: [Size], gap: Int, latest_start: Int) -> Distri
 test "finds three rounds of buses where there's just room for them" {
   set_time_limit(120s)
   district = uniform_district(List<Size>.filled(9, 5), 40, 530)
-  found = find_trades(district, choices_for(district, 5), aims)
+  found = find_trades(district, choices_for(district, 5), five_offers)
   expect found.frontier.trades.last()?.buses == 15
 }
 
@@ -153,7 +156,8 @@ test "annealing finds the fewest buses in districts that are built from tiers" {
       starts.retain(start => start >= not_before)
     }
 
-    frontier = anneal(district, choices, aims, Budget { ..budget_of(1, 4000), steps_per_walk: 100 })
+    frontier =
+      anneal(district, choices, five_offers, Budget { ..budget_of(1, 4000), steps_per_walk: 100 })
     expect (seed, frontier.trades.last()?.buses) == (seed, 12)
   }
 }
@@ -208,7 +212,7 @@ test "late high schools cost no buses where a plan has them last, however its ti
     steps_per_tier_walk: 100,
   }
 
-  expect anneal(district, choices, aims, budget).best_within(8) is not none
+  expect anneal(district, choices, five_offers, budget).best_within(8) is not none
 }
 
 test "finds a tight plan within as many tiers as it has, or more" {
@@ -220,5 +224,5 @@ test "finds a tight plan within as many tiers as it has, or more" {
   district.policy.tier_limit = route_minutes.size + if seed % 4 == 0 { 10 } else { 0 }
   choices = Choices(district, district.schools[0].latest_start - 10, 5)
   budget = Budget { ..budget_for(district, choices, 1), rounds: 1, steps_per_walk: 100 }
-  expect anneal(district, choices, aims, budget).best_within(8) is not none
+  expect anneal(district, choices, five_offers, budget).best_within(8) is not none
 }

@@ -1,10 +1,11 @@
 // The searches for A and B plans share what they find. Otherwise one's luck could show up as a cost
 // of later mornings, or even as a saving.
+import ./aims { Aims }
 import ./clock { Minutes }
 import ./district { District }
 import ./frontier { Trade, covers }
 import ./needless_moves
-import ./search { Aims, Found }
+import ./search { Found }
 
 // Gives each search the other's trades that it may have, and undoes the needless moves in both.
 // Those two take turns, since undoing a move makes a new trade, which may be worth sharing too.

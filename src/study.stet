@@ -1,4 +1,5 @@
 // Answers the office's question about a district, with plans that have been checked.
+import ./aims { Aims, Effort }
 import ./bottleneck { is_fewest }
 import ./chains
 import ./choices { Choices }
@@ -9,7 +10,7 @@ import ./needless_moves
 import ./obstacle { Obstacle, ends_too_early, has_no_plan, is_clear, is_true }
 import ./offer { Offer, is_honest }
 import ./plan { Bells, any_time, first_bells, has_full_days }
-import ./search { Aims, Effort, Found }
+import ./search { Found }
 import ./sharing
 
 // If `drivers` isn't given, it's as many as today's bell times need.
