@@ -110,13 +110,19 @@ fn send_back(district: District, choices: Choices, fleet: Fleet, offer: Trade) -
     if not choices.by_school[school].has(today) { continue }
     var starts = copy draft.best.starts
     set_start(edit starts, district.tied_to(school), today)
-    if choices.tiers is some(tiers)
-        and not tiers.allow_change(district, draft.best.starts, starts) {
-      continue
+    if keeps_the_tiers(district, choices, draft.best.starts, starts) {
+      draft.consider(district, starts, draft.best.buses)
     }
-
-    draft.consider(district, starts, draft.best.buses)
   }
 
   draft.best
+}
+
+// Going back may not make too many tiers, or cost a tier its right to its time. One that came from
+// a B plan may have had no such right in an A plan to begin with, and then it has none to lose.
+fn keeps_the_tiers(district: District, choices: Choices, before: [Int], after: [Int]) -> Bool {
+  tiers = choices.tiers else return true
+  district.tier_times(after).size <= tiers.limit
+    and tiers.stray_times(district, after)
+      .all(time => tiers.stray_times(district, before).has(time))
 }

@@ -59,14 +59,9 @@ pub fn Tiers.allow(self, district: District, starts: [Int]) -> Bool {
   times.size <= @limit and times.all(time => @may_keep(district, starts, time))
 }
 
-// Like `allow`, but lets a tier stay at a time that it had no right to before either, as one from a
-// B plan may in an A plan.
-pub fn Tiers.allow_change(self, district: District, before: [Int], after: [Int]) -> Bool {
-  times = district.tier_times(after)
-  times.size <= @limit and times.all(time => {
-    @may_keep(district, after, time)
-      or (district.tier_times(before).has(time) and not @may_keep(district, before, time))
-  })
+// Returns the times of the tiers that may not have them.
+pub fn Tiers.stray_times(self, district: District, starts: [Int]) -> List<Int> {
+  district.tier_times(starts).filter(time => not @may_keep(district, starts, time))
 }
 
 // Moves each tier to the nearest time that it may have. Returns false if there are too many tiers,
