@@ -2,16 +2,16 @@
 import parallel
 import random
 import ./aims { Aims, Effort }
-import ./annealing { Walk }
 import ./choices { Choices }
-import ./clock
 import ./combinations
 import ./district { District }
 import ./fleet { Fleet }
 import ./frontier { Frontier, Trade }
 import ./least_change
+import ./narrow_walks
 import ./needless_moves
 import ./packing
+import ./prices
 
 // If `is_complete`, every combination of the choices was tried. Other minutes may still do better.
 pub data Found { choices: Choices, frontier: Frontier, is_complete: Bool }
@@ -20,7 +20,7 @@ pub data Found { choices: Choices, frontier: Frontier, is_complete: Bool }
 data Budget {
   rounds: Size,
   steps_per_walk: Size,
-  steps_per_tier_walk: Size,
+  steps_per_narrow_walk: Size,
   steps_per_packing: Size,
 }
 
@@ -55,7 +55,7 @@ fn budget_for(district: District, choices: Choices, effort: Effort) -> Budget {
   Budget {
     rounds: (150_000 / (district.schools.size * district.routes.size)).clamp(3, 60),
     steps_per_walk: steps_per_walk * effort,
-    steps_per_tier_walk: min(500 * units, 6000) * effort,
+    steps_per_narrow_walk: min(500 * units, 6000) * effort,
     steps_per_packing: 2000 * units * effort,
   }
 }
@@ -81,16 +81,17 @@ fn anneal(district: District, choices: Choices, aims: Aims, budget: Budget) -> F
   fleet.move_all(least_change.find(district, choices))
   need = fleet.need()
   frontier.add(fleet.starts, need.buses, district.change(fleet.starts))
+  steps = budget.steps_per_walk
   for round in 0..budget.rounds {
     offers = frontier.spread(aims.offers, aims.drivers)
     found = parallel.filled_by(walks_per_round, index => {
       number = round * walks_per_round + index
       var rng = random.new(number), own_fleet = copy fleet
       (trade, walk) = if index < 2 or offers.size == 1 {
-        (offers[offers.size - 1], toward_fewer_buses(district, index, budget, edit rng))
+        (offers[offers.size - 1], prices.toward_fewer_buses(district, index, steps, edit rng))
       } else {
         offer = offers[1 + (round * (walks_per_round - 2) + index) % (offers.size - 1)]
-        (offer, toward_less_change(frontier, offer, budget, edit rng))
+        (offer, prices.toward_less_change(frontier, offer, steps, edit rng))
       }
 
       own_fleet.move_all(trade.starts)
@@ -100,7 +101,10 @@ fn anneal(district: District, choices: Choices, aims: Aims, budget: Budget) -> F
     for each in found { frontier.add_all(each.trades) }
     if round == 0 {
       // With a limit on tiers, every walk keeps to a few times already.
-      if choices.tiers is none { try_tiers(district, choices, fleet, budget, edit frontier) }
+      if choices.tiers is none {
+        frontier.add_all(narrow_walk_trades(district, choices, fleet, budget))
+      }
+
       frontier.add_all(packed_trades(district, choices, fleet, budget))
     }
 
@@ -110,59 +114,17 @@ fn anneal(district: District, choices: Choices, aims: Aims, budget: Budget) -> F
   frontier
 }
 
-// Where the ranges only just leave room for another round of buses, nearly every school has to be
-// at one of a few times, which a walk seldom hits on. So these walks have no other times to go to.
-// The first has today's starts, and the others have two or more that are evenly spaced.
-fn try_tiers(
+fn narrow_walk_trades(
   district: District,
   choices: Choices,
   fleet: Fleet,
   budget: Budget,
-  edit frontier: Frontier,
-) {
-  claim if not (old frontier).trades.is_empty() { not frontier.trades.is_empty() }
-
+) -> List<Trade> {
   found = parallel.filled_by(walks_per_round, index => {
-    tiers = if index == 0 {
-      district.starts_today()
-    } else {
-      even_tiers(choices.by_school, index + 1)
-    }
-
-    narrowed = Choices {
-      ..choices,
-      by_school: choices.by_school.map(starts => nearest_to_tiers(starts, tiers)),
-    }
-
-    var rng = random.new(index), own_fleet = copy fleet
-    own_fleet.move_all(narrowed.by_school.map(starts => starts[0]))
-    walk = Walk {
-      ..toward_fewer_buses(district, 0, budget, edit rng),
-      steps: budget.steps_per_tier_walk,
-    }
-
-    walk.run(district, narrowed, edit own_fleet, edit rng)
+    narrow_walks.run(district, choices, fleet, index, budget.steps_per_narrow_walk)
   })
 
-  for each in found { frontier.add_all(each.trades) }
-}
-
-// Spaces `count` times evenly across the district's usual range. Up to a quarter of the schools may
-// reach past each end, so that one with odd hours doesn't stretch it.
-fn even_tiers(choices: [List<Int>], count: Size) -> List<Int> {
-  require count >= 2, not choices.is_empty()
-
-  first = choices.map(starts => starts[0]).sorted()[choices.size / 4]
-  last = choices.map(starts => starts[starts.size - 1]).sorted().reversed()[choices.size / 4]
-  List.filled_by(count, tier => first + (last - first) * tier / (count - 1))
-}
-
-// Keeps a school's nearest start to each tier in its range, or all its starts if there's no such
-// tier.
-fn nearest_to_tiers(starts: [Int], tiers: [Int]) -> List<Int> {
-  in_range = tiers.filter(time => starts[0] <= time <= starts[starts.size - 1])
-  kept = in_range.map(time => starts[annealing.nearest(starts, time)])
-  starts.filter(start => kept.is_empty() or kept.has(start))
+  found.flat_map(frontier => frontier.trades)
 }
 
 // Packing finds tight tiers however they're spaced. Each try allows more for driving than the last.
@@ -180,45 +142,4 @@ fn packed_trades(
     own_fleet.move_all(starts)
     Trade { starts, buses: own_fleet.need().buses, change: district.change(starts) }
   })
-}
-
-// The first walk of a round pays any price for a bus. Each later one pays half as much as the last,
-// so that the opening round, which has only these, sketches the whole frontier.
-fn toward_fewer_buses(
-  district: District,
-  index: Size,
-  budget: Budget,
-  edit rng: random.Rng,
-) -> Walk {
-  students = F64(district.schools.sum(school => school.students))
-  price = if index == 0 {
-    students * F64(clock.minutes_per_day)
-  } else {
-    students / F64(district.routes.size) * 2000.0 / 2.0.powi(index)
-  }
-
-  Walk { buses: 0, price, temperature: price * (0.3 + rng.float()), steps: budget.steps_per_walk }
-}
-
-// A bus is priced at about twice what it costs to save one near this offer. The walk can then pass
-// through plans that need too many, but seldom ends in one.
-fn toward_less_change(
-  frontier: Frontier,
-  offer: Trade,
-  budget: Budget,
-  edit rng: random.Rng,
-) -> Walk {
-  gentlest = frontier.trades[0]
-  smallest = frontier.trades[frontier.trades.size - 1]
-  reach = 1 + (gentlest.buses - smallest.buses) / 10
-  above = frontier.trades.last_where(trade => trade.buses >= offer.buses + reach) else gentlest
-  below = frontier.best_within(offer.buses - reach) else smallest
-  change_per_bus = F64(below.change - above.change) / F64(above.buses - below.buses)
-  price = change_per_bus * (1.4 + 2.0 * rng.float())
-  Walk {
-    buses: offer.buses,
-    price,
-    temperature: price * 0.2.pow(rng.float()),
-    steps: budget.steps_per_walk,
-  }
 }

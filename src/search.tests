@@ -34,7 +34,7 @@ const five_offers = Aims { offers: 5, drivers: 0, effort: 1 }
 
 // It leaves packing out, which would hide a fault in the walks.
 fn budget_of(rounds: Size, steps: Size) -> Budget {
-  Budget { rounds, steps_per_walk: steps, steps_per_tier_walk: steps, steps_per_packing: 0 }
+  Budget { rounds, steps_per_walk: steps, steps_per_narrow_walk: steps, steps_per_packing: 0 }
 }
 
 test "annealing finds the model's trades in tiny districts" {
@@ -209,7 +209,7 @@ test "late high schools cost no buses where a plan has them last, however its ti
     ..budget_for(district, choices, 1),
     rounds: 1,
     steps_per_walk: 100,
-    steps_per_tier_walk: 100,
+    steps_per_narrow_walk: 100,
   }
 
   expect anneal(district, choices, five_offers, budget).best_within(8) is not none
