@@ -2,6 +2,7 @@
 import ./choices { Choices }
 import ./district { District, set_start }
 import ./fleet { Fleet }
+import ./frontier { Frontier }
 
 // A limit on tiers lets a school share other schools' odd starts, which can make more combinations
 // to look through, though often few of them are plans. A small district may have this many times
@@ -64,6 +65,20 @@ fn has_small_product(counts: [Int], limit: Int) -> Bool {
   }
 
   true
+}
+
+// Returns the best trades of all the plans that the choices allow.
+pub fn try_all(district: District, choices: Choices) -> Frontier {
+  claim not result.trades.is_empty()
+
+  var fleet = Fleet(district, choices.by_school), frontier = Frontier()
+  visit_all(district, choices, starts => {
+    fleet.move_all(starts)
+    frontier.add(starts, fleet.need().buses, district.change(starts))
+  })
+
+  if frontier.trades.is_empty() { panic("a district that's clear of obstacles has a plan") }
+  frontier
 }
 
 // Passes on each school's start in every plan that the choices allow.

@@ -1,145 +1,24 @@
-// Chooses bell times.
-import parallel
-import random
-import ./aims { Aims, Effort }
+// Chooses bell times, by trying every combination if there are few enough, and otherwise by
+// annealing.
+import ./aims { Aims }
 import ./choices { Choices }
 import ./combinations
 import ./district { District }
-import ./fleet { Fleet }
-import ./frontier { Frontier, Trade }
-import ./least_change
-import ./narrow_walks
-import ./needless_moves
-import ./packing
-import ./prices
+import ./frontier { Frontier }
+import ./rounds { Budget }
 
 // If `is_complete`, every combination of the choices was tried. Other minutes may still do better.
 pub data Found { choices: Choices, frontier: Frontier, is_complete: Bool }
 
-// Work is measured in steps and not in time or cores, so that a run can be repeated anywhere.
-data Budget {
-  rounds: Size,
-  steps_per_walk: Size,
-  steps_per_narrow_walk: Size,
-  steps_per_packing: Size,
-}
-
-const walks_per_round = 8
 const combinations_worth_trying = 250_000
 
 pub fn find_trades(district: District, choices: Choices, aims: Aims) -> Found {
   claim not result.frontier.trades.is_empty()
 
   if combinations.are_few(district, choices, combinations_worth_trying * aims.effort) {
-    return Found { choices, frontier: try_everything(district, choices), is_complete: true }
+    return Found { choices, frontier: combinations.try_all(district, choices), is_complete: true }
   }
 
-  Found {
-    choices,
-    frontier: anneal(district, choices, aims, budget_for(district, choices, aims.effort)),
-    is_complete: false,
-  }
-}
-
-// A small district gets many short walks. A large one, whose steps are slow, gets a few long ones.
-fn budget_for(district: District, choices: Choices, effort: Effort) -> Budget {
-  units = choices.units.size
-
-  // A step from one tier to another is a long one, and takes far longer to count the buses for.
-  steps_per_walk = if choices.tiers is none {
-    min(500 * units, 25_000)
-  } else {
-    min(200 * units, 7000)
-  }
-
-  Budget {
-    rounds: (150_000 / (district.schools.size * district.routes.size)).clamp(3, 60),
-    steps_per_walk: steps_per_walk * effort,
-    steps_per_narrow_walk: min(500 * units, 6000) * effort,
-    steps_per_packing: 2000 * units * effort,
-  }
-}
-
-fn try_everything(district: District, choices: Choices) -> Frontier {
-  claim not result.trades.is_empty()
-
-  var fleet = Fleet(district, choices.by_school), frontier = Frontier()
-  combinations.visit_all(district, choices, starts => {
-    fleet.move_all(starts)
-    frontier.add(starts, fleet.need().buses, district.change(starts))
-  })
-
-  if frontier.trades.is_empty() { panic("a district that's clear of obstacles has a plan") }
-  frontier
-}
-
-// Each round's walks set out from the best trades so far, and run side by side.
-fn anneal(district: District, choices: Choices, aims: Aims, budget: Budget) -> Frontier {
-  claim not result.trades.is_empty()
-
-  var fleet = Fleet(district, choices.by_school), frontier = Frontier()
-  fleet.move_all(least_change.find(district, choices))
-  need = fleet.need()
-  frontier.add(fleet.starts, need.buses, district.change(fleet.starts))
-  steps = budget.steps_per_walk
-  for round in 0..budget.rounds {
-    offers = frontier.spread(aims.offers, aims.drivers)
-    found = parallel.filled_by(walks_per_round, index => {
-      number = round * walks_per_round + index
-      var rng = random.new(number), own_fleet = copy fleet
-      (trade, walk) = if index < 2 or offers.size == 1 {
-        (offers[offers.size - 1], prices.toward_fewer_buses(district, index, steps, edit rng))
-      } else {
-        offer = offers[1 + (round * (walks_per_round - 2) + index) % (offers.size - 1)]
-        (offer, prices.toward_less_change(frontier, offer, steps, edit rng))
-      }
-
-      own_fleet.move_all(trade.starts)
-      walk.run(district, choices, edit own_fleet, edit rng)
-    })
-
-    for each in found { frontier.add_all(each.trades) }
-    if round == 0 {
-      // With a limit on tiers, every walk keeps to a few times already.
-      if choices.tiers is none {
-        frontier.add_all(narrow_walk_trades(district, choices, fleet, budget))
-      }
-
-      frontier.add_all(packed_trades(district, choices, fleet, budget))
-    }
-
-    needless_moves.settle(district, choices, fleet, aims, edit frontier)
-  }
-
-  frontier
-}
-
-fn narrow_walk_trades(
-  district: District,
-  choices: Choices,
-  fleet: Fleet,
-  budget: Budget,
-) -> List<Trade> {
-  found = parallel.filled_by(walks_per_round, index => {
-    narrow_walks.run(district, choices, fleet, index, budget.steps_per_narrow_walk)
-  })
-
-  found.flat_map(frontier => frontier.trades)
-}
-
-// Packing finds tight tiers however they're spaced. Each try allows more for driving than the last.
-fn packed_trades(
-  district: District,
-  choices: Choices,
-  fleet: Fleet,
-  budget: Budget,
-) -> List<Trade> {
-  parallel.filled_by(walks_per_round, index => {
-    var rng = random.new(index), own_fleet = copy fleet
-    percentile = 100 * (index + 1) / walks_per_round
-    starts =
-      packing.pack(district, choices, fleet.starts, percentile, budget.steps_per_packing, edit rng)
-    own_fleet.move_all(starts)
-    Trade { starts, buses: own_fleet.need().buses, change: district.change(starts) }
-  })
+  budget = Budget(district, choices, aims.effort)
+  Found { choices, frontier: rounds.anneal(district, choices, aims, budget), is_complete: false }
 }

@@ -1,8 +1,12 @@
+import random
+import ./combinations { try_all }
 import ./district { Period, Route, School }
+import ./fleet { Fleet }
 import ./input
 import ./model
 import ./obstacle
 import ./plan { any_time }
+import ./rounds { anneal }
 import ./samples { awkward_district, example, grouped_district, policy }
 
 fn choices_for(district: District, step: Int) -> Choices { Choices(district, any_time, step) }
@@ -15,7 +19,7 @@ test "trying everything finds the model's trades" {
   for seed in 0..300 {
     district = awkward_district(seed)
     choices = choices_for(district, 15)
-    expect outcomes(try_everything(district, choices))
+    expect outcomes(try_all(district, choices))
       == model.best_trades(district, model.combinations(choices.by_school))
   }
 }
@@ -25,7 +29,7 @@ test "trying everything finds the model's trades within a limit on tiers" {
     var district = grouped_district(seed)
     district.policy.tier_limit = 1 + seed % 3
     obstacle.check(district, any_time) catch _ { continue }
-    expect outcomes(try_everything(district, choices_for(district, 15)))
+    expect outcomes(try_all(district, choices_for(district, 15)))
       == model.best_trades(district, model.every_plan(district, any_time, 15))
   }
 }
@@ -53,10 +57,7 @@ test "both ways of searching keep groups together, and find the model's trades" 
     choices = choices_for(district, 15)
     plans = model.every_plan(district, any_time, 15)
     budget = Budget { ..budget_of(3, 200), steps_per_packing: 50 }
-    for frontier in [
-      try_everything(district, choices),
-      anneal(district, choices, five_offers, budget),
-    ] {
+    for frontier in [try_all(district, choices), anneal(district, choices, five_offers, budget)] {
       expect (seed, outcomes(frontier)) == (seed, model.best_trades(district, plans))
       expect frontier.trades.all(trade => plans.has(trade.starts))
     }
@@ -83,7 +84,7 @@ test "annealing offers the same trades as trying everything, in the example" {
   choices = choices_for(district, 20)
   annealed = anneal(district, choices, five_offers, budget_of(6, 1000))
   expect annealed.spread(5, 0).map(trade => (trade.buses, trade.change))
-    == try_everything(district, choices).spread(5, 0).map(trade => (trade.buses, trade.change))
+    == try_all(district, choices).spread(5, 0).map(trade => (trade.buses, trade.change))
 }
 
 test "even after a hasty search, no offer moves a school further than it has to" {
@@ -206,7 +207,7 @@ test "late high schools cost no buses where a plan has them last, however its ti
   district = district_of_tiers(route_minutes, u16(5 + 5 * rng.below(2)), edit rng)
   choices = Choices(district, district.schools[0].latest_start - 10, 5)
   budget = Budget {
-    ..budget_for(district, choices, 1),
+    ..Budget(district, choices, 1),
     rounds: 1,
     steps_per_walk: 100,
     steps_per_narrow_walk: 100,
@@ -223,6 +224,6 @@ test "finds a tight plan within as many tiers as it has, or more" {
   var district = district_of_tiers(route_minutes, u16(5 + 5 * rng.below(2)), edit rng)
   district.policy.tier_limit = route_minutes.size + if seed % 4 == 0 { 10 } else { 0 }
   choices = Choices(district, district.schools[0].latest_start - 10, 5)
-  budget = Budget { ..budget_for(district, choices, 1), rounds: 1, steps_per_walk: 100 }
+  budget = Budget { ..Budget(district, choices, 1), rounds: 1, steps_per_walk: 100 }
   expect anneal(district, choices, five_offers, budget).best_within(8) is not none
 }
