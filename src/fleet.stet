@@ -17,7 +17,8 @@ type RushCounter {
   pairs_by_school: Frozen<List<List<Size>>>,
   open_links: List<Size>,
   matching: Matching,
-  work: Int = 0,
+  pairs_visited: Int = 0,
+  links_changed: Int = 0,
 }
 
 pub type Fleet { pub readonly starts: List<Int>, counters: List<RushCounter> }
@@ -59,14 +60,16 @@ pub fn Fleet.need(edit self) -> Need {
   need
 }
 
-// What all the moving and counting so far has cost. The weights were fitted to make a unit about a
-// nanosecond, within a factor of two. Unlike time, it's the same on every machine.
-pub fn Fleet.work(self) -> Int {
-  @counters.sum(counter => counter.work + counter.matching.work)
-}
+// What all the moving and counting so far has taken.
+pub data Tally { pairs_visited: Int, links_changed: Int, matching_work: Int }
 
-const work_per_pair = 25
-const work_per_link = 3
+pub fn Fleet.tally(self) -> Tally {
+  Tally {
+    pairs_visited: @counters.sum(counter => counter.pairs_visited),
+    links_changed: @counters.sum(counter => counter.links_changed),
+    matching_work: @counters.sum(counter => counter.matching.work),
+  }
+}
 
 // Starts with every school at its earliest.
 fn RushCounter.new(
@@ -122,6 +125,7 @@ fn RushCounter.update(edit self, index: Size, starts: [Int]) {
     @matching.unlink(pair.links[open].from, pair.links[open].to)
   }
 
-  @work += work_per_pair + work_per_link * (open - @open_links[index]).abs()
+  @pairs_visited += 1
+  @links_changed += (open - @open_links[index]).abs()
   @open_links[index] = open
 }

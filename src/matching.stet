@@ -12,7 +12,7 @@ pub type Matching {
   heads: List<u64>,
   next: List<Size?>,
   previous: List<Size?>,
-  // The words and nodes that its searches have gone through, as in Fleet.work.
+  // The words and nodes that its searches have gone through.
   pub readonly work: Int = 0,
   // The rest is working space for `try_to_extend`.
   unexplored: List<u64>,

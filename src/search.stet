@@ -6,16 +6,15 @@ import ./combinations
 import ./district { District }
 import ./frontier { Frontier }
 import ./rounds { Budget }
+import ./workload { Limits }
 
 // If `is_complete`, every combination of the choices was tried. Other minutes may still do better.
 pub data Found { choices: Choices, frontier: Frontier, is_complete: Bool }
 
-const combinations_worth_trying = 250_000
-
 pub fn find_trades(district: District, choices: Choices, aims: Aims) -> Found {
   claim not result.frontier.trades.is_empty()
 
-  if combinations.are_few(district, choices, combinations_worth_trying * aims.effort) {
+  if workload.can_try_all(district, choices, Limits(aims.effort)) {
     return Found { choices, frontier: combinations.try_all(district, choices), is_complete: true }
   }
 
