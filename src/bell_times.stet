@@ -89,8 +89,8 @@ pub fn Window.starts(self, step: Length, starts_today: [Int]) -> List<Int> {
   starts
 }
 
-// Returns the starts to consider for schools that share a first bell.
-pub fn choices(
+// The same, for schools that share a first bell.
+pub fn starts_to_consider(
   district: District,
   schools: [Size],
   high_school_start: Minutes,
@@ -103,7 +103,7 @@ pub fn choices(
   claim result.is_empty()
     == not any start: Int { all_may_start(district, high_school_start, schools, start) }
 
-  // Today's starts are always choices if they're allowed, and so is every round time.
+  // Today's starts are always there if they're allowed, and so is every round time.
   claim every start: Int {
     is_wanted = start % step == 0
       or any school in schools { district.schools[school].start_today == start }

@@ -13,7 +13,7 @@ pub data Choices { units: List<List<Size>>, by_school: List<List<Int>>, tiers: T
 pub fn Choices.new(district: District, high_school_start: Minutes, step: Length) -> Choices {
   tiers = district.policy.tier_limit.map(limit => Tiers(district, high_school_start, step, limit))
   var by_school = List.filled_by(district.schools.size, school => {
-    bell_times.choices(district, district.tied_to(school), high_school_start, step)
+    bell_times.starts_to_consider(district, district.tied_to(school), high_school_start, step)
   })
 
   if tiers is some(rules) {
@@ -24,12 +24,11 @@ pub fn Choices.new(district: District, high_school_start: Minutes, step: Length)
   }
 
   // Trying every combination moves the first units most often, so those should take the fewest
-  // schools with them.
-  var units = district.leaders().map(school => district.tied_to(school))
-  units.sort_by(unit => unit.size)
-  if tiers is not none {
-    units.sort_by(unit => district.schools[unit[0]].group is not :exempt)
-  }
+  // schools with them. Of the lone schools, those in no tier come first, or a dead end among the
+  // tiers would be met again for each of their starts.
+  units = district.leaders().map(school => district.tied_to(school)).sorted_by(unit => {
+    (unit.size, tiers is not none and district.schools[unit[0]].group is not :exempt)
+  })
 
   Choices { units, by_school, tiers }
 }

@@ -27,10 +27,10 @@ pub type Fleet { pub readonly starts: List<Int>, counters: List<RushCounter> }
 // does.
 pub data Need { buses: Size, off_peak: Size }
 
-// `choices` has each school's possible starts, in order. A school may only be moved among those.
-pub fn Fleet.new(district: District, choices: [List<Int>]) -> Fleet {
-  earliest = choices.map(starts => starts[0])
-  latest = choices.map(starts => starts[starts.size - 1])
+// `possible_starts` has a list for each school, in order. A school may only be moved among those.
+pub fn Fleet.new(district: District, possible_starts: [List<Int>]) -> Fleet {
+  earliest = possible_starts.map(starts => starts[0])
+  latest = possible_starts.map(starts => starts[starts.size - 1])
   rushes = rush.split_day(district, earliest, latest)
   counters = rushes.map(each => RushCounter(district, each.routes, earliest, latest))
   Fleet { starts: earliest, counters }

@@ -14,12 +14,12 @@ test "the afternoon can need more buses than the morning" {
 test "agrees with trying every way, as schools move about" {
   for seed in 0..300 {
     district = awkward_district(seed)
-    choices: List<List<Int>> = district.schools.map(_ => [420, 440, 445, 480, 510, 540])
-    var fleet = Fleet(district, choices), rng = random.new(seed)
+    possible_starts: List<List<Int>> = district.schools.map(_ => [420, 440, 445, 480, 510, 540])
+    var fleet = Fleet(district, possible_starts), rng = random.new(seed)
     for _ in 0..20 {
       expect fleet.need().buses == model.fewest_buses(district, fleet.starts)
-      school = rng.below(choices.size)
-      fleet.move(school, choices[school][rng.below(6)])
+      school = rng.below(possible_starts.size)
+      fleet.move(school, possible_starts[school][rng.below(6)])
     }
   }
 }

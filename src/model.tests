@@ -107,12 +107,12 @@ pub fn every_chaining(district: District, starts: [Int]) -> List<List<List<Size>
   ways
 }
 
-// Returns every way to give each school one of its choices.
-pub fn combinations(choices: [List<Int>]) -> List<List<Int>> {
-  if choices.is_empty() { return [[]] }
+// Returns every way to give each school one of its possible starts.
+pub fn combinations(possible_starts: [List<Int>]) -> List<List<Int>> {
+  if possible_starts.is_empty() { return [[]] }
   var all = List<List<Int>>()
-  for rest in combinations(choices[1..]) {
-    for start in choices[0] { all.push([start] + rest) }
+  for rest in combinations(possible_starts[1..]) {
+    for start in possible_starts[0] { all.push([start] + rest) }
   }
 
   all
@@ -177,7 +177,7 @@ pub fn every_plan(district: District, high_school_start: Int, step: Int) -> List
   allowed = schools.map(school => allowed_starts(district, high_school_start, school))
   tiered = schools.filter(school => district.schools[school].group != :exempt)
   limit = district.policy.tier_limit
-  var choices = schools.map(school => {
+  var possible_starts = schools.map(school => {
     shared_times(district, allowed, bell_mates(district, school), step)
   })
 
@@ -186,12 +186,12 @@ pub fn every_plan(district: District, high_school_start: Int, step: Int) -> List
     for set in combinations(tiered.map(_ => [0, 1]))[1..] {
       members = tiered.filter(school => set[tiered.find(school) else panic("it's there")] == 1)
       for time in shared_times(district, allowed, members, step) {
-        for school in members { choices[school].push_unique(time) }
+        for school in members { possible_starts[school].push_unique(time) }
       }
     }
   }
 
-  combinations(choices).filter(starts => {
+  combinations(possible_starts).filter(starts => {
     keeps_groups = schools.all(school => {
       bell_mates(district, school).all(other => starts[other] == starts[school])
     })

@@ -217,6 +217,5 @@ fn group_window(district: District, school: Size, high_school_start: Minutes) ->
 
   claim result.is_empty() == not has_common_start(district, high_school_start, school)
 
-  window = bell_times.window(district, district.tied_to(school), high_school_start)
-  window
+  bell_times.window(district, district.tied_to(school), high_school_start)
 }

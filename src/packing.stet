@@ -37,7 +37,7 @@ pub fn pack(
   steps: Size,
   edit rng: random.Rng,
 ) -> List<Int> {
-  var load = Load(district, choices.by_school, starts, percentile)
+  var load = Load(district, choices, starts, percentile)
   var moves = List<Move>(), best = copy starts
   for step in 0..steps {
     if step % (3 * choices.units.size) == 0 { load.raise_tolls() }
@@ -55,10 +55,10 @@ pub fn pack(
   best
 }
 
-fn Load.new(district: District, choices: [List<Int>], starts: [Int], percentile: Size) -> Load {
-  all_starts = choices.flat_map(own => own).sorted()
+fn Load.new(district: District, choices: Choices, starts: [Int], percentile: Size) -> Load {
+  all_starts = choices.by_school.flat_map(own => own).sorted()
   widest_stagger = all_starts[all_starts.size - 1] - all_starts[0]
-  var counts = List.filled(choices.size, Map<Int, Int>())
+  var counts = List.filled(starts.size, Map<Int, Int>())
   var first = Int.max_value(), last = Int.min_value()
   for index, route in district.routes {
     // A longer drive could never be made, like one that's missing.
@@ -67,7 +67,7 @@ fn Load.new(district: District, choices: [List<Int>], starts: [Int], percentile:
     begins = district.pickup_offset(route) - if route.period is :morning { drive } else { 0 }
     ends = begins + route.minutes + drive
     for offset in begins..ends { counts[route.school].increment(offset) }
-    own = choices[route.school]
+    own = choices.by_school[route.school]
     first = min(first, own[0] + begins)
     last = max(last, own[own.size - 1] + ends)
   }

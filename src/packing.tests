@@ -8,12 +8,12 @@ test "the tolls that are due are those of the crowded minutes, and starts keep t
     starts = choices.by_school.map(own => own[0])
     var rng = random.new(seed), moves = List<Move>()
     percentile = rng.below(101)
-    var load = Load(district, choices.by_school, starts, percentile)
+    var load = Load(district, choices, starts, percentile)
     for _ in 0..20 {
       annealing.propose(district, choices, load.starts, edit rng, edit moves)
       load.apply(edit moves)
       if rng.chance(0.8) { load.raise_tolls() } else { load.lower_limit() }
-      fresh = Load(district, choices.by_school, load.starts, percentile)
+      fresh = Load(district, choices, load.starts, percentile)
       expect load.minutes.map(minute => minute.busy) == fresh.minutes.map(minute => minute.busy)
       expect load.tolls_due
         == load.minutes.sum(minute => minute.toll * max(minute.busy - load.limit, 0))

@@ -48,11 +48,11 @@ test "the assumed midday time never costs a bus without a warning" {
   for seed in 0..1500 {
     district = awkward_district(seed)
     hopeful = District { ..district, policy: Policy { ..policy, midday_travel: 0 } }
-    choices = district.schools.map(school => {
+    possible_starts = district.schools.map(school => {
       [school.start_today, school.earliest_start, school.latest_start].map(start => Int(start))
     })
 
-    is_costly = model.combinations(choices).any(starts => {
+    is_costly = model.combinations(possible_starts).any(starts => {
       model.fewest_buses(district, starts) > model.fewest_buses(hopeful, starts)
     })
 

@@ -120,8 +120,8 @@ fn routes_named(named: Named, by_school: [List<Size>]) -> List<Size> {
   }
 }
 
-// Buses are counted for today's start, and for those in the school's range.
-spec fn may_start(school: School, start: Int) -> Bool {
+// Buses are counted at today's start, and at those in the school's range.
+spec fn is_counted_at(school: School, start: Int) -> Bool {
   start == school.start_today or school.earliest_start <= start <= school.latest_start
 }
 
@@ -129,8 +129,8 @@ spec fn may_start(school: School, start: Int) -> Bool {
 spec fn comes_before(district: District, from: Size, start: Int, to: Size, other: Int) -> Bool {
   first = district.routes.get(from) else return false
   second = district.routes.get(to) else return false
-  may_start(district.schools[first.school], start)
-    and may_start(district.schools[second.school], other)
+  is_counted_at(district.schools[first.school], start)
+    and is_counted_at(district.schools[second.school], other)
     and (first.school != second.school or start == other)
     and start + district.pickup_offset(first) + first.minutes
       <= other + district.pickup_offset(second)
@@ -190,15 +190,15 @@ pub spec fn assumption_is_harmless(district: District, from: Size, to: Size) -> 
     }
 }
 
-// Some starts, from `first` to `last`.
-data Window { first: Minutes, last: Minutes }
+// Some of the starts that buses are counted at, from `first` to `last`.
+data StartRange { first: Minutes, last: Minutes }
 
-fn today(school: School) -> Window {
-  Window { first: school.start_today, last: school.start_today }
+fn today(school: School) -> StartRange {
+  StartRange { first: school.start_today, last: school.start_today }
 }
 
-fn range(school: School) -> Window {
-  Window { first: school.earliest_start, last: school.latest_start }
+fn range(school: School) -> StartRange {
+  StartRange { first: school.earliest_start, last: school.latest_start }
 }
 
 // Says whether the time that's assumed for a midday trip could be all that keeps a bus from it.
