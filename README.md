@@ -132,7 +132,7 @@ Travel times:
 - That the A and B plans keep to the times that `--step` allows, and that trying every combination misses none. One part is proved: without `--tiers`, the list of starts for a school or a group has only allowed ones, including every allowed multiple of `--step` and today's starts if they're allowed.
 - That with `--tiers`, every combination is tried if that's quick, and not if it's slow.
 - That a plan has the least driving between routes, that a peak has as many routes as it could, and how many buses the morning and the afternoon each need. These are compared with brute force too.
-- That a refused proposal is told of every rule that it breaks, and whether a school's range or the earliest pickup is to blame.
+- That a refused proposal is told of every rule that it breaks.
 - That a proposal changes no A or B plan, and no cost. The code that finds those is never given it.
 
 Two scripts check the built program against its input files, and share no code with it. test/report.py works out the report's tables again for 900 small, awkward districts with varied options, 400 of them drawn with groups and tiers. It runs each one that has plans again with a proposal, and with `--show P1`. test/plans.py checks the plans and a proposal for 30 schools, and slow/city.sh has it do so for 130, with and without tiers. test/three_tiers.sh checks that the 25 schools come within two buses of 63. test/later_mornings.py checks that later mornings cost no buses in two districts where they needn't. test/walk_high.sh checks that a search leaves a school with no routes alone, and test/coarse_step.py that a city with a coarse step and tiers doesn't take minutes.

@@ -53,6 +53,27 @@ pub fn first_start(district: District, school: Size) -> Int {
   first
 }
 
+pub type StartFault = outside_range | early_pickup
+
+// The start isn't allowed. The range is blamed if the start is outside it, and otherwise the
+// pickup.
+pub spec fn is_to_blame(district: District, index: Size, start: Int, fault: StartFault) -> Bool {
+  school = district.schools.get(index) else return false
+  not is_allowed(district, index, start)
+    and (fault is :early_pickup) == (school.earliest_start <= start <= school.latest_start)
+}
+
+// Returns why a school may not have this start, or none if it may.
+pub fn start_fault(district: District, index: Size, start: Int) -> StartFault? {
+  require index < district.schools.size
+  claim (result is none) == is_allowed(district, index, start)
+  claim if result is some(fault) { is_to_blame(district, index, start, fault) }
+
+  school = district.schools[index]
+  if not school.earliest_start <= start <= school.latest_start { return :outside_range }
+  if start < first_start(district, index) { :early_pickup } else { none }
+}
+
 // Every minute from `first` to `last`.
 pub data Window { first: Int, last: Int }
 

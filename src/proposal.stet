@@ -1,7 +1,7 @@
 // Prices the bell times that a board has brought.
 part proofs/proposal
 
-import ./bell_times { is_allowed }
+import ./bell_times { StartFault, is_to_blame }
 import ./district { District, are_the_tiers, are_tied, leads }
 import ./offer { Offer, is_honest }
 import ./plan { Plan, any_time, first_bells, keeps_the_rules, starts_among }
@@ -9,7 +9,7 @@ import ./plan { Plan, any_time, first_bells, keeps_the_rules, starts_among }
 // A way in which proposed starts break the rules that every plan keeps. A group's first school
 // stands for it.
 pub type Objection =
-  | bad_start(school: Size, start: Int)  // It's outside the range, or means too early a pickup.
+  | bad_start(school: Size, start: Int, fault: StartFault)
   | split_group(Size)
   | too_many_tiers(count: Size, limit: Int)
 
@@ -23,8 +23,8 @@ pub const label = "P1"
 
 spec fn is_true(district: District, starts: [Int], objection: Objection) -> Bool {
   match objection {
-    :bad_start(school, start) =>
-      starts.get(school) == start and not is_allowed(district, school, start)
+    :bad_start(school, start, fault) =>
+      starts.get(school) == start and is_to_blame(district, school, start, fault)
     :split_group(first) => leads(district, first) and any other, start in starts {
       are_tied(district, first, other) and starts.get(first) != start
     }
@@ -78,8 +78,8 @@ fn objections_to(district: District, starts: [Int]) -> List<Objection> {
 
   var objections = List<Objection>()
   for school, start in starts {
-    allowed = bell_times.window(district, [school], any_time)
-    if not allowed.first <= start <= allowed.last { objections.push(:bad_start(school, start)) }
+    fault = bell_times.start_fault(district, school, start) else continue
+    objections.push(:bad_start(school, start, fault))
   }
 
   for school in district.leaders() {

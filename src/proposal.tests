@@ -12,14 +12,17 @@ test "a start may be at either end of what's allowed, but not a minute beyond" {
   district = input.parse(two_schools(), policy)
   expect price(district, [each(440, 540), each(450, 540)]) is :priced(_)
   (north_high, oak) = (each(0, 439, 541), each(449, 541))
-  expect objections(district, [north_high, oak]) == [:bad_start(0, north_high), :bad_start(1, oak)]
+  expect objections(district, [north_high, oak]) == [
+    :bad_start(0, north_high, if north_high == 439 { :early_pickup } else { :outside_range }),
+    :bad_start(1, oak, :outside_range),
+  ]
 }
 
 test "every objection is given, with schools first and tiers last" {
   var district = input.parse(two_schools_with("tier_group", "campus", "campus"), policy)
   district.policy.tier_limit = 1
   expect objections(district, [480, 449])
-    == [:bad_start(1, 449), :split_group(0), :too_many_tiers(2, 1)]
+    == [:bad_start(1, 449, :outside_range), :split_group(0), :too_many_tiers(2, 1)]
   expect price(district, [481, 481]) is :priced(_)
 }
 

@@ -1,6 +1,6 @@
 // Lays a study out for people to read.
 import unicode
-import ./bell_times
+import ./bell_times { StartFault }
 import ./clock
 import ./district { District, Length, School }
 import ./obstacle { Obstacle }
@@ -81,9 +81,8 @@ fn today(district: District, study: Study) -> Text {
   }
 
   for index, school in district.schools {
-    if start_fault(district, index, school.start_today) is some(reason) {
-      text += "{school.name} moves in every plan: {clock.show(school.start_today)} {reason}.\n"
-    }
+    fault = bell_times.start_fault(district, index, school.start_today) else continue
+    text += "{school.name} moves in every plan: {bad_start(district, school.start_today, fault)}.\n"
   }
 
   for warning in travel_warnings(district) { text += "{warning}\n" }
@@ -131,14 +130,13 @@ fn pairs_where(district: District, counts: fn(Size, Size) -> Bool) -> Text? {
   "{count.with_noun("pair", "pairs")} of routes, such as {example}"
 }
 
-fn start_fault(district: District, index: Size, start: Int) -> Text? {
-  school = district.schools[index]
-  if not school.earliest_start <= start <= school.latest_start {
-    return "is outside its allowed range"
+fn bad_start(district: District, start: Int, fault: StartFault) -> Text {
+  reason = match fault {
+    :outside_range => "is outside its allowed range"
+    :early_pickup => "means a pickup before {clock.show(district.policy.earliest_pickup)}"
   }
 
-  if start >= bell_times.first_start(district, index) { return none }
-  "means a pickup before {clock.show(district.policy.earliest_pickup)}"
+  "{clock.show(start)} {reason}"
 }
 
 // Says why there are no plans for later high school mornings.
@@ -237,10 +235,8 @@ pub fn no_proposed_plan(district: District, proposal: Proposal) -> List<Text> {
 
 fn objection_line(district: District, objection: Objection) -> Text {
   match objection {
-    :bad_start(school, start) => {
-      reason = start_fault(district, school, start) else panic("a bad start has a fault")
-      "{district.schools[school].name}'s start of {clock.show(start)} {reason}."
-    }
+    :bad_start(school, start, fault) =>
+      "{district.schools[school].name}'s start of {bad_start(district, start, fault)}."
     :split_group(first) => "It splits {unit_name(district.schools[first])}."
     :too_many_tiers(count, limit) => "It has {count} tiers, but each plan has at most {limit}."
   }

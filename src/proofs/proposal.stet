@@ -18,7 +18,7 @@ proof fn no_objection_to_a_plan(district: District, plan: Plan, objection: Objec
   require keeps_the_rules(district, any_time, plan)
   claim not is_true(district, first_bells(plan.bells), objection)
 
-  if objection is :bad_start(school, _) and school < district.schools.size {
+  if objection is :bad_start(school, _, _) and school < district.schools.size {
     // A start that picked children up too early would show in one of the plan's trips.
     bell_times.plans_use_allowed_starts(district, plan, school)
   }
