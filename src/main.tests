@@ -181,46 +181,6 @@ test "says why there are no plans for later high school mornings" with scenarios
   })
 }
 
-test "points out missing travel times" with scenarios {
-  with_town(() => {
-    write_file("town/travel.csv", two_schools().travel.replace("North High,O1-am,10\n", ""))
-    expect run_town("").stdout.contains("rules out 2 pairs of routes, such as N1-am to O1-am.\n")
-  })
-}
-
-test "warns of missing travel times beside a timetable" with scenarios {
-  with_town(() => {
-    write_file("town/travel.csv", two_schools().travel.replace("North High,O1-am,10\n", ""))
-    run = run_town(each("--csv", "--show A1", "--show A1 --csv"))
-    expect run.exit_code == 0
-    expect run.stderr
-      == "bells: No bus makes a trip that has no travel time. "
-        + "That rules out 2 pairs of routes, such as N1-am to O1-am.\n"
-  })
-}
-
-// The bus that takes the early class home at 11:00 could bring the late one in, if it had a time.
-test "points out a missing travel time from an afternoon route to a morning one" with scenarios {
-  with_town(() => {
-    write_file(
-      "town/schools.csv",
-      """
-        school,level,students,start,day_length,earliest_start,latest_start
-        Early,elementary,40,8:00,3:00,8:00,8:00
-        Late,elementary,40,12:30,3:00,12:30,12:30
-        """,
-    )
-    write_file(
-      "town/routes.csv",
-      "route,school,period,minutes\nE-pm,Early,afternoon,30\nL-am,Late,morning,30",
-    )
-    write_file("town/travel.csv", "from,to,minutes")
-    expect run_town("").stdout.contains("rules out 1 pair of routes, such as E-pm to L-am.\n")
-    write_file("town/travel.csv", "from,to,minutes\nE-pm,L-am,10")
-    expect run_town("").stdout.contains("today's bell times need 1 bus.\n\n")
-  })
-}
-
 test "says why a school can't stay as it is" with scenarios {
   with_town(() => {
     write_file("town/schools.csv", two_schools().schools.replace("6:30,7:30", "6:30,8:15"))
@@ -372,103 +332,7 @@ test "an A plan that comes from a B plan leaves a school with no routes alone" w
   })
 }
 
-// oak-am ends at 8:50. `elm` has Elm's start, the length of its day and its range.
-fn write_half_day(elm: Str, travel: Str = "") {
-  write_town(
-    "Oak,elementary,200,9:00,6:30,9:00,9:00\nElm,other,40,{elm}",
-    "oak-am,Oak,morning,20\nelm-pm,Elm,afternoon,25",
-    travel,
-  )
-}
-
 fn opening(options: Str) -> Text { run_town(options).stdout.cut_text("\n\n").0 }
-
-fn midday_line(minutes: Str, pairs: Str, example: Str) -> Text {
-  "A midday trip that has no travel time is taken to need {minutes}. "
-    + "That may rule out {pairs} of routes, such as {example}."
-}
-
-test "warns that the assumed midday trip may cost a bus" with scenarios {
-  with_town(() => {
-    write_half_day("7:45,3:00,7:45,7:45")
-    warning = midday_line("120 minutes", "1 pair", "oak-am to elm-pm")
-    two_buses = "With 2 schools and 2 routes, today's bell times need 2 buses."
-    expect opening("") == "{two_buses}\n{warning}"
-    expect run_town("").stderr == ""
-    expect opening("--midday-travel 115") == two_buses.replace("2 buses", "1 bus")
-
-    write_half_day("7:45,3:00,7:45,7:45", "Oak,Elm,130")
-    expect opening("") == two_buses
-  })
-}
-
-test "warns of the assumed midday trip beside a timetable" with scenarios {
-  with_town(() => {
-    write_half_day("7:45,3:00,7:45,7:45")
-    (options, more) = each(
-      ("--show A1", ""),
-      ("--csv", "bells: There are no B plans, since the district has no high schools.\n"),
-    )
-
-    run = run_town(options)
-    expect run.exit_code == 0 and not run.stdout.contains("midday")
-    expect run.stderr == "bells: {midday_line("120 minutes", "1 pair", "oak-am to elm-pm")}\n{more}"
-  })
-}
-
-test "a midday trip counts if some start leaves it from no time to less than is assumed"
-    with scenarios {
-  (elm, assumed, counts) = each(
-    ("7:45,3:00,7:45,7:45", 116, true),
-    ("7:50,1:00,7:50,7:50", 1, true),
-    ("7:50,1:00,7:50,7:50", 0, false),
-    ("7:49,1:00,7:49,7:49", 120, false),  // elm-pm begins before oak-am ends.
-    ("7:45,3:00,8:00,8:30", 120, true),   // Only today's start is tight.
-    ("7:40,1:07,7:40,7:45", 1, true),     // Only 7:43 is, which isn't a multiple of the step.
-    ("7:00,1:00,9:00,9:30", 30, false),   // Only starts between today's and the range are.
-  )
-
-  with_town(() => {
-    write_half_day(elm)
-    minutes = if assumed == 1 { "1 minute" } else { "{assumed} minutes" }
-    lines = opening("--midday-travel {assumed}").lines().filter(line => line.contains("midday"))
-    expect lines.join("")
-      == if counts { midday_line(minutes, "1 pair", "oak-am to elm-pm") } else { "" }
-  })
-}
-
-// However wide its range, Elm's afternoon route begins 190 minutes after its morning one ends.
-test "a school's own routes share a start in the midday warning" with scenarios {
-  with_town(() => {
-    write_town("Elm,other,40,8:00,3:00,7:30,9:30", "am,Elm,morning,20\npm,Elm,afternoon,20")
-    expect not opening("--midday-travel 190").contains("midday")
-    expect opening("--midday-travel 191")
-      .ends_with(midday_line("191 minutes", "1 pair", "am to pm"))
-  })
-}
-
-test "the midday warning names the first pair in routes.csv, and ends the paragraph"
-    with scenarios {
-  with_town(() => {
-    write_town(
-      "Oak,elementary,200,9:00,6:30,9:00,9:00\nElm,other,40,8:00,3:00,7:45,8:00",
-      "oak-2,Oak,morning,20\noak-1,Oak,morning,30\nelm-pm,Elm,afternoon,25",
-      "Oak,oak-1,5\nOak,oak-2,5",
-    )
-    expect opening("").lines()[1..] == [midday_line("120 minutes", "2 pairs", "oak-2 to elm-pm")]
-
-    write_town(
-      "Oak,elementary,200,9:00,6:30,9:00,9:00\nElm,other,40,8:00,3:00,7:45,7:55",
-      "oak-am,Oak,morning,20\noak-pm,Oak,afternoon,30\nelm-pm,Elm,afternoon,25",
-    )
-    expect opening("").lines()[1..] == [
-      "Elm moves in every plan: 8:00 is outside its allowed range.",
-      "No bus makes a trip that has no travel time. "
-        + "That rules out 2 pairs of routes, such as oak-pm to elm-pm.",
-      midday_line("120 minutes", "1 pair", "oak-am to elm-pm"),
-    ]
-  })
-}
 
 test "the CSV gives the bells of schools that have no routes" with scenarios {
   with_town(() => {

@@ -1,0 +1,18 @@
+// The sentences that several tests expect, so that rewording one takes a single edit here. They're
+// written out again, and never taken from the program.
+
+pub fn today(schools: Int, routes: Int, buses: Str) -> Text {
+  "With {schools} schools and {routes} routes, today's bell times need {buses}."
+}
+
+pub fn missing_trips(pairs: Str, example: Str) -> Text {
+  "No bus makes a trip that has no travel time. "
+    + "That rules out {pairs} of routes, such as {example}."
+}
+
+pub fn midday_trips(minutes: Str, pairs: Str, example: Str) -> Text {
+  "A midday trip that has no travel time is taken to need {minutes}. "
+    + "That may rule out {pairs} of routes, such as {example}."
+}
+
+pub const no_high_schools = "There are no B plans, since the district has no high schools."
