@@ -16,3 +16,16 @@ pub fn midday_trips(minutes: Str, pairs: Str, example: Str) -> Text {
 }
 
 pub const no_high_schools = "There are no B plans, since the district has no high schools."
+
+pub const csv_headings =
+  "plan,bus,route,period,school,first_bell,last_bell,drive_minutes,begins,ends,peak"
+
+pub fn ends_too_early(school: Str, latest_start: Str) -> Text {
+  "There are no B plans while {school}'s latest start is {latest_start}."
+}
+
+pub fn changes_least(buses: Str, label: Str) -> Text {
+  "With {buses} or fewer, {label} changes the least."
+}
+
+pub fn none_gets_by(buses: Str) -> Text { "None of these gets by with {buses}." }
