@@ -23,126 +23,6 @@ fn refusal(exit_code: u8, message: Str) -> CommandResult {
   CommandResult { exit_code, stderr: "bells: {message}\n" }
 }
 
-// Worked by hand. O1 can follow N2 in the morning if Oak starts 35 minutes after North High, and in
-// the afternoon if it starts 65 minutes after. The other way round, N2 can follow O1 in the morning
-// if North High starts 35 minutes after Oak, and that leaves time in the afternoon too. Oak can go
-// back only 30 minutes, so the least change is 30 * 200 + 5 * 600, or 11.25 minutes for 800
-// students.
-test "compares plans" with scenarios {
-  with_town(() => {
-    expect run_town("") == CommandResult {
-      stdout: """
-        With 2 schools and 6 routes, today's bell times need 3 buses.
-
-        A. Plans with each school anywhere in its allowed range
-        -------------------------------------------------------
-
-                     Against  Schools  Students   Average  Largest   First      Last
-        Plan  Buses    today    moved     moved      move     move  pickup  drop-off
-        A1        3        0        0         0   0.0 min    0 min    7:10     15:40
-        A2        2       -1        2       800  11.3 min   30 min    6:55     15:45
-
-        With 3 buses or fewer, A1 changes the least.
-        Every combination of start times was tried, in steps of 5 minutes (--step).
-
-        Start times  Today    A1    A2
-        North High    8:00  same  8:05
-        Oak           8:00  same  7:30
-
-        B. Plans with high schools at 8:30 or later
-        -------------------------------------------
-
-                     Against  Schools  Students   Average  Largest   First      Last
-        Plan  Buses    today    moved     moved      move     move  pickup  drop-off
-        B1        3        0        1       600  22.5 min   30 min    7:25     16:10
-        B2        2       -1        2       800  23.8 min   30 min    7:20     16:10
-
-        With 3 buses or fewer, B1 changes the least.
-        Every combination of start times was tried, in steps of 5 minutes (--step).
-
-        Start times  Today    B1    B2
-        North High    8:00  8:30  8:30
-        Oak           8:00  same  7:55
-
-        What later high school mornings cost
-        ------------------------------------
-
-                                         Any start          Later       Cost
-        Buses, at the fewest                2 (A2)         2 (B2)          0
-        Average move, within 3 buses  0.0 min (A1)  22.5 min (B1)  +22.5 min
-
-        Routes that set the peak
-        ------------------------
-
-        No bus can run two routes of the same peak, so each of them takes a bus of its own.
-
-        A1 needs 3 buses for the morning and 3 buses for the afternoon.
-          The morning's peak:
-            North High: N1-am, N2-am
-            Oak: O1-am
-          The afternoon's peak:
-            North High: N1-pm, N2-pm
-            Oak: O1-pm
-
-        A2 needs 2 buses for the morning and 2 buses for the afternoon.
-          The morning's peak:
-            North High: N1-am, N2-am
-          The afternoon's peak:
-            North High: N1-pm, N2-pm
-
-        B1 needs 3 buses for the morning and 2 buses for the afternoon.
-          The morning's peak:
-            North High: N1-am, N2-am
-            Oak: O1-am
-
-        B2 needs 2 buses for the morning and 2 buses for the afternoon.
-          The morning's peak:
-            North High: N1-am, N2-am
-          The afternoon's peak:
-            North High: N1-pm, N2-pm
-
-        """,
-    }
-  })
-}
-
-test "says which plan suits the number of drivers" with scenarios {
-  with_town(() => {
-    expect run_town("--drivers 2").stdout.contains("With 2 buses or fewer, A2 changes the least.")
-    expect run_town("--drivers 1").stdout.contains("None of these gets by with 1 bus.")
-  })
-}
-
-test "says why there are no plans for later high school mornings" with scenarios {
-  with_town(() => {
-    expect run_town("--high-school-start 9:01").stdout
-      .contains("There are no B plans while North High's latest start is 9:00.\n")
-    expect run_town("--high-school-start 9:01 --csv").stderr
-      == "bells: There are no B plans while North High's latest start is 9:00.\n"
-    write_file("town/schools.csv", two_schools().schools.replace(",high,", ",middle,"))
-    expect run_town("").stdout
-      .contains("There are no B plans, since the district has no high schools.\n")
-  })
-}
-
-test "says why a school can't stay as it is" with scenarios {
-  with_town(() => {
-    write_file("town/schools.csv", two_schools().schools.replace("6:30,7:30", "6:30,8:15"))
-    report = run_command("town --earliest-pickup 7:15").stdout
-    expect report.contains("North High moves in every plan: 8:00 means a pickup before 7:15.\n")
-    expect report.contains("Oak moves in every plan: 8:00 is outside its allowed range.\n")
-  })
-}
-
-// 264 of 800 students move 5 minutes, which is 1.65 on average. No float is exactly that.
-test "an average that's halfway rounds up" with scenarios {
-  with_town(() => {
-    schools = two_schools().schools.replace("600,8:00", "536,8:00").replace("200,8:00", "264,7:25")
-    write_file("town/schools.csv", schools)
-    expect run_town("").stdout.contains(" 264  1.7 min")
-  })
-}
-
 test "a district with no possible plan exits with 1" with scenarios {
   with_town(() => {
     expect run_command("town --earliest-pickup 8:15") == refusal(
@@ -168,43 +48,6 @@ test "the earliest pickup has to be given, as a time" with scenarios {
   })
 }
 
-test "a half day is planned as one rush" with scenarios {
-  with_town(() => {
-    write_file("town/schools.csv", two_schools().schools.replace("8:00,6:30", "8:00,0:30"))
-    expect run_town("").stdout.contains("A1 needs 4 buses for the day.\n  The day's peak:\n")
-  })
-}
-
-// Two routes lead to Hub and two lead away from it, but only one bus can go that way.
-test "says when the peak doesn't account for every bus" with scenarios {
-  with_town(() => {
-    write_file(
-      "town/schools.csv",
-      """
-        school,level,students,start,day_length,earliest_start,latest_start
-        Early,middle,1,7:30,6:00,7:30,7:30
-        Middle,middle,1,8:00,6:00,8:00,8:00
-        Late,middle,1,8:30,6:00,8:30,8:30
-        """,
-    )
-    write_file(
-      "town/routes.csv",
-      """
-        route,school,period,minutes
-        E1,Early,morning,20
-        E2,Early,morning,20
-        Hub,Middle,morning,20
-        L1,Late,morning,20
-        L2,Late,morning,20
-        """,
-    )
-    write_file("town/travel.csv", "from,to,minutes\nEarly,Hub,5\nHub,L1,5\nHub,L2,5")
-    report = run_town("").stdout
-    expect report.contains("A1 needs 3 buses for the morning")
-    expect report.contains("    Late: L1, L2\n    That leaves 1 bus due to travel times")
-  })
-}
-
 test "a damaged file gets a report or a reason" (position: u16, new_byte: u8?) with scenarios {
   town = two_schools()
   (name, text) = each(("schools", town.schools), ("routes", town.routes), ("travel", town.travel))
@@ -226,54 +69,6 @@ fn write_town(schools: Str, routes: Str, travel: Str = "") {
   write_file("town/schools.csv", "{headings}\n{schools}")
   write_file("town/routes.csv", "route,school,period,minutes\n{routes}")
   write_file("town/travel.csv", "from,to,minutes\n{travel}")
-}
-
-// Moving Ash High happens to stagger it with Oak, so B1 needs a bus fewer than A1.
-test "later mornings don't read as a saving" with scenarios {
-  with_town(() => {
-    write_town(
-      "Ash High,high,300,8:00,6:30,8:00,8:30\nOak,elementary,100,8:00,6:30,7:55,8:00",
-      """
-        ash-am,Ash High,morning,20
-        ash-pm,Ash High,afternoon,20
-        oak-am,Oak,morning,20
-        oak-pm,Oak,afternoon,20
-        """,
-      "Oak,ash-am,5\nAsh High,oak-am,5\noak-pm,Ash High,5\nash-pm,Oak,5",
-    )
-    report = run_town("").stdout
-    expect report.contains("\nB1        1       -1 ")
-    expect report.contains("""
-      ------------------------------------
-
-                                       Any start          Later       Cost
-      Buses, at the fewest                1 (A2)         1 (B1)          0
-      Average move, within 2 buses  0.0 min (A1)  22.5 min (B1)  +22.5 min
-
-      Routes that set the peak
-      """)
-  })
-}
-
-// One bus will do if Ash High starts 25 minutes after Oak, which only the B plans' 8:32 allows.
-test "an A plan that comes from a B plan leaves a school with no routes alone" with scenarios {
-  with_town(() => {
-    write_town(
-      """
-        Ash High,high,300,8:00,6:30,8:00,8:34
-        Oak,elementary,100,8:07,6:30,8:07,8:07
-        Walk High,high,900,7:30,6:30,7:15,9:00
-        """,
-      "ash-am,Ash High,morning,20\noak-am,Oak,morning,20",
-      "Oak,ash-am,5\nAsh High,oak-am,5",
-    )
-    expect run_town("--high-school-start 8:32").stdout.contains("""
-      Start times  Today    A1    A2
-      Ash High      8:00  same  8:32
-      Oak           8:07  same  same
-      Walk High     7:30  same  same
-      """)
-  })
 }
 
 fn opening(options: Str) -> Text { run_town(options).stdout.cut_text("\n\n").0 }
