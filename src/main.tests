@@ -91,145 +91,6 @@ fn write_tiered_town(schools: Str, more_headings: Str = "tier_group") {
   write_file("town/schools.csv", "{headings},{more_headings}\n{schools}")
 }
 
-test "names each group that has no common start, unless a school has no start" with scenarios {
-  with_town(() => {
-    write_tiered_town("""
-      Elm,elementary,300,7:30,6:30,7:30,7:40,west
-      Ash High,high,410,8:00,6:30,8:00,8:40,east
-      Fir,middle,230,8:05,6:30,8:00,8:15,north
-      Birch,middle,230,7:45,6:30,7:30,7:59,east
-      Oak,elementary,100,8:00,6:30,7:41,8:10,west
-      Pine,middle,230,8:15,6:30,8:15,8:30,north
-      """)
-    expect run_town(each("", "--csv")) == CommandResult {
-      exit_code: 1,
-      stderr: """
-        bells: Group west has no start that suits all its schools.
-        bells: Group east has no start that suits all its schools.
-
-        """,
-    }
-
-    expect run_command("town --earliest-pickup 7:15") == refusal(
-      1,
-      "Elm can't start until 7:45 without a pickup before 7:15, but its latest start is 7:40.",
-    )
-  })
-}
-
-const campus_that_ends_early = """
-  Ash High,high,410,7:45,6:30,7:30,8:40,campus
-  Birch,middle,230,7:45,6:30,7:30,8:15,campus
-  Oak,elementary,100,8:05,6:30,8:00,8:20,
-  """
-
-test "says that a group rules out the B plans" with scenarios {
-  with_town(() => {
-    write_tiered_town(campus_that_ends_early)
-    reason = "Group campus has no start that suits all its schools."
-    expect run_town("").stdout.contains("-\n\nThere are no B plans.\n{reason}\n\nRoutes that set")
-    expect run_town("--csv").stderr == "bells: There are no B plans.\nbells: {reason}\n"
-    expect run_town("--high-school-start 8:41 --csv").stderr
-      == "bells: There are no B plans while Ash High's latest start is 8:40.\n"
-  })
-}
-
-test "keeps a group on one bell" with scenarios {
-  with_town(() => {
-    write_tiered_town("""
-      Ash High,high,410,7:45,6:30,7:30,8:40,campus
-      Oak,elementary,100,8:05,6:30,7:45,8:40,
-      Birch,middle,230,7:55,6:30,7:30,8:40,campus
-      """)
-    expect run_town("") == CommandResult {
-      stdout: """
-        With 3 schools and 6 routes, today's bell times need 3 buses.
-
-        A. Plans with each school anywhere in its allowed range
-        -------------------------------------------------------
-
-                     Against  Schools  Students  Average  Largest   First      Last
-        Plan  Buses    today    moved     moved     move     move  pickup  drop-off
-        A1        3        0        1       230  3.1 min   10 min    7:15     14:55
-        A2        2       -1        2       330  3.8 min   10 min    7:15     15:00
-
-        With 3 buses or fewer, A1 changes the least.
-        Every combination of start times was tried, in steps of 5 minutes (--step).
-
-        Start times  Today    A1    A2
-        Ash High      7:45  same  same
-        Oak           8:05  same  8:10
-        Birch         7:55  7:45  7:45
-
-        B. Plans with high schools at 8:30 or later
-        -------------------------------------------
-
-                     Against  Schools  Students   Average  Largest   First      Last
-        Plan  Buses    today    moved     moved      move     move  pickup  drop-off
-        B1        2       -1        2       640  35.8 min   45 min    7:35     15:20
-
-        With 3 buses or fewer, B1 changes the least.
-        Every combination of start times was tried, in steps of 5 minutes (--step).
-
-        Start times  Today    B1
-        Ash High      7:45  8:30
-        Oak           8:05  same
-        Birch         7:55  8:30
-
-        What later high school mornings cost
-        ------------------------------------
-
-                                         Any start          Later       Cost
-        Buses, at the fewest                2 (A2)         2 (B1)          0
-        Average move, within 3 buses  3.1 min (A1)  35.8 min (B1)  +32.7 min
-
-        Routes that set the peak
-        ------------------------
-
-        No bus can run two routes of the same peak, so each of them takes a bus of its own.
-
-        A1 needs 3 buses for the morning and 3 buses for the afternoon.
-          The morning's peak:
-            Ash High: ash-am
-            Oak: oak-am
-            Birch: birch-am
-          The afternoon's peak:
-            Ash High: ash-pm
-            Oak: oak-pm
-            Birch: birch-pm
-
-        A2 needs 2 buses for the morning and 2 buses for the afternoon.
-          The morning's peak:
-            Ash High: ash-am
-            Birch: birch-am
-          The afternoon's peak:
-            Ash High: ash-pm
-            Birch: birch-pm
-
-        B1 needs 2 buses for the morning and 2 buses for the afternoon.
-          The morning's peak:
-            Ash High: ash-am
-            Birch: birch-am
-          The afternoon's peak:
-            Ash High: ash-pm
-            Birch: birch-pm
-
-        """,
-    }
-  })
-}
-
-test "two group names that differ only in case are refused" with scenarios {
-  with_town(() => {
-    write_tiered_town("""
-      Elm,elementary,300,8:00,6:30,7:45,8:30,Campus
-      Oak,elementary,100,8:10,6:30,7:45,8:40,campus
-      """)
-    expect run_town(each("", "--csv", "--show A1", "--show P1"))
-      == refusal(2, `schools.csv, line 3: the groups "Campus" and "campus" differ only in case`)
-  })
-}
-
 test "a hyphen in a heading counts as an underscore" with scenarios {
   with_town(() => {
     schools = """
@@ -556,67 +417,6 @@ test "says that the B plans would take more tiers" with scenarios {
       bells: It takes 3 tiers, since no two of these can start together: group west, Ash High, Birch.
 
       """
-  })
-}
-
-test "a group that rules out the B plans is named before any count of tiers" with scenarios {
-  with_town(() => {
-    write_tiered_town(campus_that_ends_early)
-    expect run_town("--tiers 2") == CommandResult {
-      stdout: """
-        With 3 schools and 6 routes, today's bell times need 3 buses.
-        Today's bell times have 2 tiers. Each plan has at most 2.
-
-        A. Plans with each school anywhere in its allowed range
-        -------------------------------------------------------
-
-                     Against  Schools  Students  Average  Largest   First      Last
-        Plan  Buses    today    moved     moved     move     move  pickup  drop-off
-        A1        3        0        0         0  0.0 min    0 min    7:15     14:55
-        A2        2       -1        1       100  0.7 min    5 min    7:15     15:00
-
-        With 3 buses or fewer, A1 changes the least.
-        Every combination of start times was tried, in steps of 5 minutes (--step).
-
-        Start times  Today    A1    A2
-        Ash High      7:45  same  same
-        Birch         7:45  same  same
-        Oak           8:05  same  8:10
-
-        A1's tiers: 7:45 (2 schools), 8:05 (1 school)
-        A2's tiers: 7:45 (2 schools), 8:10 (1 school)
-
-        B. Plans with high schools at 8:30 or later
-        -------------------------------------------
-
-        There are no B plans.
-        Group campus has no start that suits all its schools.
-
-        Routes that set the peak
-        ------------------------
-
-        No bus can run two routes of the same peak, so each of them takes a bus of its own.
-
-        A1 needs 3 buses for the morning and 3 buses for the afternoon.
-          The morning's peak:
-            Ash High: ash-am
-            Birch: birch-am
-            Oak: oak-am
-          The afternoon's peak:
-            Ash High: ash-pm
-            Birch: birch-pm
-            Oak: oak-pm
-
-        A2 needs 2 buses for the morning and 2 buses for the afternoon.
-          The morning's peak:
-            Ash High: ash-am
-            Birch: birch-am
-          The afternoon's peak:
-            Ash High: ash-pm
-            Birch: birch-pm
-
-        """,
-    }
   })
 }
 

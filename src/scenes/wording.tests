@@ -5,6 +5,10 @@ pub fn today(schools: Int, routes: Int, buses: Str) -> Text {
   "With {schools} schools and {routes} routes, today's bell times need {buses}."
 }
 
+pub fn tiers_today(tiers: Str, limit: Int) -> Text {
+  "Today's bell times have {tiers}. Each plan has at most {limit}."
+}
+
 pub fn missing_trips(pairs: Str, example: Str) -> Text {
   "No bus makes a trip that has no travel time. "
     + "That rules out {pairs} of routes, such as {example}."
@@ -29,3 +33,13 @@ pub fn changes_least(buses: Str, label: Str) -> Text {
 }
 
 pub fn none_gets_by(buses: Str) -> Text { "None of these gets by with {buses}." }
+
+pub fn all_tried(step: Int) -> Text {
+  "Every combination of start times was tried, in steps of {step} minutes (--step)."
+}
+
+pub const no_b_plans = "There are no B plans."
+
+pub fn no_common_start(group: Str) -> Text {
+  "Group {group} has no start that suits all its schools."
+}
