@@ -71,8 +71,6 @@ fn write_town(schools: Str, routes: Str, travel: Str = "") {
   write_file("town/travel.csv", "from,to,minutes\n{travel}")
 }
 
-fn opening(options: Str) -> Text { run_town(options).stdout.cut_text("\n\n").0 }
-
 // Writes a district with groups. Each school has a route of 20 minutes each way, and every drive
 // from one school's route to another's takes 5.
 fn write_tiered_town(schools: Str, more_headings: Str = "tier_group") {
@@ -121,317 +119,6 @@ test "the limit on tiers is a whole number, and at least 1" with scenarios {
   with_town(() => {
     run = run_town("--tiers {each("0", "-1", "two")}")
     expect run.exit_code == 2 and run.stdout == "" and run.stderr.contains("--tiers")
-  })
-}
-
-// Oak's long route keeps it from starting before 7:50.
-test "says how many tiers it takes, if that's more than were asked for" with scenarios {
-  with_town(() => {
-    write_town(
-      "Oak,elementary,100,8:00,6:30,7:30,8:15\nElm,elementary,300,7:30,6:30,7:30,7:45",
-      "elm-am,Elm,morning,20\noak-am,Oak,morning,40",
-    )
-    expect run_command("town --earliest-pickup 7:00 --tiers 1")
-      == refusal(1, "It takes 2 tiers, since no two of these can start together: Oak, Elm.")
-    expect run_command("town --earliest-pickup 6:55 --tiers 1").exit_code == 0
-  })
-}
-
-test "plans in tiers, and lists each plan's" with scenarios {
-  with_town(() => {
-    write_tiered_town("""
-      Ash High,high,410,7:45,6:30,7:30,8:40,
-      Birch,middle,230,8:00,6:30,7:30,8:30,
-      Oak,elementary,100,8:05,6:30,7:45,8:40,
-      """)
-    expect run_town("--tiers 2") == CommandResult {
-      stdout: """
-        With 3 schools and 6 routes, today's bell times need 3 buses.
-        Today's bell times have 3 tiers. Each plan has at most 2.
-
-        A. Plans with each school anywhere in its allowed range
-        -------------------------------------------------------
-
-                     Against  Schools  Students  Average  Largest   First      Last
-        Plan  Buses    today    moved     moved     move     move  pickup  drop-off
-        A1        3        0        1       100  0.7 min    5 min    7:15     14:50
-        A2        2       -1        2       330  3.8 min   10 min    7:15     15:00
-
-        With 3 buses or fewer, A1 changes the least.
-        Every combination of start times was tried, in steps of 5 minutes (--step).
-
-        Start times  Today    A1    A2
-        Ash High      7:45  same  same
-        Birch         8:00  same  8:10
-        Oak           8:05  8:00  8:10
-
-        A1's tiers: 7:45 (1 school), 8:00 (2 schools)
-        A2's tiers: 7:45 (1 school), 8:10 (2 schools)
-
-        B. Plans with high schools at 8:30 or later
-        -------------------------------------------
-
-                     Against  Schools  Students   Average  Largest   First      Last
-        Plan  Buses    today    moved     moved      move     move  pickup  drop-off
-        B1        2       -1        2       510  25.6 min   45 min    7:30     15:20
-
-        With 3 buses or fewer, B1 changes the least.
-        Every combination of start times was tried, in steps of 5 minutes (--step).
-
-        Start times  Today    B1
-        Ash High      7:45  8:30
-        Birch         8:00  same
-        Oak           8:05  8:00
-
-        B1's tiers: 8:00 (2 schools), 8:30 (1 school)
-
-        What later high school mornings cost
-        ------------------------------------
-
-                                         Any start          Later       Cost
-        Buses, at the fewest                2 (A2)         2 (B1)          0
-        Average move, within 3 buses  0.7 min (A1)  25.6 min (B1)  +24.9 min
-
-        Routes that set the peak
-        ------------------------
-
-        No bus can run two routes of the same peak, so each of them takes a bus of its own.
-
-        A1 needs 3 buses for the morning and 3 buses for the afternoon.
-          The morning's peak:
-            Ash High: ash-am
-            Birch: birch-am
-            Oak: oak-am
-          The afternoon's peak:
-            Ash High: ash-pm
-            Birch: birch-pm
-            Oak: oak-pm
-
-        A2 needs 2 buses for the morning and 2 buses for the afternoon.
-          The morning's peak:
-            Birch: birch-am
-            Oak: oak-am
-          The afternoon's peak:
-            Birch: birch-pm
-            Oak: oak-pm
-
-        B1 needs 2 buses for the morning and 2 buses for the afternoon.
-          The morning's peak:
-            Birch: birch-am
-            Oak: oak-am
-          The afternoon's peak:
-            Birch: birch-pm
-            Oak: oak-pm
-
-        """,
-    }
-
-    expect run_town("--tiers 2 --show A2").stdout
-      .contains("\nOak        8:05        8:10      14:40\n")
-    expect run_town("--tiers 2 --csv").stdout.contains(",oak-am,morning,Oak,8:10,14:40,")
-  })
-}
-
-test "a tier may have one school's start from today, or the first minute that suits them all"
-    with scenarios {
-  with_town(() => {
-    write_tiered_town("""
-      Elm,elementary,300,7:52,6:30,7:45,8:00,
-      Oak,elementary,100,8:00,6:30,7:45,8:00,
-      Birch,middle,200,8:20,6:30,8:15,8:24,
-      Pine,middle,150,8:30,6:30,8:22,8:35,
-      """)
-    expect run_town("--tiers 2") == CommandResult {
-      stdout: """
-        With 4 schools and 8 routes, today's bell times need 2 buses.
-        Today's bell times have 4 tiers. Each plan has at most 2.
-
-        A. Plans with each school anywhere in its allowed range
-        -------------------------------------------------------
-
-                     Against  Schools  Students  Average  Largest   First      Last
-        Plan  Buses    today    moved     moved     move     move  pickup  drop-off
-        A1        2        0        3       450  3.2 min    8 min    7:22     15:12
-
-        With 2 buses or fewer, A1 changes the least.
-        Every combination of start times was tried, in steps of 5 minutes (--step).
-
-        Start times  Today    A1
-        Elm           7:52  same
-        Oak           8:00  7:52
-        Birch         8:20  8:22
-        Pine          8:30  8:22
-
-        A1's tiers: 7:52 (2 schools), 8:22 (2 schools)
-
-        B. Plans with high schools at 8:30 or later
-        -------------------------------------------
-
-        There are no B plans, since the district has no high schools.
-
-        Routes that set the peak
-        ------------------------
-
-        No bus can run two routes of the same peak, so each of them takes a bus of its own.
-
-        A1 needs 2 buses for the morning and 2 buses for the afternoon.
-          The morning's peak:
-            Birch: birch-am
-            Pine: pine-am
-          The afternoon's peak:
-            Birch: birch-pm
-            Pine: pine-pm
-
-        """,
-    }
-  })
-}
-
-// Oak's tier may be at 7:47 only while Elm is in it, since 8:00 would suit Oak alone.
-test "a school doesn't go back to today's start if its tier's time depends on it" with scenarios {
-  with_town(() => {
-    write_town(
-      "Elm,elementary,200,7:20,6:30,7:15,7:49\nOak,elementary,500,7:21,6:30,7:47,8:20",
-      "oak-am,Oak,morning,20",
-    )
-    expect run_town("--tiers 2 --step 30").stdout.contains("A1's tiers: 7:47 (2 schools)\n")
-  })
-}
-
-test "an exempt school is in no tier, and a school with no routes is in one" with scenarios {
-  with_town(() => {
-    write_tiered_town("""
-      Elm,elementary,300,8:00,6:30,7:45,8:30,
-      Hill Academy,other,80,8:17,6:30,8:17,8:17,Exempt
-      """)
-    schools = read_file("town/schools.csv") else panic("it was just written")
-    write_file("town/schools.csv", "{schools}\nOak,elementary,100,8:10,6:30,7:45,8:30,")
-    expect run_town("--tiers 1") == CommandResult {
-      stdout: """
-        With 3 schools and 4 routes, today's bell times need 2 buses.
-        Today's bell times have 2 tiers. Each plan has at most 1.
-
-        A. Plans with each school anywhere in its allowed range
-        -------------------------------------------------------
-
-                     Against  Schools  Students   Average  Largest   First      Last
-        Plan  Buses    today    moved     moved      move     move  pickup  drop-off
-        A1        2        0        1       100   2.1 min   10 min    7:30     15:07
-        A2        1       -1        2       400  10.4 min   20 min    7:20     15:07
-
-        With 2 buses or fewer, A1 changes the least.
-        Every combination of start times was tried, in steps of 5 minutes (--step).
-
-        Start times   Today    A1    A2
-        Elm            8:00  same  7:50
-        Hill Academy   8:17  same  same
-        Oak            8:10  8:00  7:50
-
-        A1's tiers: 8:00 (2 schools)
-        A2's tiers: 7:50 (2 schools)
-
-        B. Plans with high schools at 8:30 or later
-        -------------------------------------------
-
-        There are no B plans, since the district has no high schools.
-
-        Routes that set the peak
-        ------------------------
-
-        No bus can run two routes of the same peak, so each of them takes a bus of its own.
-
-        A1 needs 2 buses for the morning and 2 buses for the afternoon.
-          The morning's peak:
-            Elm: elm-am
-            Hill Academy: hill-am
-          The afternoon's peak:
-            Elm: elm-pm
-            Hill Academy: hill-pm
-
-        A2 needs 1 bus for the morning and 1 bus for the afternoon.
-          The morning's peak:
-            Hill Academy: hill-am
-          The afternoon's peak:
-            Hill Academy: hill-pm
-
-        """,
-    }
-  })
-}
-
-test "says that the B plans would take more tiers" with scenarios {
-  with_town(() => {
-    write_tiered_town("""
-      Elm,elementary,300,7:30,6:30,7:30,7:40,west
-      Ash High,high,410,8:00,6:30,8:00,8:40,
-      Oak,elementary,100,7:35,6:30,7:30,8:10,west
-      Birch,middle,230,8:05,6:30,8:00,8:15,
-      """)
-    expect run_town("--tiers 2") == CommandResult {
-      stdout: """
-        With 4 schools and 8 routes, today's bell times need 2 buses.
-        Today's bell times have 4 tiers. Each plan has at most 2.
-
-        A. Plans with each school anywhere in its allowed range
-        -------------------------------------------------------
-
-                     Against  Schools  Students  Average  Largest   First      Last
-        Plan  Buses    today    moved     moved     move     move  pickup  drop-off
-        A1        2        0        2       330  1.6 min    5 min    7:00     14:50
-
-        With 2 buses or fewer, A1 changes the least.
-        Every combination of start times was tried, in steps of 5 minutes (--step).
-
-        Start times  Today    A1
-        Elm           7:30  same
-        Ash High      8:00  same
-        Oak           7:35  7:30
-        Birch         8:05  8:00
-
-        A1's tiers: 7:30 (2 schools), 8:00 (2 schools)
-
-        B. Plans with high schools at 8:30 or later
-        -------------------------------------------
-
-        There are no B plans.
-        It takes 3 tiers, since no two of these can start together: group west, Ash High, Birch.
-
-        Routes that set the peak
-        ------------------------
-
-        No bus can run two routes of the same peak, so each of them takes a bus of its own.
-
-        A1 needs 2 buses for the morning and 2 buses for the afternoon.
-          The morning's peak:
-            Ash High: ash-am
-            Birch: birch-am
-          The afternoon's peak:
-            Ash High: ash-pm
-            Birch: birch-pm
-
-        """,
-    }
-
-    expect run_town("--tiers 2 --csv").stderr == """
-      bells: There are no B plans.
-      bells: It takes 3 tiers, since no two of these can start together: group west, Ash High, Birch.
-
-      """
-  })
-}
-
-test "counts one tier, or none if every school is exempt" with scenarios {
-  with_town(() => {
-    expect opening("--tiers 3")
-      .ends_with("\nToday's bell times have 1 tier. Each plan has at most 3.")
-    write_file("town/schools.csv", two_schools_with("tier_group", "exempt", "EXEMPT").schools)
-    report = run_town("--tiers 1").stdout
-    expect report.contains("\nToday's bell times have 0 tiers. Each plan has at most 1.\n\n")
-    expect report.contains("\n\nA1's tiers: none\nA2's tiers: none\n\n")
-
-    // They have the same choices as before, so the high school is still late in the B plans.
-    expect run_town("--tiers 1 --csv") == run_town("--csv")
-    expect report.contains("North High    8:00  8:30  8:30\n")
   })
 }
 

@@ -2,7 +2,7 @@
 // it's about, and then compares the whole report with one of these, so that nothing else can change
 // unnoticed.
 import ./layout { Figures }
-import ./wording { no_b_plans, no_common_start, tiers_today }
+import ./wording { no_b_plans, no_common_start, no_high_schools, tiers_today, too_few_tiers }
 
 pub const campus_on_one_bell = Figures {
   schools: 3,
@@ -52,4 +52,94 @@ pub const campus_that_ends_early = Figures {
     A1  Ash High  Birch  Oak
     A2  Ash High  Birch
     """,
+}
+
+pub const three_schools_in_two_tiers = Figures {
+  schools: 3,
+  routes: 6,
+  buses_today: 3,
+  remarks: [tiers_today("3 tiers", 2)],
+  plans: """
+    A1  3   0  1  100   0.7 min   5 min  7:15  14:50
+    A2  2  -1  2  330   3.8 min  10 min  7:15  15:00
+    B1  2  -1  2  510  25.6 min  45 min  7:30  15:20
+    """,
+  starts: """
+    Ash High  7:45  same  same  8:30
+    Birch     8:00  same  8:10  same
+    Oak       8:05  8:00  8:10  8:00
+    """,
+  tiers: """
+    A1  7:45 (1 school), 8:00 (2 schools)
+    A2  7:45 (1 school), 8:10 (2 schools)
+    B1  8:00 (2 schools), 8:30 (1 school)
+    """,
+  costs: """
+          2 (A2)         2 (B1)          0
+    0.7 min (A1)  25.6 min (B1)  +24.9 min
+    """,
+  peaks: """
+    A1  Ash High  Birch  Oak
+    A2  Birch  Oak
+    B1  Birch  Oak
+    """,
+}
+
+pub const tiers_at_odd_minutes = Figures {
+  schools: 4,
+  routes: 8,
+  buses_today: 2,
+  remarks: [tiers_today("4 tiers", 2)],
+  plans: "A1  2  0  3  450  3.2 min  8 min  7:22  15:12",
+  starts: """
+    Elm    7:52  same
+    Oak    8:00  7:52
+    Birch  8:20  8:22
+    Pine   8:30  8:22
+    """,
+  tiers: "A1  7:52 (2 schools), 8:22 (2 schools)",
+  why_no_b_plans: [no_high_schools],
+  peaks: "A1  Birch  Pine",
+}
+
+pub const one_tier_and_an_exempt_school = Figures {
+  schools: 3,
+  routes: 4,
+  buses_today: 2,
+  remarks: [tiers_today("2 tiers", 1)],
+  plans: """
+    A1  2   0  1  100   2.1 min  10 min  7:30  15:07
+    A2  1  -1  2  400  10.4 min  20 min  7:20  15:07
+    """,
+  starts: """
+    Elm           8:00  same  7:50
+    Hill Academy  8:17  same  same
+    Oak           8:10  8:00  7:50
+    """,
+  tiers: """
+    A1  8:00 (2 schools)
+    A2  7:50 (2 schools)
+    """,
+  why_no_b_plans: [no_high_schools],
+  peaks: """
+    A1  Elm  Hill Academy
+    A2  Hill Academy
+    """,
+}
+
+pub const too_few_tiers_for_b_plans = Figures {
+  schools: 4,
+  routes: 8,
+  buses_today: 2,
+  remarks: [tiers_today("4 tiers", 2)],
+  plans: "A1  2  0  2  330  1.6 min  5 min  7:00  14:50",
+  starts: """
+    Elm       7:30  same
+    Ash High  8:00  same
+    Oak       7:35  7:30
+    Birch     8:05  8:00
+    """,
+  tiers: "A1  7:30 (2 schools), 8:00 (2 schools)",
+  why_no_b_plans: [no_b_plans, too_few_tiers(3, "group west, Ash High, Birch")],
+  peaks: "A1  Ash High  Birch",
 }

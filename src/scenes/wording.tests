@@ -43,3 +43,7 @@ pub const no_b_plans = "There are no B plans."
 pub fn no_common_start(group: Str) -> Text {
   "Group {group} has no start that suits all its schools."
 }
+
+pub fn too_few_tiers(count: Int, names: Str) -> Text {
+  "It takes {count} tiers, since no two of these can start together: {names}."
+}
