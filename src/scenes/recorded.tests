@@ -143,3 +143,103 @@ pub const too_few_tiers_for_b_plans = Figures {
   why_no_b_plans: [no_b_plans, too_few_tiers(3, "group west, Ash High, Birch")],
   peaks: "A1  Ash High  Birch",
 }
+
+pub const beaten_proposal = Figures {
+  schools: 3,
+  routes: 6,
+  buses_today: 3,
+  plans: """
+    A1  3   0  0    0   0.0 min   0 min  7:15  14:55
+    A2  2  -1  1  100   0.7 min   5 min  7:15  15:00
+    A3  1  -2  2  330   7.2 min  30 min  7:15  15:25
+    B1  2  -1  1  410  24.9 min  45 min  7:30  15:20
+    B2  1  -2  2  640  31.1 min  45 min  7:10  15:20
+    P1  2  -1  2  510  28.4 min  50 min  7:30  15:25
+    """,
+  starts: """
+    Ash High  7:45  same  same  same  8:30  8:30
+    Birch     8:00  same  same  8:10  same  7:40
+    Oak       8:05  same  8:10  8:35  same  same
+    """,
+  costs: """
+          1 (A3)         1 (B2)          0
+    0.0 min (A1)  24.9 min (B1)  +24.9 min
+    """,
+  peaks: """
+    A1  Ash High  Birch  Oak
+    A2  Birch  Oak
+    A3  Oak
+    B1  Birch  Oak
+    B2  Ash High
+    P1  Birch  Oak
+    """,
+}
+
+pub const proposal_at_odd_minutes = Figures {
+  schools: 2,
+  routes: 4,
+  buses_today: 2,
+  step: 30,
+  plans: """
+    A1  2   0  0    0  0.0 min   0 min  7:30  15:00
+    A2  1  -1  1  100  5.0 min  20 min  7:30  15:20
+    P1  1  -1  2  400  4.8 min  13 min  7:28  15:13
+    """,
+  starts: """
+    Elm  8:00  same  same
+    Oak  8:10  same  8:30
+    """,
+  why_no_b_plans: [no_high_schools],
+  peaks: """
+    A1  Elm  Oak
+    A2  Oak
+    P1  Oak
+    """,
+}
+
+pub const proposal_in_tiers = Figures {
+  schools: 3,
+  routes: 6,
+  buses_today: 3,
+  remarks: [tiers_today("2 tiers", 2)],
+  plans: """
+    A1  3   0  0    0  0.0 min   0 min  7:15  14:55
+    A2  2  -1  1  100  0.7 min   5 min  7:15  15:00
+    P1  2  -1  3  740  5.7 min  10 min  7:20  15:05
+    """,
+  starts: """
+    Ash High  7:45  same  same
+    Birch     7:45  same  same
+    Oak       8:05  same  8:10
+    """,
+  tiers: """
+    A1  7:45 (2 schools), 8:05 (1 school)
+    A2  7:45 (2 schools), 8:10 (1 school)
+    P1  7:50 (2 schools), 8:15 (1 school)
+    """,
+  why_no_b_plans: [no_b_plans, no_common_start("campus")],
+  peaks: """
+    A1  Ash High  Birch  Oak
+    A2  Ash High  Birch
+    P1  Ash High  Birch
+    """,
+}
+
+pub const no_proposal = Figures {
+  schools: 2,
+  routes: 4,
+  buses_today: 2,
+  plans: """
+    A1  2   0  0    0  0.0 min   0 min  7:30  15:00
+    A2  1  -1  1  100  3.8 min  15 min  7:30  15:15
+    """,
+  starts: """
+    Elm  8:00  same  same
+    Oak  8:10  same  8:25
+    """,
+  why_no_b_plans: [no_high_schools],
+  peaks: """
+    A1  Elm  Oak
+    A2  Oak
+    """,
+}

@@ -47,3 +47,5 @@ pub fn no_common_start(group: Str) -> Text {
 pub fn too_few_tiers(count: Int, names: Str) -> Text {
   "It takes {count} tiers, since no two of these can start together: {names}."
 }
+
+pub const not_priced = "The proposal isn't priced, since it breaks the rules that every plan keeps."
