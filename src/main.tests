@@ -3,15 +3,21 @@
 import server/scenarios
 import ./input { Files }
 import ./samples { two_schools }
-import ./scenes/command { linked_town, refusal, run_line, run_on_bytes, run_town }
+import ./scenes/command { linked_town, refusal, run_line, run_on_bytes, run_town, three_schools }
+import ./scenes/recorded
+import ./scenes/wording { cannot_start }
 
 with scenarios
 
+fn as_a_spreadsheet_saves(text: Str) -> Text {
+  "\u{feff}{text.replace(",", ";").replace("\n", "\r\n")}\r\n"
+}
+
 test "a district with no possible plan exits with 1" {
-  expect run_town(two_schools(), earliest_pickup: "8:15") == refusal(
-    1,
-    "North High can't start until 9:05 without a pickup before 8:15, but its latest start is 9:00.",
-  )
+  expect run_town(two_schools(), earliest_pickup: "8:15")
+    == refusal(1, cannot_start("North High", "9:05", "8:15", "9:00"))
+  expect run_town(linked_town(three_schools), "--show P1", earliest_pickup: "8:05")
+    == refusal(1, cannot_start("Birch", "8:35", "8:05", "8:30"))
 }
 
 test "the earliest pickup has to be given, as a time" {
@@ -60,6 +66,22 @@ test "a hyphen in a heading counts as an underscore" {
   headings = "school,level,students,start,Day-Length,earliest_start,latest_start"
   expect run_town(Files { ..town, schools: "{headings},tier-group,proposed-start\n{schools}" })
     == plain
+}
+
+test "reads files as a spreadsheet saves them" {
+  town = linked_town("""
+    Ash High,high,410,7:45:00 AM,6:30,7:30:00 AM,8:40:00 AM
+    Birch,middle,230,8:00:00 AM,6:30,7:30:00 AM,8:30:00 AM
+    Oak,elementary,100,8:05:00 AM,6:30,7:45:00 AM,8:40:00 AM
+    """)
+  saved = Files {
+    schools: as_a_spreadsheet_saves(town.schools),
+    routes: as_a_spreadsheet_saves(town.routes),
+    travel: as_a_spreadsheet_saves(town.travel),
+  }
+
+  expect run_town(saved, "--high-school-start 8:15 --arrive-early 5 --plans 3")
+    == recorded.from_a_spreadsheet.printed()
 }
 
 test "a damaged file gets a report or a reason" (position: u16, new_byte: u8?) {

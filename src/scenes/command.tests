@@ -68,3 +68,9 @@ pub fn linked_town(schools: Str, more_columns: [Str] = [], walkers: [Str] = []) 
 
 // In a linked town, Ash High's routes are ash-am and ash-pm.
 pub fn route_of(school: Str) -> Text { school.cut(' ').0.lower_ascii() }
+
+pub const three_schools = """
+  Ash High,high,410,7:45,6:30,7:30,8:40
+  Birch,middle,230,8:00,6:30,7:30,8:30
+  Oak,elementary,100,8:05,6:30,7:45,8:40
+  """

@@ -2,7 +2,7 @@
 import server/scenarios
 import ./command { linked_town, messages, refusal, run_town }
 import ./recorded
-import ./wording { ends_too_early, no_b_plans, no_common_start }
+import ./wording { cannot_start, ends_too_early, no_b_plans, no_common_start }
 
 with scenarios
 
@@ -40,10 +40,8 @@ test "names each group that has no common start, unless a school has no start" {
   town = linked_town(schools, ["tier_group"])
   expect run_town(town, each("", "--csv"))
     == refusal(1, "{no_common_start("west")}\n{no_common_start("east")}")
-  expect run_town(town, earliest_pickup: "7:15") == refusal(
-    1,
-    "Elm can't start until 7:45 without a pickup before 7:15, but its latest start is 7:40.",
-  )
+  expect run_town(town, earliest_pickup: "7:15")
+    == refusal(1, cannot_start("Elm", "7:45", "7:15", "7:40"))
 }
 
 test "says that a group rules out the B plans" {

@@ -2,7 +2,8 @@
 import server/scenarios { CommandResult }
 import ../input { Files }
 import ../samples { two_schools }
-import ./command { linked_town, messages, opening, run_town, town_of }
+import ./command { linked_town, messages, run_town, town_of }
+import ./recorded
 import ./wording { changes_least, ends_too_early, no_high_schools, none_gets_by }
 
 with scenarios
@@ -119,6 +120,19 @@ test "says why there are no plans for later high school mornings" {
   expect run_town(two_schools_but(",high,", ",middle,")).stdout.contains("{no_high_schools}\n")
 }
 
+test "an exempt high school can stop the B plans, unless its level is other" {
+  schools = """
+    Abbey,high,50,7:45,6:30,7:45,7:45,exempt
+    Elm,elementary,300,7:25,6:30,7:15,8:30,
+    """
+  run = run_town(linked_town(schools, ["tier_group"]), earliest_pickup: "7:00")
+  expect run.stdout.contains("\n{ends_too_early("Abbey", "7:45")}\n")
+  expect run == recorded.exempt_high_school.printed()
+
+  relabeled = schools.replace("Abbey,high", "Abbey,other").replace("Elm,elementary", "Elm,high")
+  expect run_town(linked_town(relabeled, ["tier_group"])).stdout.contains("\nB1 ")
+}
+
 // Moving Ash High happens to stagger it with Oak, so B1 needs a bus fewer than A1.
 test "later mornings don't read as a saving" {
   town = linked_town("""
@@ -140,22 +154,25 @@ test "later mornings don't read as a saving" {
 
 // One bus will do if Ash High starts 25 minutes after Oak, which only the B plans' 8:32 allows.
 test "an A plan that comes from a B plan leaves a school with no routes alone" {
-  town = town_of(
+  schools = """
+    Ash High,high,300,8:00,6:30,8:00,8:34
+    Oak,elementary,100,8:07,6:30,8:07,8:07
+    Walk High,high,900,7:30,6:30,7:15,9:00
     """
-      Ash High,high,300,8:00,6:30,8:00,8:34
-      Oak,elementary,100,8:07,6:30,8:07,8:07
-      Walk High,high,900,7:30,6:30,7:15,9:00
-      """,
+  mornings_only = town_of(
+    schools,
     "ash-am,Ash High,morning,20\noak-am,Oak,morning,20",
     "Oak,ash-am,5\nAsh High,oak-am,5",
   )
 
-  expect run_town(town, "--high-school-start 8:32").stdout.contains("""
+  expect run_town(mornings_only, "--high-school-start 8:32").stdout.contains("""
     Start times  Today    A1    A2
     Ash High      8:00  same  8:32
     Oak           8:07  same  same
     Walk High     7:30  same  same
     """)
+  expect run_town(linked_town(schools, walkers: ["Walk High"]), "--high-school-start 8:32")
+    == recorded.a_plan_from_a_b_plan.printed()
 }
 
 test "a half day is planned as one rush" {
@@ -167,9 +184,9 @@ test "a half day is planned as one rush" {
 test "says when the peak doesn't account for every bus" {
   town = town_of(
     """
-      Early,middle,1,7:30,6:00,7:30,7:30
-      Middle,middle,1,8:00,6:00,8:00,8:00
-      Late,middle,1,8:30,6:00,8:30,8:30
+      Early,middle,100,7:30,6:00,7:30,7:30
+      Middle,middle,100,8:00,6:00,8:00,8:00
+      Late,middle,100,8:30,6:00,8:30,8:30
       """,
     """
       E1,Early,morning,20
@@ -181,7 +198,12 @@ test "says when the peak doesn't account for every bus" {
     "Early,Hub,5\nHub,L1,5\nHub,L2,5",
   )
 
-  report = run_town(town).stdout
-  expect report.contains("A1 needs 3 buses for the morning")
-  expect report.contains("    Late: L1, L2\n    That leaves 1 bus due to travel times")
+  peak = """
+    A1 needs 3 buses for the morning and 0 buses for the afternoon.
+      The morning's peak:
+        Late: L1, L2
+        That leaves 1 bus due to travel times that are missing, or longer than going by way of another route.
+    """
+  rest = recorded.hub_without_its_peak.printed()
+  expect run_town(town) == CommandResult { stdout: "{rest.stdout}\n{peak}\n" }
 }

@@ -205,3 +205,13 @@ test "a proposal that breaks the rules gets reasons and no plan" {
   expect shown.exit_code == 2 and shown.stdout == ""
   expect shown.stderr.starts_with("{stderr}bells: there's no plan ")
 }
+
+test "the report gives every reason for refusing a proposal" {
+  schools = """
+    Ash High,high,410,7:45,6:30,7:30,8:40,campus,8:41
+    Birch,middle,230,7:45,6:30,7:30,8:40,campus,8:40
+    Oak,elementary,100,8:05,6:30,6:45,8:20,,6:59
+    """
+  expect run_town(linked_town(schools, ["tier_group", "proposed_start"]), "--tiers 2")
+    == recorded.refused_proposal.printed()
+}

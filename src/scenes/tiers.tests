@@ -40,6 +40,8 @@ test "a school doesn't go back to today's start if its tier's time depends on it
   schools = "Elm,elementary,200,7:20,6:30,7:15,7:49\nOak,elementary,500,7:21,6:30,7:47,8:20"
   expect run_town(town_of(schools, "oak-am,Oak,morning,20"), "--tiers 2 --step 30").stdout
     .contains("A1's tiers: 7:47 (2 schools)\n")
+  expect run_town(linked_town(schools, walkers: ["Elm"]), "--tiers 2 --step 30")
+    == recorded.tier_that_depends_on_a_school.printed()
 }
 
 test "an exempt school is in no tier, and a school with no routes is in one" {

@@ -2,7 +2,7 @@
 import server/scenarios { CommandResult }
 import ../input { Files }
 import ../samples { two_schools }
-import ./command { refusal, run_town, town_of }
+import ./command { linked_town, refusal, run_town, three_schools, town_of }
 import ./wording { csv_headings }
 
 with scenarios
@@ -80,4 +80,6 @@ test "the CSV gives the bells of schools that have no routes" {
 test "lists the plans when asked for one that isn't there" {
   expect run_town(two_schools(), "--show A9")
     == refusal(2, "there's no plan A9, only A1, A2, B1, B2")
+  expect run_town(linked_town(three_schools), "--show A9")
+    == refusal(2, "there's no plan A9, only A1, A2, A3, B1, B2")
 }

@@ -19,15 +19,6 @@ pub fn midday_trips(minutes: Str, pairs: Str, example: Str) -> Text {
     + "That may rule out {pairs} of routes, such as {example}."
 }
 
-pub const no_high_schools = "There are no B plans, since the district has no high schools."
-
-pub const csv_headings =
-  "plan,bus,route,period,school,first_bell,last_bell,drive_minutes,begins,ends,peak"
-
-pub fn ends_too_early(school: Str, latest_start: Str) -> Text {
-  "There are no B plans while {school}'s latest start is {latest_start}."
-}
-
 pub fn changes_least(buses: Str, label: Str) -> Text {
   "With {buses} or fewer, {label} changes the least."
 }
@@ -38,7 +29,10 @@ pub fn all_tried(step: Int) -> Text {
   "Every combination of start times was tried, in steps of {step} minutes (--step)."
 }
 
-pub const no_b_plans = "There are no B plans."
+pub fn cannot_start(school: Str, first: Str, pickup: Str, latest: Str) -> Text {
+  "{school} can't start until {first} without a pickup before {pickup}, "
+    + "but its latest start is {latest}."
+}
 
 pub fn no_common_start(group: Str) -> Text {
   "Group {group} has no start that suits all its schools."
@@ -48,4 +42,15 @@ pub fn too_few_tiers(count: Int, names: Str) -> Text {
   "It takes {count} tiers, since no two of these can start together: {names}."
 }
 
+pub const no_b_plans = "There are no B plans."
+
+pub fn ends_too_early(school: Str, latest_start: Str) -> Text {
+  "There are no B plans while {school}'s latest start is {latest_start}."
+}
+
+pub const no_high_schools = "There are no B plans, since the district has no high schools."
+
 pub const not_priced = "The proposal isn't priced, since it breaks the rules that every plan keeps."
+
+pub const csv_headings =
+  "plan,bus,route,period,school,first_bell,last_bell,drive_minutes,begins,ends,peak"
