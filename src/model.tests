@@ -161,7 +161,8 @@ pub fn allowed_starts(district: District, high_school_start: Int, index: Size) -
   })
 }
 
-// Returns the times that the ticket lets these schools share.
+// Returns the times that these schools may share. Of those allowed for all, they're the multiples
+// of the step and their starts today, or else just the first.
 fn shared_times(district: District, allowed: [List<Int>], schools: [Size], step: Int) -> List<Int> {
   common = allowed[schools[0]].filter(time => schools.all(school => allowed[school].has(time)))
   wanted = common.filter(time => {

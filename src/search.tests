@@ -1,6 +1,6 @@
 import random
 import ./combinations { try_all }
-import ./district { Period, Route, School }
+import ./district { Level, Period, Route, School }
 import ./fleet { Fleet }
 import ./input
 import ./model
@@ -15,25 +15,6 @@ fn outcomes(frontier: Frontier) -> List<(Int, Int)> {
   frontier.trades.map(trade => (Int(trade.buses), trade.change))
 }
 
-test "trying everything finds the model's trades" {
-  for seed in 0..300 {
-    district = awkward_district(seed)
-    choices = choices_for(district, 15)
-    expect outcomes(try_all(district, choices))
-      == model.best_trades(district, model.combinations(choices.by_school))
-  }
-}
-
-test "trying everything finds the model's trades within a limit on tiers" {
-  for seed in 0..200 {
-    var district = grouped_district(seed)
-    district.policy.tier_limit = 1 + seed % 3
-    obstacle.check(district, any_time) catch _ { continue }
-    expect outcomes(try_all(district, choices_for(district, 15)))
-      == model.best_trades(district, model.every_plan(district, any_time, 15))
-  }
-}
-
 const five_offers = Aims { offers: 5, drivers: 0, effort: 1 }
 
 // It leaves packing out, which would hide a fault in the walks.
@@ -41,39 +22,27 @@ fn budget_of(rounds: Size, steps: Size) -> Budget {
   Budget { rounds, steps_per_walk: steps, steps_per_narrow_walk: steps, steps_per_packing: 0 }
 }
 
-test "annealing finds the model's trades in tiny districts" {
-  for seed in 0..100 {
-    district = awkward_district(seed)
-    choices = choices_for(district, 15)
-    frontier = anneal(district, choices, five_offers, budget_of(3, 200))
-    expect outcomes(frontier) == model.best_trades(district, model.combinations(choices.by_school))
-  }
+// Tiny districts of each kind, and how many of them to try.
+table Kind | seeds: Int | steps_per_packing: Size {
+  awkward  | 300        | 0
+  grouped  | 200        | 50
+  tiered   | 200        | 50
 }
 
-test "both ways of searching keep groups together, and find the model's trades" {
-  for seed in 0..200 {
-    district = grouped_district(seed)
+test "both ways of searching keep to the model's plans, and find its trades" {
+  kind = each(Kind.all)
+  budget = Budget { ..budget_of(3, 200), steps_per_packing: kind.steps_per_packing }
+  for seed in 0..kind.seeds {
+    var district = if kind is :awkward { awkward_district(seed) } else { grouped_district(seed) }
+    if kind is :tiered { district.policy.tier_limit = 1 + seed % 3 }
     obstacle.check(district, any_time) catch _ { continue }
     choices = choices_for(district, 15)
     plans = model.every_plan(district, any_time, 15)
-    budget = Budget { ..budget_of(3, 200), steps_per_packing: 50 }
+    best = model.best_trades(district, plans)
     for frontier in [try_all(district, choices), anneal(district, choices, five_offers, budget)] {
-      expect (seed, outcomes(frontier)) == (seed, model.best_trades(district, plans))
+      expect (seed, outcomes(frontier)) == (seed, best)
       expect frontier.trades.all(trade => plans.has(trade.starts))
     }
-  }
-}
-
-test "annealing finds the model's trades within a limit on tiers" {
-  for seed in 0..200 {
-    var district = grouped_district(seed)
-    district.policy.tier_limit = 1 + seed % 3
-    obstacle.check(district, any_time) catch _ { continue }
-    plans = model.every_plan(district, any_time, 15)
-    budget = Budget { ..budget_of(3, 200), steps_per_packing: 50 }
-    frontier = anneal(district, choices_for(district, 15), five_offers, budget)
-    expect (seed, outcomes(frontier)) == (seed, model.best_trades(district, plans))
-    expect frontier.trades.all(trade => plans.has(trade.starts))
   }
 }
 
@@ -103,15 +72,17 @@ test "even after a hasty search, no offer moves a school further than it has to"
   }
 }
 
-// Every school may start from 7:30 to `latest_start`. A morning route takes all but ten minutes of
-// `gap`, and so does an afternoon one. Any trip between routes takes ten.
-fn uniform_district(route_counts: [Size], gap: Int, latest_start: Int) -> District {
+// A school with this many routes in each period, which all take the same time.
+data Member { routes: Size, minutes: Int, level: Level = :other }
+
+// Every school may start from 7:30 to `latest_start`, and any trip between routes takes `drive`.
+fn district_of(members: [Member], drive: u16, latest_start: Int) -> District {
   var schools = List<School>(), routes = List<Route>()
-  for school, count in route_counts {
+  for school, member in members {
     schools.push(School {
       name: "S{school}",
-      level: :other,
-      students: 100 * count,
+      level: member.level,
+      students: 100 * member.routes,
       start_today: 480,
       day_length: 390,
       earliest_start: 450,
@@ -119,18 +90,18 @@ fn uniform_district(route_counts: [Size], gap: Int, latest_start: Int) -> Distri
     })
 
     for period in Period.all {
-      routes.grow_by(count, Route { name: "R", school, period, minutes: gap - 10 })
+      routes.grow_by(member.routes, Route { name: "R", school, period, minutes: member.minutes })
     }
   }
 
-  travel = List.filled(routes.size, List<u16?>.filled(routes.size, 10))
+  travel = List.filled(routes.size, List<u16?>.filled(routes.size, drive))
   District { schools, routes, travel, policy }
 }
 
 // Three schools each at 7:30, 8:10 and 8:50 need 15 buses.
 test "finds three rounds of buses where there's just room for them" {
   set_time_limit(120s)
-  district = uniform_district(List<Size>.filled(9, 5), 40, 530)
+  district = district_of(List.filled(9, Member { routes: 5, minutes: 30 }), 10, 530)
   found = find_trades(district, choices_for(district, 5), five_offers)
   expect found.frontier.trades.last()?.buses == 15
 }
@@ -150,7 +121,8 @@ test "annealing finds the fewest buses in districts that are built from tiers" {
     }
 
     latest_start = 450 + (tiers - 1) * gap
-    district = uniform_district(route_counts, gap, latest_start)
+    members = route_counts.map(routes => Member { routes, minutes: gap - 10 })
+    district = district_of(members, 10, latest_start)
     var choices = choices_for(district, if rng.chance(0.5) { 5 } else { 1 })
     not_before = if is_cut_short { latest_start - 20 } else { any_time }
     for edit starts in choices.by_school[route_counts.size - 3..] {
@@ -163,48 +135,33 @@ test "annealing finds the fewest buses in districts that are built from tiers" {
   }
 }
 
-// Each tier's schools have 8 routes a period between them, which all take that tier's time. The
-// ranges have just room for a bus to run a route of every tier, and the last tier's schools are the
-// high schools.
-fn district_of_tiers(route_minutes: [Int], drive: u16, edit rng: random.Rng) -> District {
-  var latest_start = 450, members = List<(Size, Size)>()
+// Returns a district that's built from three to five tiers, and how many. Each tier's schools have
+// 8 routes a period between them, which all take that tier's time. The ranges have just room for a
+// bus to run a route of every tier, and the last tier's schools are the high schools.
+fn draw_tight_district(seed: Int) -> (District, Size) {
+  var rng = random.new(seed), latest_start = 450, members = List<Member>()
+  route_minutes = List.filled_by(3 + rng.below(3), _ => 15 + 5 * rng.below(8))
+  drive = u16(5 + 5 * rng.below(2))
   for tier, minutes in route_minutes {
     if tier > 0 {
       latest_start += max(route_minutes[tier - 1], minutes) + drive
     }
 
+    level: Level = if tier == route_minutes.size - 1 { :high } else { :elementary }
     (first, second) = (1 + rng.below(3), 1 + rng.below(3))
-    members += [(tier, first), (tier, 4 - first), (tier, second), (tier, 4 - second)]
-  }
-
-  rng.shuffle(edit members)
-  var schools = List<School>(), routes = List<Route>()
-  for school, (tier, count) in members {
-    schools.push(School {
-      name: "S{school}",
-      level: if tier == route_minutes.size - 1 { :high } else { :elementary },
-      students: 100 * count,
-      start_today: 480,
-      day_length: 400,
-      earliest_start: 450,
-      latest_start,
-    })
-
-    for period in Period.all {
-      routes.grow_by(count, Route { name: "R", school, period, minutes: route_minutes[tier] })
+    for routes in [first, 4 - first, second, 4 - second] {
+      members.push(Member { routes, minutes, level })
     }
   }
 
-  travel = List.filled(routes.size, List<u16?>.filled(routes.size, drive))
-  District { schools, routes, travel, policy }
+  rng.shuffle(edit members)
+  (district_of(members, drive, latest_start), route_minutes.size)
 }
 
 // A plan with 8 buses is built in, and its high schools start last. There may be a better one.
 test "late high schools cost no buses where a plan has them last, however its tiers are spaced" {
   set_time_limit(120s)
-  var rng = random.new(each(0..24))
-  route_minutes = List.filled_by(3 + rng.below(3), _ => 15 + 5 * rng.below(8))
-  district = district_of_tiers(route_minutes, u16(5 + 5 * rng.below(2)), edit rng)
+  (district, _) = draw_tight_district(each(0..24))
   choices = Choices(district, district.schools[0].latest_start - 10, 5)
   budget = Budget {
     ..Budget(district, choices, 1),
@@ -219,10 +176,9 @@ test "late high schools cost no buses where a plan has them last, however its ti
 test "finds a tight plan within as many tiers as it has, or more" {
   set_time_limit(120s)
   seed = each(0..12)
-  var rng = random.new(seed)
-  route_minutes = List.filled_by(3 + rng.below(3), _ => 15 + 5 * rng.below(8))
-  var district = district_of_tiers(route_minutes, u16(5 + 5 * rng.below(2)), edit rng)
-  district.policy.tier_limit = route_minutes.size + if seed % 4 == 0 { 10 } else { 0 }
+  (drawn, tiers) = draw_tight_district(seed)
+  var district = drawn
+  district.policy.tier_limit = tiers + if seed % 4 == 0 { 10 } else { 0 }
   choices = Choices(district, district.schools[0].latest_start - 10, 5)
   budget = Budget { ..Budget(district, choices, 1), rounds: 1, steps_per_walk: 100 }
   expect anneal(district, choices, five_offers, budget).best_within(8) is not none

@@ -6,20 +6,6 @@ import ./samples { awkward_district, grouped_district, policy, two_schools }
 
 const question = Question { high_school_start: 495, step: 5, offers: 99, drivers: none, effort: 1 }
 
-// Every allowed start on the five-minute clock, which all of an awkward district's times are on.
-fn allowed_starts(district: District, high_school_start: Int) -> List<List<Int>> {
-  List.filled_by(district.schools.size, index => {
-    school = district.schools[index]
-    List.filled_by(288, tick => 5 * tick).filter(start => {
-      school.earliest_start <= start <= school.latest_start
-        and (school.level != :high or start >= high_school_start)
-        and district.routes.all(route => {
-          route.school != index or route.period == :afternoon or start - 10 - route.minutes >= 390
-        })
-    })
-  })
-}
-
 fn outcomes(scenario: Scenario) -> List<(Int, Int)> {
   scenario.offers.map(offer => (Int(offer.plan.buses.size), offer.change))
 }
@@ -30,7 +16,7 @@ test "offers the model's trades" {
     study = run(district, question)
     expect study.buses_today == model.fewest_buses(district, district.starts_today())
     expect outcomes(study.any_start)
-      == model.best_trades(district, model.combinations(allowed_starts(district, any_time)))
+      == model.best_trades(district, model.every_plan(district, any_time, question.step))
   }
 }
 
@@ -38,16 +24,20 @@ test "offers the model's trades for later high school mornings, or says why ther
   var outcomes_seen = Set<Text>()
   for seed in 0..300 {
     district = awkward_district(seed)
-    allowed = allowed_starts(district, question.high_school_start)
     match run(district, question).later {
       :planned(scenario) => {
-        expect outcomes(scenario) == model.best_trades(district, model.combinations(allowed))
+        plans = model.every_plan(district, question.high_school_start, question.step)
+        expect outcomes(scenario) == model.best_trades(district, plans)
         outcomes_seen.add("planned")
       }
       :ruled_out(:blocked(reason)) => {
         :no_start(stuck) = reason else panic("there are no groups")
         expect not stuck.is_empty()
-        for school, starts in allowed { expect starts.is_empty() == stuck.has(school) }
+        for school in 0..district.schools.size {
+          starts = model.allowed_starts(district, question.high_school_start, school)
+          expect starts.is_empty() == stuck.has(school)
+        }
+
         outcomes_seen.add("blocked")
       }
       :ruled_out(:no_high_schools) => {
