@@ -1,27 +1,22 @@
 #!/usr/bin/env python3
 # Runs the built program on districts where only six schools may move. With a coarse step and a
 # limit on tiers, they may also take the other schools' starts, which makes millions of plans.
-import csv
-import os
-import subprocess
-
-from make_district import make_district, write
+from common import output_of, read, rewrite_schools
+from make_district import make_district
 
 FIXED = ["7:50", "8:05", "8:10", "8:20", "8:35", "8:40", "8:50"]
 
 
 def report(school_count, routes_per_school):
     make_district(".", school_count, routes_per_school)
-    with open("schools.csv") as file:
-        schools = list(csv.DictReader(file))
+    schools = read(".", "schools")
     for index, school in enumerate(schools):
         start = "7:45" if index < 6 else FIXED[(index - 6) % len(FIXED)]
         school.update(start=start, earliest_start=start, latest_start="9:00" if index < 6 else start)
-    write(".", "schools.csv", ",".join(schools[0]), [school.values() for school in schools])
+    rewrite_schools(".", schools)
 
     # Each takes seconds. The limit leaves room for a slow and busy machine.
-    command = [os.environ["PROGRAM"], *". --earliest-pickup 6:45 --step 15 --tiers 10".split()]
-    return subprocess.run(command, check=True, capture_output=True, text=True, timeout=150).stdout
+    return output_of(".", "--earliest-pickup 6:45 --step 15 --tiers 10", timeout=150)
 
 
 assert "Every combination of start times was tried" in report(13, 1)

@@ -2,11 +2,9 @@
 # Runs the built program at its default effort on districts where later mornings cost no buses.
 # Starting the schools at 7:30, 8:15 and 8:40 in turn has each bus serve three of them, with no time
 # to spare, and puts every high school at 8:40.
-import os
 import re
-import subprocess
 
-from make_district import write
+from common import output_of, write_district
 
 
 def save(routes_per_school):
@@ -22,15 +20,11 @@ def save(routes_per_school):
             for other in names:
                 travel += [(other, morning, 5), (afternoon, other, 5)]
 
-    header = "school,level,students,start,day_length,earliest_start,latest_start"
-    write(".", "schools.csv", header, schools)
-    write(".", "routes.csv", "route,school,period,minutes", routes)
-    write(".", "travel.csv", "from,to,minutes", travel)
+    write_district(".", schools, routes, travel)
 
 
 for routes_per_school, buses in [(1, "6"), (5, "30")]:
     save(routes_per_school)
-    command = [os.environ["PROGRAM"], ".", "--earliest-pickup", "6:00"]
-    report = subprocess.run(command, check=True, capture_output=True, text=True).stdout
+    report = output_of(".", "--earliest-pickup 6:00")
     row = re.search(r"Buses, at the fewest +(\d+) \(A\d\) +(\d+) \(B\d\) +(\S+)", report)
     assert row.groups() == (buses, buses, "0"), row[0]

@@ -1,9 +1,9 @@
 # Makes up a district: make_district.py FOLDER SCHOOLS ROUTES_PER_SCHOOL [SEED]
-import csv
 import math
-import os
 import random
 import sys
+
+from common import write_district
 
 KINDS = [
     # level, routes against the average, students a bus, today's starts, day, range, route minutes
@@ -13,13 +13,6 @@ KINDS = [
     ("elementary", 0.8, 90, ["8:15", "8:30", "8:45"], "6:30", "7:30", "9:15", (18, 32)),
     ("elementary", 0.8, 90, ["8:00", "8:20", "8:40"], "6:20", "7:30", "9:15", (18, 32)),
 ]
-
-
-def write(folder, name, header, rows):
-    with open(os.path.join(folder, name), "w", newline="") as file:
-        writer = csv.writer(file, lineterminator="\n")
-        writer.writerow(header.split(","))
-        writer.writerows(rows)
 
 
 def make_district(folder, school_count, routes_per_school, seed=1):
@@ -47,11 +40,7 @@ def make_district(folder, school_count, routes_per_school, seed=1):
             minutes = 3 + round(math.dist(here, there))
             travel += [(school, f"{route}-am", minutes), (f"{route}-pm", school, minutes)]
 
-    os.makedirs(folder, exist_ok=True)
-    header = "school,level,students,start,day_length,earliest_start,latest_start"
-    write(folder, "schools.csv", header, schools)
-    write(folder, "routes.csv", "route,school,period,minutes", routes)
-    write(folder, "travel.csv", "from,to,minutes", travel)
+    write_district(folder, schools, routes, travel)
 
 
 if __name__ == "__main__":

@@ -2,37 +2,24 @@
 # Runs the built program on a made-up district, and checks every plan that it prints against the
 # input files, sharing no code with it: plans.py [SCHOOLS ROUTES_PER_SCHOOL [TIERS]]
 import csv
-import os
-import subprocess
 import sys
 import time
 from collections import defaultdict
 
-from make_district import make_district, write
-
-
-def minutes(text):
-    hours, rest = text.split(":")
-    return int(hours) * 60 + int(rest)
-
-
-def read(name):
-    with open(f"district/{name}.csv") as file:
-        return list(csv.DictReader(file))
-
+from common import minutes, output_of, read, rewrite_schools
+from make_district import make_district
 
 make_district("district", *map(int, sys.argv[1:3] or [30, 7]))
 tiers = int(sys.argv[3]) if sys.argv[3:] else None
-schools = {row["school"]: row for row in read("schools")}
-routes = {row["route"]: row for row in read("routes")}
-travel = {(row["from"], row["to"]): int(row["minutes"]) for row in read("travel")}
+schools = {row["school"]: row for row in read("district", "schools")}
+routes = {row["route"]: row for row in read("district", "routes")}
+travel = {(row["from"], row["to"]): int(row["minutes"]) for row in read("district", "travel")}
 
 # The board proposes three tiers, at minutes that no other plan would have.
 PROPOSAL = {"high": "8:33", "middle": "7:47", "elementary": "9:12"}
 for school in schools.values():
     school["proposed_start"] = PROPOSAL[school["level"]]
-header = ",".join(schools["School 1"])
-write("district", "schools.csv", header, [school.values() for school in schools.values()])
+rewrite_schools("district", list(schools.values()))
 
 
 def travel_minutes(first, second):
@@ -94,9 +81,8 @@ def check_plan(label, trips):
 
 
 began = time.monotonic()
-command = [os.environ["PROGRAM"], "district", "--earliest-pickup", "6:45", "--csv"]
-command += ["--tiers", str(tiers)] if tiers else []
-output = subprocess.run(command, check=True, capture_output=True, text=True).stdout
+options = "--earliest-pickup 6:45 --csv" + (f" --tiers {tiers}" if tiers else "")
+output = output_of("district", options)
 print(f"{len(schools)} schools and {len(routes)} routes took {time.monotonic() - began:.0f} s")
 
 plans = defaultdict(list)

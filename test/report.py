@@ -3,24 +3,13 @@
 # is checked against the files and options, and each figure in the report is worked out again from
 # those plans. It shares no code with the program.
 import csv
-import os
 import random
 import re
-import subprocess
 from collections import Counter, defaultdict
 from itertools import combinations
 from types import SimpleNamespace as Record
 
-from make_district import write
-
-
-def clock(minutes):
-    return f"{minutes // 60}:{minutes % 60:02}"
-
-
-def minutes(text):
-    hours, rest = text.split(":")
-    return int(hours) * 60 + int(rest)
+from common import clock, minutes, run_program, write_district
 
 
 def signed(number):
@@ -84,18 +73,16 @@ def make_tiered_case(rng):
 
 
 def save(case, proposal=None):
-    rows = [
+    schools = [
         (name, s.level, s.students, *map(clock, [s.today, s.day, s.earliest, s.latest]), s.group)
         for name, s in case.schools.items()
     ]
-    header = "school,level,students,start,day_length,earliest_start,latest_start,tier_group"
+    more_columns = ["tier_group"]
     if proposal:
-        header += ",proposed_start"
-        rows = [(*row, clock(proposal[row[0]]) if row[0] in proposal else "") for row in rows]
-    write(".", "schools.csv", header, rows)
-    rows = [(name, r.school, r.period, r.minutes) for name, r in case.routes.items()]
-    write(".", "routes.csv", "route,school,period,minutes", rows)
-    write(".", "travel.csv", "from,to,minutes", case.travel)
+        more_columns.append("proposed_start")
+        schools = [(*row, clock(proposal[row[0]]) if row[0] in proposal else "") for row in schools]
+    routes = [(name, r.school, r.period, r.minutes) for name, r in case.routes.items()]
+    write_district(".", schools, routes, case.travel, more_columns)
 
 
 def run(case, *more):
@@ -105,8 +92,7 @@ def run(case, *more):
         f"--arrive-early {case.early} --midday-travel {case.midday}"
     )
     options += f" --tiers {case.tiers}" if case.tiers else ""
-    command = [os.environ["PROGRAM"], ".", *options.split(), *more]
-    return subprocess.run(command, capture_output=True, text=True)
+    return run_program(".", " ".join([options, *more]))
 
 
 def allowed_starts(case, name, letter):
@@ -171,6 +157,10 @@ def true_reasons(case, letter):
 
 # A B plan counts as an A plan too, so an A plan may have either letter's first minute. A proposal
 # may have any minute.
+#
+# This is stricter than NOTES.md, which also lets a tier in an A plan keep a B plan's minute after
+# the high schools that gave it that minute have gone back to today's start. None of these districts
+# has such a tier. If a new one fails the last assertion, look for that first.
 def check_times(case, label, starts):
     tiers = tiers_of(case, starts)
     assert case.tiers is None or len(tiers) <= case.tiers
