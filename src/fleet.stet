@@ -17,7 +17,7 @@ type RushCounter {
   pairs_by_school: Frozen<List<List<Size>>>,
   open_links: List<Size>,
   matching: Matching,
-  pairs_visited: Int = 0,
+  pairs_visited: Int,
   links_changed: Int = 0,
 }
 
@@ -40,6 +40,7 @@ pub fn Fleet.move(edit self, school: Size, start: Int) {
   if @starts[school] == start { return }
   @starts[school] = start
   for edit counter in @counters {
+    counter.pairs_visited += counter.pairs_by_school[school].size
     for at in 0..counter.pairs_by_school[school].size {
       counter.update(counter.pairs_by_school[school][at], @starts)
     }
@@ -102,6 +103,7 @@ fn RushCounter.new(
 
   var counter = RushCounter {
     open_links: List<Size>.filled(pairs.size, 0),
+    pairs_visited: pairs.size,
     pairs: Frozen.of(pairs),
     pairs_by_school: Frozen.of(pairs_by_school),
     matching,
@@ -125,7 +127,6 @@ fn RushCounter.update(edit self, index: Size, starts: [Int]) {
     @matching.unlink(pair.links[open].from, pair.links[open].to)
   }
 
-  @pairs_visited += 1
   @links_changed += (open - @open_links[index]).abs()
   @open_links[index] = open
 }
